@@ -1,0 +1,105 @@
+// The free kicks on offer, and where everyone stands for each.
+import ./ball { ball_radius }
+import ./referee { goal_half_width }
+import ./vector { Vector }
+
+const wall_distance = 9.15
+const shoulder_to_shoulder = 0.52
+
+// Two defenders hold this line, so the teammate would be offside beyond it.
+pub const offside_line = 700
+pub const widest_place = 2000
+
+// The teammate keeps this far in front of the ball, to leave room for the kick.
+const room_to_kick = 200
+
+// Law 13 keeps an attacker a meter from the wall. This is measured between the players' middles.
+const least_gap = 150
+
+// A point on the grass, in centimeters.
+pub type Coordinate = Int where -5000 <= it <= 5000
+pub data Place { x: Coordinate, z: Coordinate }
+
+pub table Spot | title: Str      | x: Coordinate | z: Coordinate | wall_size: Int | keeper_x: F64 {
+  arc          | "Edge of the D" | -300          | 2100          | 3              | 0.5
+  right        | "Inside right"  | 700           | 2200          | 4              | -1.0
+  center       | "Dead center"   | 0             | 2500          | 3              | 0.7
+  channel      | "Left channel"  | -1300         | 1900          | 3              | 0.4
+  close        | "Too close"     | 200           | 1800          | 5              | -1.3
+  far          | "Thirty meters" | -500          | 2960          | 2              | 0.1
+}
+
+pub fn Place.point(self) -> Vector { Vector { x: F64(@x) / 100.0, z: F64(@z) / 100.0 } }
+
+pub fn Place.under(point: Vector) -> Place {
+  Place {
+    x: (point.x * 100.0).round().to_int_clamped(-5000, 5000),
+    z: (point.z * 100.0).round().to_int_clamped(-5000, 5000),
+  }
+}
+
+pub fn Spot.ball(self) -> Vector { Place { x: @x, z: @z }.point().at_height(ball_radius) }
+
+// The wall guards the near post, which is on this side of the goal: -1 for left and 1 for right.
+fn Spot.near_side(self) -> F64 {
+  if @x > 0 { 1.0 } else { -1.0 }
+}
+
+// The wall's first player stands in line with the near post, and the rest are inside him.
+pub fn Spot.wall(self) -> List<Place> {
+  ball = @ball().at_height(0.0)
+  to_post = (Vector { x: @near_side() * (goal_half_width + 0.2) } - ball).direction()
+  step = to_post.rightward() * (-@near_side() * shoulder_to_shoulder)
+  List.filled_by(@wall_size, i => Place.under(ball + to_post * wall_distance + step * F64(i)))
+}
+
+// The two who hold the offside line, out on the far side.
+pub fn Spot.markers(self) -> List<Place> {
+  side = if @x > 0 { -1 } else { 1 }
+  [Place { x: side * 750, z: offside_line }, Place { x: side * 1050, z: offside_line }]
+}
+
+fn are_apart(a: Place, b: Place) -> Bool {
+  (across, along) = (Int(a.x) - b.x, Int(a.z) - b.z)
+  across * across + along * along >= least_gap * least_gap
+}
+
+pub fn Spot.allows(self, screen: Place) -> Bool {
+  offside_line <= screen.z <= @z - room_to_kick
+    and -widest_place <= screen.x <= widest_place
+    and (@wall() + @markers()).all(defender => are_apart(defender, screen))
+}
+
+// Where the teammate waits until he's placed, off to one side and in nobody's way.
+pub fn Spot.waiting_place(self) -> Place {
+  Place { x: if @x > 0 { -250 } else { 250 }, z: offside_line + 150 }
+}
+
+// The allowed place that's nearest to `wanted`, going up or down the pitch to get clear of a
+// defender.
+pub fn Spot.nearest_allowed(self, wanted: Place) -> Place? {
+  claim if result is some(place) { @allows(place) }
+
+  x = wanted.x.clamp(-widest_place, widest_place)
+  z = wanted.z.clamp(offside_line, @z - room_to_kick)
+  for distance in 0..=400 by 5 {
+    for place in [Place { x, z: z + distance }, Place { x, z: z - distance }] {
+      if @allows(place) { return place }
+    }
+  }
+
+  none
+}
+
+// Takes a step, and as many more as it needs to get past a defender. It's none at a boundary.
+pub fn Spot.step_from(self, start: Place, across: Int, along: Int) -> Place? {
+  claim if result is some(place) { @allows(place) }
+
+  for count in 1..=60 {
+    x = try Coordinate.of(start.x + across * count)
+    z = try Coordinate.of(start.z + along * count)
+    if @allows(Place { x, z }) { return Place { x, z } }
+  }
+
+  none
+}
