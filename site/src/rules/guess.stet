@@ -64,7 +64,8 @@ fn motion_through(first: Glimpse, middle: Glimpse, last: Glimpse) -> Motion {
 
 // Plays the rest of the flight in her head, and gives where it meets the line and how long it
 // takes.
-fn imagine(take ball: Ball, swerve: Vector) -> (Vector, F64)? {
+fn imagine(start: Ball, swerve: Vector) -> (Vector, F64)? {
+  var ball = start
   for step in 0..most_imagined_steps {
     before = ball.position
     if ball.velocity.z >= 0.0 { return none }
