@@ -7,7 +7,7 @@ import ./vector { Vector }
 const stride = 14
 
 // After watching for this many seconds, she has picked up half of the ball's curl.
-const half_read_seconds = 0.42
+const half_read_seconds = 0.46
 
 // No spin bends a ball harder than this, so she takes anything more for a bounce.
 const most_swerve = 9.0

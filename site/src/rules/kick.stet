@@ -1,0 +1,89 @@
+// Plays a whole kick out. Nothing is left to chance, so the same shot always gives the same kick.
+import ./ball { Ball }
+import ./body { Body }
+import ./film { Film, Frame }
+import ./goal { meet_net, woodwork }
+import ./keeper { Keeper }
+import ./keeper_body { body_of, parry }
+import ./lineup { Lineup }
+import ./referee { Obstacle, Outcome, Touch, is_over_line, judge, scores_at }
+import ./spots { Place, Spot }
+import ./strike { Strike }
+
+const woodwork_bounce = 0.6
+const most_ticks = 2400
+
+// Play runs on for this long once the ball has stopped coming, so that it can be seen to settle.
+const settling_ticks = 260
+
+// All that the player chooses.
+pub data Shot { spot: Spot, screen: Place, strike: Strike }
+
+pub type Kick {
+  pub readonly film: Film,
+  pub readonly first_touch: Touch?,
+  pub readonly outcome: Outcome,
+}
+  // It's a goal just when the ball that's in the film wholly crosses the line inside the frame.
+  claim (@outcome == :goal)
+    == any tick in 0..@film.frames.size { scores_at(@film.frames.map(frame => frame.ball), tick) }
+  // She dives only at the guess that the film has for that moment.
+  claim every frame in @film.frames { follows_guesses(frame.keeper, @film.frames, frame.tick) }
+
+spec fn follows_guesses(keeper: Keeper, frames: [Frame], now: Int) -> Bool {
+  dive = keeper.dive else return true
+  dive.tick < now <= frames.size and identical(frames[dive.tick].guess, some(dive.guess))
+}
+
+pub fn Shot.play(self) -> Kick { play(@spot, @screen, @strike) }
+
+// What the same strike would have done with the teammate off the pitch.
+pub fn Shot.play_unscreened(self) -> Kick { play(@spot, none, @strike) }
+
+fn play(spot: Spot, screen: Place?, strike: Strike) -> Kick {
+  var film = Film(Lineup(spot, screen))
+  var ball = strike.launch(spot.ball())
+  var keeper = Keeper(spot.keeper_x)
+  var first_touch: Touch? = none
+  var is_in_play = true, quiet_ticks = 0
+  while quiet_ticks < settling_ticks and film.frames.size < most_ticks {
+    invariant follows_guesses(keeper, film.frames, film.frames.size)
+    invariant every frame in film.frames { follows_guesses(frame.keeper, film.frames, frame.tick) }
+
+    tick = film.frames.size
+    keeper.react(film.record(ball.position, keeper), tick)
+
+    hit = advance(edit ball, body_of(keeper, tick + 1), film.lineup.at(tick + 1))
+    if is_in_play and first_touch is none and hit is some(obstacle) {
+      first_touch = Touch { tick: tick + 1, obstacle }
+    }
+
+    if is_over_line(ball.position) { is_in_play = false }
+    quiet_ticks = if is_in_play and ball.velocity.z < -0.5 { 0 } else { quiet_ticks + 1 }
+  }
+
+  outcome = judge(film.frames.map(frame => frame.ball), first_touch?.obstacle)
+  Kick { film, first_touch, outcome }
+}
+
+// Moves the ball on by a tick, and returns what it hit.
+fn advance(edit ball: Ball, keeper: Body, players: [Body]) -> Obstacle? {
+  before = ball.position
+  ball.fly()
+  hit = collide(edit ball, keeper, players)
+  meet_net(edit ball, before)
+  hit
+}
+
+fn collide(edit ball: Ball, keeper: Body, players: [Body]) -> Obstacle? {
+  if parry(keeper, edit ball) { return :keeper }
+  for player in players {
+    if player.deflect(edit ball) { return player.role }
+  }
+
+  for part in woodwork {
+    if part.deflect(edit ball, woodwork_bounce) { return :woodwork }
+  }
+
+  none
+}
