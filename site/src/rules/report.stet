@@ -1,0 +1,94 @@
+// The story of a kick, read from its film.
+import ./ball { seconds }
+import ./film { Frame }
+import ./keeper { Dive, keeper_z }
+import ./kick { Kick, Shot }
+import ./referee { Outcome }
+import ./vector { Vector }
+
+const fooling_meters = 0.75
+
+// Each spot has a star for each of these.
+pub table Feat | title: Str    | task: Str {
+  score        | "Score"       | "Beat her, any way you like."
+  screen       | "Unsight her" | "Score one that she'd save without your screen."
+  fool         | "Fool her"    | "Score with her guess 75 cm out as she dives."
+}
+
+pub data Report {
+  shot: Shot,
+  kick: Kick,
+  unscreened_outcome: Outcome,
+  last_tick: Size,   // When the ball reached the line, or was stopped on its way.
+  arrival: Vector?,  // Where it met the line, or was just about to when it was stopped.
+  dive: Dive?,
+}
+
+pub fn Report.new(shot: Shot) -> Report {
+  kick = shot.play()
+  last_tick = last_tick_of(kick)
+  frames = kick.film.frames
+  Report {
+    shot,
+    unscreened_outcome: shot.play_unscreened().outcome,
+    last_tick,
+    arrival: arrival_of(frames[..=last_tick], kick.outcome),
+    dive: frames[last_tick].keeper.dive,
+    kick,
+  }
+}
+
+fn last_tick_of(kick: Kick) -> Size {
+  if kick.outcome != :goal and kick.first_touch is some(touch) { return touch.tick }
+  kick.film.frames.find_where(frame => frame.ball.z <= 0.0) else (kick.film.frames.size - 1)
+}
+
+// A touch moves the ball in the last frame, so this carries on from the two frames before that.
+fn arrival_of(flight: [Frame], outcome: Outcome) -> Vector? {
+  [.., first, second, last] = flight else return none
+  if last.ball.z <= 0.0 { return Vector { ..last.ball, z: 0.0 } }
+  if outcome == :block or last.ball.z > 1.0 or second.ball.z >= first.ball.z { return none }
+  first.ball.toward(second.ball, first.ball.z / (first.ball.z - second.ball.z))
+}
+
+pub fn Report.flight(self) -> [Frame] { @kick.film.frames[..=@last_tick] }
+
+// A ball that's already past her is out of sight too, but nobody is hiding it.
+pub fn is_hidden(frame: Frame) -> Bool { not frame.is_seen and frame.ball.z > keeper_z }
+
+pub fn Report.flight_seconds(self) -> F64 { seconds(@last_tick) }
+
+pub fn Report.hidden_seconds(self) -> F64 {
+  seconds(@kick.film.frames[..@last_tick].count(is_hidden))
+}
+
+// The runs of ticks in which the ball was hidden, each from its first tick to the one after its
+// last.
+pub fn Report.blind_spells(self) -> List<(Int, Int)> {
+  var spells = List<(Int, Int)>()
+  for frame in @kick.film.frames[..@last_tick] {
+    if not is_hidden(frame) { continue }
+    if spells.last()?.1 == frame.tick {
+      spells[spells.size - 1].1 += 1
+    } else {
+      spells.push((frame.tick, frame.tick + 1))
+    }
+  }
+
+  spells
+}
+
+// How far the guess that she dived on was from the truth.
+pub fn Report.guess_error(self) -> F64? { ((try @dive).guess.point - (try @arrival)).length() }
+
+pub fn Report.achieves(self, feat: Feat) -> Bool {
+  claim if result { @kick.outcome == :goal }
+
+  @kick.outcome == :goal and match feat {
+    :score => true
+    :screen => @unscreened_outcome == :save
+    :fool => @guess_error() is some(error) and error >= fooling_meters
+  }
+}
+
+pub fn Report.feats(self) -> List<Feat> { Feat.all.filter(feat => @achieves(feat)) }

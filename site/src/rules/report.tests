@@ -1,0 +1,50 @@
+import ./coach { coach_shot, opening_shot }
+import ./spots { Spot }
+import ./strike { Aim, Strike }
+
+fn straight(x: Int, y: Int) -> Report {
+  Report(Shot { ..opening_shot(:arc), strike: Strike { aim: Aim { x, y }, power: 100 } })
+}
+
+test "every star can be won, by the coach's shot" {
+  spot = each(Spot.all)
+  shot = coach_shot(spot)
+  expect spot.allows(shot.screen)
+  expect Report(shot).feats() == [:score, :screen, :fool]
+}
+
+test "the shot that a spot opens with is saved" {
+  expect Report(opening_shot(each(Spot.all))).kick.outcome == :save
+}
+
+test "a straight shot in plain view is never hidden, and she guesses it well" {
+  report = straight(200, 150)
+
+  // It's 21.6 m, starting at 27.8 m/s and slowing by nearly a quarter.
+  expect report.flight_seconds().is_near(0.89, 0.03)
+  expect report.hidden_seconds() == 0.0 and report.blind_spells().is_empty()
+  expect report.arrival is some(point) and (point - Vector { x: 2.0, y: 1.5 }).length() < 0.1
+  expect report.guess_error() is some(error) and error < 0.1
+  expect report.feats().is_empty()
+}
+
+test "a blocked shot ends at the wall, and never arrives" {
+  report = straight(-260, 100)
+  expect report.flight_seconds().is_near(0.34, 0.02)
+  expect report.arrival is none and report.guess_error() is none
+}
+
+test "the blind spells cover the hidden ticks and no others" (spot: Spot, strike: Strike) {
+  report = Report(Shot { ..coach_shot(spot), strike })
+  spells = report.blind_spells()
+  for frame in report.kick.film.frames[..report.last_tick] {
+    expect is_hidden(frame) == spells.any(((start, end)) => start <= frame.tick < end)
+  }
+
+  expect seconds(spells.sum(((start, end)) => end - start)) == report.hidden_seconds()
+}
+
+test "a goal that needed no screen and no curl earns just the first star" {
+  shot = Shot { ..opening_shot(:arc), strike: Strike { aim: Aim { x: -335, y: 222 }, power: 88 } }
+  expect Report(shot).feats() == [:score]
+}
