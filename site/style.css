@@ -2,4 +2,111 @@
 
 @palette { color: #4fd8ff; gray: cool }
 
-#pitch { width: 900px; height: 600px }
+/* The last three match the colors in src/draw/brush.stet. */
+:root {
+  --radius: 10px;
+  --night: #070d18;
+  --panel: #0f1828;
+  --edge: #212e45;
+  --player: #4fd8ff;
+  --keeper: #ffc53d;
+  --hidden: #b197fc;
+}
+
+body { background: var(--night) }
+
+main {
+  display: grid;
+  grid-template-columns: minmax(0, 1fr);
+  gap: 10px;
+  max-width: 1480px;
+  margin: 0 auto;
+  padding: 12px 20px 40px;
+  background: none;
+}
+
+/* The top of the page */
+
+main > header { display: flex; align-items: center; gap: 6px }
+hgroup { display: flex; flex: 1; flex-wrap: wrap; align-items: baseline; gap: 0 16px }
+hgroup p { margin: 0; color: var(--muted-foreground) }
+h1 { font-size: 1.6rem; font-style: italic; font-weight: 800; letter-spacing: -0.02em }
+h1 em { color: var(--keeper) }
+
+[role=tablist] { display: flex; gap: 6px; overflow-x: auto; border: 0; box-shadow: none }
+
+[role=tab] {
+  flex: 1 0 auto;
+  justify-content: space-between;
+  gap: 10px;
+  margin: 0;
+  padding: 7px 12px;
+  border: 1px solid var(--edge);
+  border-radius: var(--radius);
+  background: var(--panel);
+  box-shadow: none;
+  outline-offset: -2px;
+}
+
+[role=tab][aria-selected=true] { border-color: var(--player); background: #102a3d }
+
+/* The stage, and the panel beside it */
+
+.match {
+  display: grid;
+  grid-template-columns: minmax(0, 1fr) 330px;
+  gap: 10px;
+  height: clamp(590px, 100dvh - 124px, 860px);
+  margin: 0;
+  padding: 0;
+}
+
+.stage, aside {
+  display: flex;
+  flex-direction: column;
+  min-height: 0;
+  border: 1px solid var(--edge);
+  border-radius: var(--radius);
+  background: var(--panel);
+}
+
+.stage { position: relative; overflow: hidden }
+aside { gap: 10px; padding: 12px 14px }
+
+/* A canvas takes the room that it's given, whatever the size of its own picture. */
+canvas { display: block; width: 100%; min-height: 0; contain: size }
+#pitch { flex: 1; outline-offset: -2px }
+.pad { cursor: crosshair; touch-action: none; user-select: none }
+
+/* Setting up */
+
+.step { display: grid; grid-template-columns: auto 1fr; align-items: center; gap: 4px 10px }
+.step + .step { padding-top: 10px; border-top: 1px solid var(--edge) }
+.step > :is(p, input, canvas) { grid-column: 1 / -1; margin: 0 }
+.step h2 { display: flex; align-items: center; gap: 8px; font-size: 1rem }
+.step label { font: inherit }
+.step p { color: var(--muted-foreground); font-size: 0.8rem; line-height: 1.35 }
+.step output { color: var(--player); font-size: 0.85rem; font-variant-numeric: tabular-nums; text-align: end }
+.step input { width: 100%; accent-color: var(--player) }
+
+.step h2 b {
+  display: grid;
+  place-items: center;
+  width: 20px;
+  height: 20px;
+  border-radius: 50%;
+  background: var(--edge);
+  font-size: 0.75rem;
+}
+
+.with-ball { grid-template-columns: 1fr 116px; align-items: start }
+.with-ball > :is(p, output) { grid-column: 1; text-align: start }
+#boot { grid-area: 1 / 2 / span 3; width: 116px; height: 116px }
+
+@media (max-width: 860px) {
+  main { padding: 10px 10px 32px }
+  h1 { font-size: 1.25rem }
+  hgroup p { font-size: 0.8rem }
+  .match { grid-template-columns: minmax(0, 1fr); height: auto }
+  .stage { height: min(100vw, 80dvh); min-height: 300px }
+}

@@ -1,15 +1,33 @@
-import browser
-import ./draw/brush { Brush }
-import ./draw/pitch_view { draw_setup }
-import ./rules/coach { opening_shot }
-
-fn paint(canvas: HTMLCanvasElement) {
-  if Brush.on(canvas) is some(brush) { draw_setup(brush, opening_shot(:arc)) }
-}
+import widgets/tabs
+import ./rules/spots { Spot }
+import ./setup
+import ./views/controls { Controls }
+import ./views/pitch { AimingPitch }
 
 view Page() {
-  <main>
-    <h1>"What the Keeper Saw"</h1>
-    <canvas id="pitch" role="img" aria-label="The free kick" on.mount={paint(element)}></canvas>
+  <main class="dark">
+    <header>
+      <hgroup>
+        <h1>"What the " <em>"Keeper"</em> " Saw"</h1>
+        <p>"She can only save what she sees. Hide the ball, then bend it."</p>
+      </hgroup>
+    </header>
+    <SpotTabs/>
+    <tabs.Panel id="spots" class="match">
+      <div class="stage"><AimingPitch/></div>
+      <aside><Controls/></aside>
+    </tabs.Panel>
   </main>
+}
+
+view SpotTabs() {
+  <tabs.Tabs
+    id="spots"
+    aria-label="Free kicks"
+    items={Spot.all}
+    selected={setup.shot.spot}
+    on.select={setup.go_to(value)}
+  >
+    view label(spot) { <span>{spot.title}</span> }
+  </tabs.Tabs>
 }

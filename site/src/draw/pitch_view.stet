@@ -1,21 +1,57 @@
 // The free kick as the kicker sees it.
+import browser
 import ../rules/keeper { Keeper }
 import ../rules/keeper_body { body_of }
 import ../rules/kick { Shot }
 import ../rules/lineup { Lineup }
-import ./brush { Brush }
-import ./camera { Camera }
+import ../rules/vector { Vector }
+import ./brush { Brush, player_color }
+import ./camera { Camera, Pixel }
 import ./figures { draw_figures }
+import ./kicker { kicker_at, run_up_seconds }
 import ./net { draw_net, draw_woodwork }
 import ./stadium { draw_stadium }
+
+const edge_shade = "rgb(3 8 18 / 0.55)"
 
 pub fn draw_setup(brush: Brush, shot: Shot) {
   camera = Camera.behind_ball(shot.spot, brush.size)
   ball = shot.spot.ball()
-  draw_stadium(brush, camera)
+  draw_ground(brush, camera, ball, 0.0)
+  bodies = [body_of(Keeper(shot.spot.keeper_x), 0), kicker_at(shot.spot, -run_up_seconds)]
+    + Lineup(shot.spot, shot.screen).at(0)
+  draw_figures(brush, camera, bodies, ball, 0.0)
+  brush.vignette(edge_shade)
+  draw_guide(brush, camera, shot.strike.preview(ball))
+  if camera.project(shot.strike.aim.point()) is some(at) { draw_crosshair(brush, at) }
+}
+
+fn draw_ground(brush: Brush, camera: Camera, ball: Vector, cheering: F64) {
+  draw_stadium(brush, camera, cheering: cheering)
   draw_net(brush, camera, ball)
   draw_woodwork(brush, camera)
-  bodies = [body_of(Keeper(shot.spot.keeper_x), 0)] + Lineup(shot.spot, shot.screen).at(0)
-  draw_figures(brush, camera, bodies, ball, 0.0)
-  brush.vignette("rgb(3 8 18 / 0.55)")
+}
+
+// A row of dots that fades out, each with a shadow that shows how far along the ground it is.
+fn draw_guide(brush: Brush, camera: Camera, path: [Vector]) {
+  for tick in 5..path.size by 5 {
+    at = camera.project(path[tick]) else continue
+    below = camera.project(path[tick].at_height(0.0)) else continue
+    brush.pen.global_alpha = min(2.5 * (1.0 - F64(tick) / F64(path.size)), 1.0)
+    brush.oval(below, at.scale * 0.04, at.scale * 0.015, "rgb(3 24 14 / 0.4)")
+    brush.disc(at, at.scale * 0.025 + 1.0, "#e0f7ff")
+  }
+
+  brush.pen.global_alpha = 1.0
+}
+
+fn draw_crosshair(brush: Brush, at: Pixel) {
+  for (color, width) in [("rgb(7 13 24 / 0.7)", 5.0), (player_color, 2.0)] {
+    brush.ring(at, 11.0, color, width)
+    for (x, y) in [(1.0, 0.0), (-1.0, 0.0), (0.0, 1.0), (0.0, -1.0)] {
+      brush.line([at.moved(x * 7.0, y * 7.0), at.moved(x * 17.0, y * 17.0)], color, width)
+    }
+  }
+
+  brush.disc(at, 2.5, player_color)
 }

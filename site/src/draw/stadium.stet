@@ -15,8 +15,8 @@ const row_rise = 0.5
 const row_depth = 0.8
 const seat_width = 0.66
 
-const coat_colors = ["#1d2a44", "#5a2630", "#27506b", "#303a52", "#7a2f36", "#5b667c", "#16203a"]
-const face_colors = ["#7d6357", "#5a4138", "#8d7466", "#463430"]
+const coat_colors = ["#17223a", "#38202d", "#1a334a", "#212a40", "#47232e", "#2f394f", "#131c32"]
+const face_colors = ["#4b403f", "#382e30", "#564a49", "#2e282d"]
 const slogans = ["KEEP YOUR EYE ON IT", "MAGNUS & SONS", "NOW YOU SEE IT"]
 
 // The corners of the advertising boards, going round so that each side reads from left to right.
@@ -170,7 +170,7 @@ fn draw_slogan(brush: Brush, camera: Camera, slogan: Str, left: Vector, right: V
   pen.font = "italic 800 20px system-ui, sans-serif"
   pen.text_align = :center
   pen.text_baseline = :middle
-  pen.fill_style = "#3d6394"
+  pen.fill_style = "#2f5080"
   pen.fill_text(slogan, 0, 1)
   pen.restore()
 }

@@ -1,0 +1,39 @@
+import test_tabs { BrowserTab, css, open_blank_tab, wait }
+import ./draw/camera { Camera, Pixel, Size2 }
+import ./rules/spots { Spot }
+import ./rules/vector { Vector }
+
+// Few frames keep the tests quick, and the page moves by the time that has passed.
+pub fn open_game(address: Str = "/") -> BrowserTab {
+  tab = open_blank_tab()
+  tab.set_frame_rate(10)
+  tab.visit(address)
+  wait(200ms)
+  tab
+}
+
+pub fn text_of(tab: BrowserTab, selector: Str) -> Text { tab.texts(css(selector)).join(" | ") }
+
+pub fn size_of(tab: BrowserTab, selector: Str) -> Size2 {
+  box = tab.bounding_box(css(selector))
+  Size2 { width: box.width, height: box.height }
+}
+
+// Where a point shows in the kicker's picture.
+pub fn on_pitch(tab: BrowserTab, spot: Spot, point: Vector) -> Pixel {
+  Camera.behind_ball(spot, size_of(tab, "#pitch")).project(point) else panic("it's out of view")
+}
+
+pub fn press_at(tab: BrowserTab, selector: Str, at: Pixel) {
+  tab.point_at(css(selector), at.x, at.y)
+  tab.pointer_down()
+  tab.pointer_up()
+}
+
+// Whether a canvas has nearly this color, which is written as "#rrggbb", at a pixel.
+pub fn shows(tab: BrowserTab, selector: Str, at: Pixel, color: Str) -> Bool {
+  found = tab.color_at(css(selector), at.x, at.y)
+  channels =
+    [1, 3, 5].map(start => color[start..start + 2].parse_digits(16) else panic("not a color"))
+  (found.r - channels[0]).abs() + (found.g - channels[1]).abs() + (found.b - channels[2]).abs() < 45
+}

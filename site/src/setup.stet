@@ -1,0 +1,32 @@
+// The shot that the player is setting up.
+import ./rules/coach { opening_shot }
+import ./rules/kick { Shot }
+import ./rules/spots { Spot }
+import ./rules/strike { Aim, Contact, Power, least_power, most_power }
+
+pub var shot = opening_shot(:arc)
+
+// How each of the other spots was left, so that coming back to one carries on from there.
+var left_shots = Map<Spot, Shot>()
+
+pub fn go_to(spot: Spot) {
+  @left_shots[@shot.spot] = @shot
+  @shot = @left_shots.get(spot) else opening_shot(spot)
+}
+
+pub fn aim_at(x: Int, y: Int) { @shot.strike.aim = Aim.nearest(x, y) }
+
+pub fn nudge_aim(right: Int, up: Int) {
+  aim_at(@shot.strike.aim.x + right * 10, @shot.strike.aim.y + up * 10)
+}
+
+pub fn strike_at(right: F64, above: F64) { @shot.strike.contact = Contact.nearest(right, above) }
+
+pub fn nudge_contact(right: Int, up: Int) {
+  contact = @shot.strike.contact
+  strike_at(F64(contact.right + right * 5), F64(contact.above + up * 5))
+}
+
+pub fn set_power(power: Int) {
+  @shot.strike.power = Power(power.clamp(least_power, most_power))
+}

@@ -1,0 +1,34 @@
+// The panel beside the pitch, while a shot is being set up.
+import ../rules/strike { least_power, most_power }
+import ../setup
+import ../wording { describe_aim, describe_spin }
+import ./boot { BootPad }
+
+pub view Controls() {
+  live strike = setup.shot.strike
+  live power: Int = @strike.power
+
+  <section class="step">
+    <h2><b>"1"</b>"Aim"</h2>
+    <output id="aim">{describe_aim(@strike.aim)}</output>
+    <p>"Drag on the pitch. Spin bends the ball off this line."</p>
+  </section>
+  <section class="step">
+    <h2><b>"2"</b><label for="power">"Power"</label></h2>
+    <output id="speed" for="power">"{@power} km/h"</output>
+    <input
+      id="power"
+      type="range"
+      min={least_power}
+      max={most_power}
+      value={@power}
+      on.input={setup.set_power(value)}
+    />
+  </section>
+  <section class="step with-ball">
+    <h2><b>"3"</b>"Strike"</h2>
+    <BootPad/>
+    <output id="spin">{describe_spin(@strike.contact)}</output>
+    <p>"Hit one side to curl it the other way, or the top to dip it."</p>
+  </section>
+}

@@ -1,0 +1,20 @@
+// The player's choices, in words.
+import ./rules/strike { Aim, Contact }
+
+pub fn meters(centimeters: Int) -> Text { "{(F64(centimeters) / 100.0).to_fixed(1)} m" }
+
+fn sideways(centimeters: Int) -> Text {
+  if centimeters.abs() < 5 { return "center" }
+  "{meters(centimeters.abs())} {if centimeters < 0 { "left" } else { "right" }}"
+}
+
+pub fn describe_aim(aim: Aim) -> Text { "{sideways(aim.x)}, {meters(aim.y)} up" }
+
+pub fn describe_spin(contact: Contact) -> Text {
+  var effects = List<Text>()
+  if contact.right > 0 { effects.push("curls left {contact.right}%") }
+  if contact.right < 0 { effects.push("curls right {-contact.right}%") }
+  if contact.above > 0 { effects.push("dips {contact.above}%") }
+  if contact.above < 0 { effects.push("lifts {-contact.above}%") }
+  if effects.is_empty() { "no spin" } else { effects.join(", ") }
+}
