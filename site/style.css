@@ -77,8 +77,39 @@ aside { gap: 10px; padding: 12px 14px }
 canvas { display: block; width: 100%; min-height: 0; contain: size }
 #pitch { flex: 1; outline-offset: -2px }
 .pad { cursor: crosshair; touch-action: none; user-select: none }
+#pitch.on-teammate { cursor: ew-resize }
 
 /* Setting up */
+
+.peek {
+  position: absolute;
+  right: 10px;
+  bottom: 10px;
+  width: 29%;
+  margin: 0;
+  overflow: hidden;
+  border: 2px solid var(--keeper);
+  border-radius: 8px;
+  box-shadow: 0 6px 20px rgb(0 0 0 / 0.45);
+  pointer-events: none;
+}
+
+#peek { aspect-ratio: 5 / 3; height: auto }
+
+figcaption {
+  position: absolute;
+  top: 0;
+  left: 0;
+  margin: 0;
+  padding: 1px 8px 2px;
+  border-bottom-right-radius: 6px;
+  background: var(--keeper);
+  color: var(--night);
+  font-size: 0.7rem;
+  font-weight: 700;
+  letter-spacing: 0.04em;
+  text-transform: uppercase;
+}
 
 .step { display: grid; grid-template-columns: auto 1fr; align-items: center; gap: 4px 10px }
 .step + .step { padding-top: 10px; border-top: 1px solid var(--edge) }
@@ -99,6 +130,8 @@ canvas { display: block; width: 100%; min-height: 0; contain: size }
   font-size: 0.75rem;
 }
 
+.with-plan { flex: 1; grid-template-rows: auto minmax(0, 1fr) }
+#plan { height: 100%; border-radius: 6px }
 .with-ball { grid-template-columns: 1fr 116px; align-items: start }
 .with-ball > :is(p, output) { grid-column: 1; text-align: start }
 #boot { grid-area: 1 / 2 / span 3; width: 116px; height: 116px }
@@ -109,4 +142,5 @@ canvas { display: block; width: 100%; min-height: 0; contain: size }
   hgroup p { font-size: 0.8rem }
   .match { grid-template-columns: minmax(0, 1fr); height: auto }
   .stage { height: min(100vw, 80dvh); min-height: 300px }
+  .with-plan { flex: none; height: 290px }
 }

@@ -1,5 +1,6 @@
 import test_tabs { BrowserTab, css, open_blank_tab, wait }
 import ./draw/camera { Camera, Pixel, Size2 }
+import ./draw/plan_view { Plan }
 import ./rules/spots { Spot }
 import ./rules/vector { Vector }
 
@@ -36,4 +37,8 @@ pub fn shows(tab: BrowserTab, selector: Str, at: Pixel, color: Str) -> Bool {
   channels =
     [1, 3, 5].map(start => color[start..start + 2].parse_digits(16) else panic("not a color"))
   (found.r - channels[0]).abs() + (found.g - channels[1]).abs() + (found.b - channels[2]).abs() < 45
+}
+
+pub fn on_plan(tab: BrowserTab, spot: Spot, point: Vector) -> Pixel {
+  Plan(spot, size_of(tab, "#plan")).pixel(point)
 }

@@ -1,7 +1,7 @@
 import test_tabs { css }
 import ./draw/brush { player_color }
 import ./draw/camera { Pixel }
-import ./helpers { on_pitch, open_game, press_at, shows, text_of }
+import ./helpers { on_pitch, on_plan, open_game, press_at, shows, size_of, text_of }
 import ./rules/vector { Vector }
 
 with test_tabs
@@ -56,4 +56,51 @@ test "each spot keeps its own setup" {
   expect text_of(tab, "#speed") == "95 km/h" and text_of(tab, "#aim") == "2.5 m left, 1.7 m up"
   tab.click(css("[role=tab]:nth-child(1)"))
   expect text_of(tab, "#speed") == "112 km/h"
+}
+
+// The line from the keeper at (0.5, 0.25) to the ball at (-3, 21) passes through this.
+const in_her_way = Vector { x: -0.81, z: 8.0 }
+
+test "a teammate who's placed in her sight line hides the strike" {
+  tab = open_game()
+  expect text_of(tab, "#cover") == "she sees the strike"
+  press_at(tab, "#plan", on_plan(tab, :arc, in_her_way))
+  expect text_of(tab, "#cover").starts_with("hidden for the first 0.")
+  expect shows(
+    tab,
+    "#pitch",
+    on_pitch(tab, :arc, in_her_way.at_height(1.3) - Vector { x: 0.1 }),
+    player_color,
+  )
+
+  // In her own view, he's now in the middle.
+  size = size_of(tab, "#peek")
+  expect shows(
+    tab,
+    "#peek",
+    Pixel { x: size.width / 2.0 + 5.0, y: size.height * 0.47 },
+    player_color,
+  )
+}
+
+test "he can be dragged on the pitch too, which leaves the aim alone" {
+  tab = open_game()
+  from = on_pitch(tab, :arc, Vector { x: 2.5, y: 0.5, z: 8.5 })
+  to = on_pitch(tab, :arc, Vector { x: -0.89, y: 0.5, z: 8.5 })
+  tab.point_at(css("#pitch"), from.x, from.y)
+  tab.pointer_down()
+  tab.point_at(css("#pitch"), to.x, to.y)
+  tab.pointer_up()
+  expect text_of(tab, "#cover").starts_with("hidden")
+  expect text_of(tab, "#aim") == "2.5 m right, 1.7 m up"
+}
+
+test "put beyond the offside line, he stays on it, and the arrow keys move him along" {
+  tab = open_game()
+  press_at(tab, "#plan", on_plan(tab, :arc, Vector { x: -6.0, z: 2.0 }))
+  expect shows(tab, "#plan", on_plan(tab, :arc, Vector { x: -6.0, z: 7.3 }), player_color)
+  for _ in 0..8 { tab.press_in(css("#plan"), "shift+left") }
+  tab.press("shift+down")
+  expect shows(tab, "#plan", on_plan(tab, :arc, Vector { x: -8.0, z: 8.0 }), player_color)
+  expect text_of(tab, "#aim") == "2.5 m right, 1.7 m up"
 }

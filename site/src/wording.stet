@@ -1,4 +1,6 @@
 // The player's choices, in words.
+import ./rules/ball { seconds }
+import ./rules/preview { Sighting }
 import ./rules/strike { Aim, Contact }
 
 pub fn meters(centimeters: Int) -> Text { "{(F64(centimeters) / 100.0).to_fixed(1)} m" }
@@ -17,4 +19,14 @@ pub fn describe_spin(contact: Contact) -> Text {
   if contact.above > 0 { effects.push("dips {contact.above}%") }
   if contact.above < 0 { effects.push("lifts {-contact.above}%") }
   if effects.is_empty() { "no spin" } else { effects.join(", ") }
+}
+
+pub fn duration(time: F64) -> Text { "{time.to_fixed(2)} s" }
+
+pub fn describe_cover(preview: [Sighting]) -> Text {
+  match preview.find_where(sighting => sighting.is_seen) {
+    some(0) => "she sees the strike"
+    some(tick) => "hidden for the first {duration(seconds(tick))}"
+    none => "hidden for over {duration(seconds(preview.size))}"
+  }
 }

@@ -9,6 +9,10 @@ pub const keeper_color = "#ffc53d"  // The keeper, what she sees and what she gu
 pub const hidden_color = "#b197fc"
 pub const night_color = "#070d18"
 
+pub fn sight_color(is_seen: Bool) -> Str {
+  if is_seen { keeper_color } else { hidden_color }
+}
+
 pub data Brush { pen: CanvasRenderingContext2D, size: Size2 }
 
 // Clears a canvas, and gives it a pixel for each of the screen's. It's none if the canvas isn't

@@ -37,6 +37,21 @@ pub fn Camera.behind_ball(spot: Spot, size: Size2) -> Camera {
   }
 }
 
+// From the keeper's eye, turned toward `gaze`. It zooms out as that comes closer.
+pub fn Camera.through_eye(eye: Vector, gaze: Vector, size: Size2) -> Camera {
+  // She doesn't turn right round to follow a ball that's going past her.
+  offset = Vector { ..(gaze - eye), z: max(gaze.z - eye.z, 3.0) }
+  distance = offset.at_height(0.0).length()
+  focal = min(size.height * 2.3, size.width * 1.7) * min(0.3 + distance / 18.0, 1.0)
+  Camera {
+    position: eye,
+    forward: offset.at_height(0.0).direction(),
+    focal,
+    center_x: size.width / 2.0,
+    horizon: max(size.height * 0.42, size.height * 0.25 + focal * offset.y / distance),
+  }
+}
+
 pub fn Camera.depth_of(self, point: Vector) -> F64 { (point - @position).dot(@forward) }
 
 // It's none for a point that's behind the camera.

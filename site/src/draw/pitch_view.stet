@@ -4,8 +4,9 @@ import ../rules/keeper { Keeper }
 import ../rules/keeper_body { body_of }
 import ../rules/kick { Shot }
 import ../rules/lineup { Lineup }
+import ../rules/preview { Sighting }
 import ../rules/vector { Vector }
-import ./brush { Brush, player_color }
+import ./brush { Brush, player_color, sight_color }
 import ./camera { Camera, Pixel }
 import ./figures { draw_figures }
 import ./kicker { kicker_at, run_up_seconds }
@@ -14,15 +15,16 @@ import ./stadium { draw_stadium }
 
 const edge_shade = "rgb(3 8 18 / 0.55)"
 
-pub fn draw_setup(brush: Brush, shot: Shot) {
+pub fn draw_setup(brush: Brush, shot: Shot, preview: [Sighting]) {
   camera = Camera.behind_ball(shot.spot, brush.size)
   ball = shot.spot.ball()
   draw_ground(brush, camera, ball, 0.0)
-  bodies = [body_of(Keeper(shot.spot.keeper_x), 0), kicker_at(shot.spot, -run_up_seconds)]
-    + Lineup(shot.spot, shot.screen).at(0)
+  if camera.project(shot.screen.point()) is some(at) { draw_handle(brush, at) }
+  bodies = Lineup(shot.spot, shot.screen).at(0)
+    + [kicker_at(shot.spot, -run_up_seconds), body_of(Keeper(shot.spot.keeper_x), 0)]
   draw_figures(brush, camera, bodies, ball, 0.0)
   brush.vignette(edge_shade)
-  draw_guide(brush, camera, shot.strike.preview(ball))
+  draw_guide(brush, camera, preview)
   if camera.project(shot.strike.aim.point()) is some(at) { draw_crosshair(brush, at) }
 }
 
@@ -33,16 +35,28 @@ fn draw_ground(brush: Brush, camera: Camera, ball: Vector, cheering: F64) {
 }
 
 // A row of dots that fades out, each with a shadow that shows how far along the ground it is.
-fn draw_guide(brush: Brush, camera: Camera, path: [Vector]) {
+fn draw_guide(brush: Brush, camera: Camera, path: [Sighting]) {
   for tick in 5..path.size by 5 {
-    at = camera.project(path[tick]) else continue
-    below = camera.project(path[tick].at_height(0.0)) else continue
+    at = camera.project(path[tick].ball) else continue
+    below = camera.project(path[tick].ball.at_height(0.0)) else continue
     brush.pen.global_alpha = min(2.5 * (1.0 - F64(tick) / F64(path.size)), 1.0)
     brush.oval(below, at.scale * 0.04, at.scale * 0.015, "rgb(3 24 14 / 0.4)")
-    brush.disc(at, at.scale * 0.025 + 1.0, "#e0f7ff")
+    brush.disc(at, at.scale * 0.025 + 2.5, "rgb(7 13 24 / 0.5)")
+    brush.disc(at, at.scale * 0.025 + 1.5, sight_color(path[tick].is_seen))
   }
 
   brush.pen.global_alpha = 1.0
+}
+
+// Arrows at the teammate's feet show that he can be dragged.
+fn draw_handle(brush: Brush, feet: Pixel) {
+  for side in [-1.0, 1.0] {
+    base = feet.moved(side * (feet.scale * 0.55 + 3.0), 0.0)
+    brush.fill(
+      [base.moved(0.0, -5.0), base.moved(side * 9.0, 0.0), base.moved(0.0, 5.0)],
+      player_color,
+    )
+  }
 }
 
 fn draw_crosshair(brush: Brush, at: Pixel) {

@@ -10,7 +10,6 @@ pub const most_power = 120
 const most_spin = 68.0  // In radians a second, for a strike on the very edge.
 const edge_speed_loss = 0.12
 const steepest_climb = 0.7
-const previewed_share = 0.6
 
 // Where the ball would reach the goal line if it had no spin, in centimeters from the middle of it.
 pub data Aim { x: Int, y: Int } where -widest_aim <= x <= widest_aim and 0 <= y <= highest_aim
@@ -50,17 +49,6 @@ pub fn Strike.launch(self, from: Vector) -> Ball {
   heading = heading_to(@aim.point(), from, speed)
   lever = heading.rightward() * right + up * above
   Ball { position: from, velocity: heading * speed, spin: lever.cross(heading) * most_spin }
-}
-
-// The first part of the flight, which is all that the player is shown before the kick.
-pub fn Strike.preview(self, from: Vector) -> List<Vector> {
-  var ball = @launch(from), path = List<Vector>()
-  while ball.position.z > from.z * (1.0 - previewed_share) and path.size < 400 {
-    path.push(ball.position)
-    ball.fly()
-  }
-
-  path
 }
 
 // Finds by halving how steeply a ball without spin has to climb to pass through the target.

@@ -36,7 +36,7 @@ pub view BootPad() {
     <path d="M0 -38 36 -12 22 31 -22 31 -36 -12Z" fill="#b9c3d4"/>
     for turn in 0..5 {
       <g transform="rotate({turn * 72})">
-        <path d="M0 -38V-70M34 -92 48 -66 66 -22" fill="none" stroke="#b9c3d4" stroke-width="3"/>
+        <path d="M0 -38V-70M34 -92 77 -61" fill="none" stroke="#b9c3d4" stroke-width="3"/>
         <path d="M0 -70 34 -92 30 -106Q0 -114 -30 -106L-34 -92Z" fill="#b9c3d4"/>
       </g>
     }

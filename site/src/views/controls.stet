@@ -1,20 +1,26 @@
 // The panel beside the pitch, while a shot is being set up.
 import ../rules/strike { least_power, most_power }
 import ../setup
-import ../wording { describe_aim, describe_spin }
+import ../wording { describe_aim, describe_cover, describe_spin }
 import ./boot { BootPad }
+import ./plan { ScreenPlan }
 
 pub view Controls() {
   live strike = setup.shot.strike
   live power: Int = @strike.power
 
+  <section class="step with-plan">
+    <h2><b>"1"</b>"Screen"</h2>
+    <output id="cover">{describe_cover(setup.preview)}</output>
+    <ScreenPlan/>
+  </section>
   <section class="step">
-    <h2><b>"1"</b>"Aim"</h2>
+    <h2><b>"2"</b>"Aim"</h2>
     <output id="aim">{describe_aim(@strike.aim)}</output>
     <p>"Drag on the pitch. Spin bends the ball off this line."</p>
   </section>
   <section class="step">
-    <h2><b>"2"</b><label for="power">"Power"</label></h2>
+    <h2><b>"3"</b><label for="power">"Power"</label></h2>
     <output id="speed" for="power">"{@power} km/h"</output>
     <input
       id="power"
@@ -26,7 +32,7 @@ pub view Controls() {
     />
   </section>
   <section class="step with-ball">
-    <h2><b>"3"</b>"Strike"</h2>
+    <h2><b>"4"</b>"Strike"</h2>
     <BootPad/>
     <output id="spin">{describe_spin(@strike.contact)}</output>
     <p>"Hit one side to curl it the other way, or the top to dip it."</p>

@@ -7,11 +7,12 @@ pub fn Drag.new() -> Drag { Drag {} }
 
 // Returns whether this press starts a drag. A mouse whose release was lost can start again.
 pub fn Drag.begin(edit self, event: PointerEvent) -> Bool {
-  if event.button != 0 or (@pointer is not none and not @follows(event)) { return false }
+  if event.button != 0 or not (@is_idle() or @follows(event)) { return false }
   @pointer = event.id
   true
 }
 
+pub fn Drag.is_idle(self) -> Bool { @pointer is none }
 pub fn Drag.follows(self, event: PointerEvent) -> Bool { @pointer == event.id }
 
 pub fn Drag.end(edit self, event: PointerEvent) {

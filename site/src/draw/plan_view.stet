@@ -1,0 +1,98 @@
+// The free kick from above, with the shadows that the players cast in the keeper's sight.
+import ../rules/goal { net_depth }
+import ../rules/keeper { keeper_z }
+import ../rules/kick { Shot }
+import ../rules/preview { Sighting }
+import ../rules/referee { goal_half_width }
+import ../rules/spots { Place, Spot, offside_line }
+import ../rules/vector { Vector }
+import ./brush { Brush, defender_color, keeper_color, night_color, player_color, sight_color }
+import ./camera { Pixel, Size2 }
+import ./stadium { markings }
+
+const half_shoulders = 0.28
+
+// The pixel in the middle of the goal line.
+pub data Plan { origin: Pixel }
+
+pub fn Plan.new(spot: Spot, size: Size2) -> Plan {
+  ball = spot.ball()
+  scale = min(size.height / (ball.z + 3.5), size.width / (ball.x.abs() + 14.0))
+  Plan { origin: Pixel { x: size.width / 2.0 - ball.x / 2.0 * scale, y: 2.2 * scale, scale } }
+}
+
+pub fn Plan.pixel(self, point: Vector) -> Pixel {
+  @origin.moved(point.x * @origin.scale, point.z * @origin.scale)
+}
+
+pub fn Plan.place_at(self, x: F64, y: F64) -> Place {
+  Place.under(Vector { x: x - @origin.x, z: y - @origin.y } / @origin.scale)
+}
+
+// `eye` is where the keeper is, and `path` is the ball's flight so far.
+pub fn draw_plan(brush: Brush, shot: Shot, eye: Vector, path: [Sighting]) {
+  plan = Plan(shot.spot, brush.size)
+  defenders = shot.spot.wall() + shot.spot.markers()
+  draw_field(brush, plan)
+  for place in defenders {
+    draw_blind_spot(brush, plan, eye, place, "rgb(20 12 50 / 0.42)")
+  }
+
+  draw_blind_spot(brush, plan, eye, shot.screen, "rgb(120 90 230 / 0.6)")
+
+  for place in defenders {
+    draw_counter(brush, plan.pixel(place.point()), 3.2, defender_color)
+  }
+
+  draw_counter(brush, plan.pixel(eye), 4.5, keeper_color)
+  draw_counter(brush, plan.pixel(shot.screen.point()), 5.0, player_color)
+  for tick in 1..path.size {
+    ends = [plan.pixel(path[tick - 1].ball), plan.pixel(path[tick].ball)]
+    brush.line(ends, sight_color(path[tick].is_seen), 2.5)
+  }
+
+  draw_counter(brush, plan.pixel(shot.spot.ball()), 3.0, "#ffffff")
+}
+
+// The plan on which the teammate is placed.
+pub fn draw_placing(brush: Brush, shot: Shot, preview: [Sighting]) {
+  draw_plan(brush, shot, Vector { x: shot.spot.keeper_x, z: keeper_z }, preview)
+  plan = Plan(shot.spot, brush.size)
+  line = plan.pixel(Place { x: 0, z: offside_line }.point())
+  brush.dashed_line(
+    [Pixel { ..line, x: 0.0 }, Pixel { ..line, x: brush.size.width }],
+    "#ff9d9f",
+    1.0,
+  )
+  brush.label("offside", Pixel { x: 0.0, y: line.y - 8.0 }, "#ff9d9f", height: 10.0)
+  at = plan.pixel(shot.screen.point())
+  brush.ring(at, 10.0, player_color, 1.5)
+  if shot.screen == shot.spot.waiting_place() {
+    brush.label("drag him into her sight line", at.moved(0.0, 22.0), player_color, height: 11.0)
+  }
+}
+
+fn draw_field(brush: Brush, plan: Plan) {
+  brush.wash("#1a5f36", "#17532f")
+  for marking in markings {
+    brush.line(marking.map(point => plan.pixel(point)), "rgb(255 255 255 / 0.35)", 1.0)
+  }
+
+  (post, back) = (Vector { x: goal_half_width }, Vector { z: -net_depth })
+  net = [-post, back - post, back + post, post].map(point => plan.pixel(point))
+  brush.fill(net, "rgb(255 255 255 / 0.2)")
+  brush.line(net, "#ffffff", 1.5)
+}
+
+fn draw_blind_spot(brush: Brush, plan: Plan, eye: Vector, player: Place, color: Str) {
+  from = eye.at_height(0.0)
+  edge = (player.point() - from).rightward() * half_shoulders
+  (left, right) = (player.point() - edge, player.point() + edge)
+  corners = [left, right, from.toward(right, 12.0), from.toward(left, 12.0)]
+  brush.fill(corners.map(point => plan.pixel(point)), color)
+}
+
+fn draw_counter(brush: Brush, at: Pixel, radius: F64, color: Str) {
+  brush.disc(at, radius + 1.0, night_color)
+  brush.disc(at, radius, color)
+}
