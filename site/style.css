@@ -72,6 +72,9 @@ h1 em { color: var(--keeper) }
 
 .stage { position: relative; overflow: hidden }
 aside { gap: 10px; padding: 12px 14px }
+aside > footer { display: flex; gap: 8px }
+aside > footer button { min-height: 44px }
+aside > footer .primary { flex: 1; background: var(--player); color: var(--night); font-size: 1.05rem; font-weight: 700 }
 
 /* A canvas takes the room that it's given, whatever the size of its own picture. */
 canvas { display: block; width: 100%; min-height: 0; contain: size }
@@ -111,10 +114,12 @@ figcaption {
   text-transform: uppercase;
 }
 
+.steps { display: flex; flex: 1; flex-direction: column; gap: 8px; min-height: 0 }
+.steps[inert] { opacity: 0.5 }
 .step { display: grid; grid-template-columns: auto 1fr; align-items: center; gap: 4px 10px }
-.step + .step { padding-top: 10px; border-top: 1px solid var(--edge) }
+.step + .step { padding-top: 8px; border-top: 1px solid var(--edge) }
 .step > :is(p, input, canvas) { grid-column: 1 / -1; margin: 0 }
-.step h2 { display: flex; align-items: center; gap: 8px; font-size: 1rem }
+.step h2 { display: flex; align-items: center; gap: 8px; margin: 0; font-size: 1rem }
 .step label { font: inherit }
 .step p { color: var(--muted-foreground); font-size: 0.8rem; line-height: 1.35 }
 .step output { color: var(--player); font-size: 0.85rem; font-variant-numeric: tabular-nums; text-align: end }
@@ -135,6 +140,39 @@ figcaption {
 .with-ball { grid-template-columns: 1fr 116px; align-items: start }
 .with-ball > :is(p, output) { grid-column: 1; text-align: start }
 #boot { grid-area: 1 / 2 / span 3; width: 116px; height: 116px }
+
+/* The kick */
+
+.goal { --tone: #5ce08f }
+.save { --tone: var(--keeper) }
+.block { --tone: #ff8589 }
+.miss { --tone: #b4c0d3 }
+
+.banner {
+  position: absolute;
+  inset: auto 0 12%;
+  display: grid;
+  justify-items: center;
+  margin: 0;
+  padding: 10px 0 14px;
+  background: linear-gradient(90deg, transparent, rgb(7 13 24 / 0.85) 30% 70%, transparent);
+  font-size: 1.1rem;
+}
+
+.banner strong {
+  color: var(--tone);
+  font-size: clamp(2.4rem, 7vw, 4.5rem);
+  font-style: italic;
+  font-weight: 900;
+  line-height: 1.1;
+  text-transform: uppercase;
+}
+
+@media (prefers-reduced-motion: no-preference) {
+  .banner { animation: arrive 0.25s ease-out }
+}
+
+@keyframes arrive { from { opacity: 0; transform: scale(1.3) } }
 
 @media (max-width: 860px) {
   main { padding: 10px 10px 32px }

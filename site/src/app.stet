@@ -1,8 +1,9 @@
 import widgets/tabs
+import ./playback
 import ./rules/spots { Spot }
 import ./setup
 import ./views/controls { Controls }
-import ./views/pitch { AimingPitch }
+import ./views/pitch { AimingPitch, LivePitch }
 
 view Page() {
   <main class="dark">
@@ -14,7 +15,9 @@ view Page() {
     </header>
     <SpotTabs/>
     <tabs.Panel id="spots" class="match">
-      <div class="stage"><AimingPitch/></div>
+      <div class="stage">
+        if playback.phase == :kicking { <LivePitch/> } else { <AimingPitch/> }
+      </div>
       <aside><Controls/></aside>
     </tabs.Panel>
   </main>
@@ -26,7 +29,10 @@ view SpotTabs() {
     aria-label="Free kicks"
     items={Spot.all}
     selected={setup.shot.spot}
-    on.select={setup.go_to(value)}
+    on.select={
+      playback.back_to_setup()
+      setup.go_to(value)
+    }
   >
     view label(spot) { <span>{spot.title}</span> }
   </tabs.Tabs>

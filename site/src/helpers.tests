@@ -42,3 +42,9 @@ pub fn shows(tab: BrowserTab, selector: Str, at: Pixel, color: Str) -> Bool {
 pub fn on_plan(tab: BrowserTab, spot: Spot, point: Vector) -> Pixel {
   Plan(spot, size_of(tab, "#plan")).pixel(point)
 }
+
+// On the first spot, this is a shot with no spin at a point on the goal.
+pub fn kick_at(tab: BrowserTab, x: F64, y: F64) {
+  press_at(tab, "#pitch", on_pitch(tab, :arc, Vector { x, y }))
+  tab.click("Kick")
+}

@@ -30,3 +30,7 @@ pub fn describe_cover(preview: [Sighting]) -> Text {
     none => "hidden for over {duration(seconds(preview.size))}"
   }
 }
+
+pub fn distance(length: F64) -> Text {
+  if length < 0.995 { "{(length * 100.0).to_fixed(0)} cm" } else { "{length.to_fixed(1)} m" }
+}

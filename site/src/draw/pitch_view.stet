@@ -1,10 +1,12 @@
 // The free kick as the kicker sees it.
 import browser
+import ../rules/film { Frame }
 import ../rules/keeper { Keeper }
 import ../rules/keeper_body { body_of }
 import ../rules/kick { Shot }
 import ../rules/lineup { Lineup }
 import ../rules/preview { Sighting }
+import ../rules/report { Report }
 import ../rules/vector { Vector }
 import ./brush { Brush, player_color, sight_color }
 import ./camera { Camera, Pixel }
@@ -26,6 +28,39 @@ pub fn draw_setup(brush: Brush, shot: Shot, preview: [Sighting]) {
   brush.vignette(edge_shade)
   draw_guide(brush, camera, preview)
   if camera.project(shot.strike.aim.point()) is some(at) { draw_crosshair(brush, at) }
+}
+
+// `time` is in seconds from the strike.
+pub fn draw_kick(brush: Brush, report: Report, time: F64) {
+  camera = Camera.behind_ball(report.shot.spot, brush.size)
+  frame = report.frame_at(time)
+  cheering = if report.kick.outcome == :goal {
+    max(time - report.flight_seconds(), 0.0)
+  } else {
+    0.0
+  }
+
+  draw_ground(brush, camera, frame.ball, cheering)
+  bodies = report.kick.film.lineup.at(frame.tick)
+    + [kicker_at(report.shot.spot, time), body_of(frame.keeper, frame.tick)]
+  draw_figures(brush, camera, bodies, frame.ball, F64(frame.tick) * 0.08)
+  draw_streak(brush, camera, report.kick.film.frames[..min(frame.tick, report.last_tick)])
+  brush.vignette(edge_shade)
+}
+
+fn draw_streak(brush: Brush, camera: Camera, frames: [Frame]) {
+  pixels = frames.filter_map(frame => camera.project(frame.ball))
+  brush.line(pixels, "rgb(255 255 255 / 0.45)", 2.0)
+}
+
+// The last kick from this spot stays faintly in the picture, as something to adjust from.
+pub fn draw_last_kick(brush: Brush, report: Report) {
+  camera = Camera.behind_ball(report.shot.spot, brush.size)
+  pixels = report.flight().filter_map(frame => camera.project(frame.ball))
+  brush.dashed_line(pixels, "rgb(255 255 255 / 0.45)", 1.5)
+  end = pixels.last() else return
+  brush.cross(end, 4.0, "#ffffff", 2.0)
+  brush.label("last kick", end.moved(0.0, -15.0), "#ffffff", height: 10.0)
 }
 
 fn draw_ground(brush: Brush, camera: Camera, ball: Vector, cheering: F64) {

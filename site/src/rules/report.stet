@@ -1,5 +1,5 @@
 // The story of a kick, read from its film.
-import ./ball { seconds }
+import ./ball { seconds, tick_seconds }
 import ./film { Frame }
 import ./keeper { Dive, keeper_z }
 import ./kick { Kick, Shot }
@@ -52,6 +52,13 @@ fn arrival_of(flight: [Frame], outcome: Outcome) -> Vector? {
 }
 
 pub fn Report.flight(self) -> [Frame] { @kick.film.frames[..=@last_tick] }
+
+// The frame that shows at a time, which is the first or the last if the film doesn't reach that
+// far.
+pub fn Report.frame_at(self, time: F64) -> Frame {
+  frames = @kick.film.frames
+  frames[(time / tick_seconds).round().to_int_clamped(0, frames.size - 1)]
+}
 
 // A ball that's already past her is out of sight too, but nobody is hiding it.
 pub fn is_hidden(frame: Frame) -> Bool { not frame.is_seen and frame.ball.z > keeper_z }

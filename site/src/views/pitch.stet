@@ -1,7 +1,9 @@
-// The big picture, in which the player aims.
+// The big picture, in which the player aims and then watches the kick.
+import ../commentary { headline }
 import ../draw/camera { Camera, Size2 }
 import ../draw/eye_view { draw_outlook }
-import ../draw/pitch_view { draw_setup }
+import ../draw/pitch_view { draw_kick, draw_last_kick, draw_setup }
+import ../playback
 import ../rules/spots { Place }
 import ../rules/vector { Vector }
 import ../setup
@@ -64,6 +66,9 @@ pub view AimingPitch() {
 
     if await canvases.brush_for("pitch") is some(brush) {
       draw_setup(brush, setup.shot, setup.preview)
+      if playback.report is some(last) and last.shot.spot == setup.shot.spot {
+        draw_last_kick(brush, last.value)
+      }
     }
 
     if await canvases.brush_for("peek") is some(brush) {
@@ -94,4 +99,24 @@ pub view AimingPitch() {
     <canvas id="peek" role="img" aria-label="What the keeper can see now"></canvas>
     <figcaption>"Her view"</figcaption>
   </figure>
+}
+
+pub view LivePitch() {
+  task paint {
+    restart on playback.time, canvases.resize_count
+
+    if await canvases.brush_for("pitch") is some(brush) and playback.report is some(report) {
+      draw_kick(brush, report.value, playback.time)
+    }
+  }
+
+  <canvas id="pitch" role="img" aria-label="The kick, from behind the ball"></canvas>
+  <div role="status">
+    if playback.is_settled and playback.report is some(report) {
+      <p class="banner {report.kick.outcome.name}">
+        <strong>{report.kick.outcome.label}</strong>
+        <span>{headline(report.value)}</span>
+      </p>
+    }
+  </div>
 }

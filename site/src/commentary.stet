@@ -1,0 +1,27 @@
+// A kick, in words.
+import ./rules/referee { goal_half_width, goal_height }
+import ./rules/report { Report }
+import ./wording { distance }
+
+// What happened to the ball, in a few words.
+pub fn headline(report: Report) -> Text {
+  obstacle = report.kick.first_touch?.obstacle
+  match (report.kick.outcome, obstacle) {
+    (:goal, none) => "Clean in"
+    (:goal, some(:keeper)) => "In off the keeper"
+    (:goal, some(:woodwork)) => "In off the frame"
+    (:goal, some(_)) => "In off a deflection"
+    (:save, _) => "She got there"
+    (:block, some(:teammate)) => "Into your own screen"
+    (:block, _) => "Into a defender"
+    (:miss, some(_)) => "Off the frame"
+    (:miss, none) => how_it_missed(report)
+  }
+}
+
+fn how_it_missed(report: Report) -> Text {
+  point = report.arrival else return "It never got there"
+  (wide, over) = (point.x.abs() - goal_half_width, point.y - goal_height)
+  if wide <= 0.0 and over <= 0.0 { return "Stopped on the line" }
+  if wide > over { "{distance(wide)} wide" } else { "{distance(over)} over" }
+}
