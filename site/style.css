@@ -2,7 +2,7 @@
 
 @palette { color: #4fd8ff; gray: cool }
 
-/* The last three match the colors in src/draw/brush.stet. */
+/* The last four match the colors in src/draw/brush.stet. */
 :root {
   --radius: 10px;
   --night: #070d18;
@@ -11,6 +11,7 @@
   --player: #4fd8ff;
   --keeper: #ffc53d;
   --hidden: #b197fc;
+  --dive: #ff8a5c;
 }
 
 body { background: var(--night) }
@@ -173,6 +174,85 @@ figcaption {
 }
 
 @keyframes arrive { from { opacity: 0; transform: scale(1.3) } }
+
+/* The replay */
+
+.replay figure { position: relative; display: grid; grid-template-rows: minmax(0, 1fr); min-height: 0; margin: 0 }
+.replay canvas { height: 100% }
+.eyes { flex: 3 }
+.guess { flex: 2 }
+
+#moment {
+  position: absolute;
+  bottom: 10px;
+  left: 50%;
+  width: max-content;
+  max-width: 94%;
+  margin: 0;
+  padding: 4px 14px;
+  border-radius: 16px;
+  background: rgb(7 13 24 / 0.85);
+  color: var(--keeper);
+  font-weight: 600;
+  translate: -50%;
+}
+
+#moment.blind { color: var(--hidden) }
+#clock { font-size: 0.85rem; font-variant-numeric: tabular-nums; white-space: nowrap }
+
+.timeline { display: flex; align-items: center; gap: 14px; padding: 10px 14px }
+.track { position: relative; flex: 1; height: 10px; border-radius: 2px; background: var(--keeper) }
+.spell { position: absolute; height: 100%; background: var(--hidden) }
+
+.dive {
+  position: absolute;
+  bottom: 0;
+  padding: 0 0 11px 4px;
+  border-left: 2px solid var(--dive);
+  color: var(--dive);
+  font-size: 0.72rem;
+  font-weight: 600;
+  line-height: 1;
+}
+
+/* The slider is only a thumb, whose middle runs from one end of the track to the other. */
+.track input {
+  position: absolute;
+  inset: -13px -4px;
+  width: calc(100% + 8px);
+  max-width: none;
+  height: 36px;
+  margin: 0;
+  padding: 0;
+  appearance: none;
+  background: none;
+  cursor: pointer;
+}
+
+.track input::-webkit-slider-runnable-track { height: 24px; background: none }
+.track input::-moz-range-track { background: none }
+.track input::-moz-range-progress { background: none }
+.track input::-moz-range-thumb { width: 8px; height: 24px; border: 0; border-radius: 4px; background: white }
+
+.track input::-webkit-slider-thumb {
+  width: 8px;
+  height: 24px;
+  margin: 0;
+  border: 0;
+  border-radius: 4px;
+  appearance: none;
+  background: white;
+  box-shadow: 0 0 0 2px var(--panel);
+}
+
+.legend { margin: 0; padding: 0; color: var(--keeper); font-size: 0.72rem; line-height: 1.3; list-style: none }
+.legend li { margin: 0 }
+.legend li::before { content: "● " }
+.legend .blind { color: var(--hidden) }
+.legend .dived { color: var(--dive) }
+.legend .dived::before { content: "✕ " }
+.legend .truth { color: white }
+.guess .legend { position: absolute; top: 4px; right: 12px; display: flex; gap: 10px }
 
 @media (max-width: 860px) {
   main { padding: 10px 10px 32px }

@@ -4,6 +4,7 @@ import ./rules/spots { Spot }
 import ./setup
 import ./views/controls { Controls }
 import ./views/pitch { AimingPitch, LivePitch }
+import ./views/replay { Replay }
 
 view Page() {
   <main class="dark">
@@ -15,10 +16,19 @@ view Page() {
     </header>
     <SpotTabs/>
     <tabs.Panel id="spots" class="match">
-      <div class="stage">
-        if playback.phase == :kicking { <LivePitch/> } else { <AimingPitch/> }
-      </div>
-      <aside><Controls/></aside>
+      if playback.phase == :replaying and playback.report is some(report) {
+        <div class="stage replay"><Replay report={report}/></div>
+        <aside>
+          <footer>
+            <button class="primary" on.click={playback.back_to_setup()}>"Try again"</button>
+          </footer>
+        </aside>
+      } else {
+        <div class="stage">
+          if playback.phase == :kicking { <LivePitch/> } else { <AimingPitch/> }
+        </div>
+        <aside><Controls/></aside>
+      }
     </tabs.Panel>
   </main>
 }

@@ -1,6 +1,8 @@
 // A kick, in words.
+import ./rules/film { Frame }
+import ./rules/keeper { is_threat }
 import ./rules/referee { goal_half_width, goal_height }
-import ./rules/report { Report }
+import ./rules/report { Report, is_hidden }
 import ./wording { distance }
 
 // What happened to the ball, in a few words.
@@ -24,4 +26,18 @@ fn how_it_missed(report: Report) -> Text {
   (wide, over) = (point.x.abs() - goal_half_width, point.y - goal_height)
   if wide <= 0.0 and over <= 0.0 { return "Stopped on the line" }
   if wide > over { "{distance(wide)} wide" } else { "{distance(over)} over" }
+}
+
+// What the keeper is going through at one moment of the replay.
+pub fn moment(report: Report, frame: Frame) -> Text {
+  if frame.tick == report.last_tick { return "{report.kick.outcome.label}. {headline(report)}." }
+  if frame.keeper.dive is not none { return "She has dived, and can't turn back." }
+  match (is_hidden(frame), frame.guess) {
+    (true, none) => "She can't see the ball."
+    (true, some(_)) => "She has lost sight of it, so her guess is frozen."
+    (false, none) => "She sees it, but can't place it yet."
+    (false, some(guess)) if is_threat(guess) =>
+      "She's reading it, and waiting as long as she dares."
+    (false, some(_)) => "She thinks it's going to miss."
+  }
 }

@@ -1,8 +1,13 @@
-import test_tabs { BrowserTab, css, open_blank_tab, wait }
+import test_tabs { BrowserTab, becomes_true, css, open_blank_tab, wait }
 import ./draw/camera { Camera, Pixel, Size2 }
+import ./draw/goal_view { goal_camera }
 import ./draw/plan_view { Plan }
 import ./rules/spots { Spot }
 import ./rules/vector { Vector }
+
+// On the first spot, the line from the keeper at (0.5, 0.25) to the ball at (-3, 21) passes through
+// this.
+pub const in_her_way = Vector { x: -0.81, z: 8.0 }
 
 // Few frames keep the tests quick, and the page moves by the time that has passed.
 pub fn open_game(address: Str = "/") -> BrowserTab {
@@ -47,4 +52,23 @@ pub fn on_plan(tab: BrowserTab, spot: Spot, point: Vector) -> Pixel {
 pub fn kick_at(tab: BrowserTab, x: F64, y: F64) {
   press_at(tab, "#pitch", on_pitch(tab, :arc, Vector { x, y }))
   tab.click("Kick")
+}
+
+// Sets up a curler on the first spot, from behind the screen and into the far corner.
+pub fn set_up_curler(tab: BrowserTab) {
+  press_at(tab, "#plan", on_plan(tab, :arc, Vector { x: -0.4, z: 6.0 }))
+  press_at(tab, "#pitch", on_pitch(tab, :arc, Vector { x: 5.3, y: 2.0 }))
+  tab.type(css("#power"), "108")
+  press_at(tab, "#boot", Pixel { x: 78.0, y: -61.0 })
+}
+
+// Kicks, and waits until the replay has begun.
+pub fn kick_and_watch(tab: BrowserTab) {
+  tab.click("Kick")
+  expect becomes_true(8s, () => tab.is_visible(css("#eyes")))
+}
+
+// Where a point on the goal line shows in the drawing of her guess.
+pub fn on_goal(tab: BrowserTab, point: Vector) -> Pixel {
+  goal_camera(size_of(tab, "#guess")).project(point) else panic("it's out of view")
 }

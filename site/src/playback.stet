@@ -1,10 +1,13 @@
 // The kick that's being watched, and how far into it we are.
 import ./draw/kicker { run_up_seconds }
+import ./rules/ball { seconds }
 import ./rules/kick { Shot }
 import ./rules/report { Report }
 
 // The live picture stays on the ball for this long after the kick is settled.
 const aftermath_seconds = 1.4
+const replay_speed = 0.22
+const replay_lead_seconds = 0.2
 
 pub type Phase = setting_up | kicking | replaying
 
@@ -13,31 +16,62 @@ pub var phase = Phase.setting_up
 // This stays after the kick, so that the next shot can be compared with it.
 pub var report: Frozen<Report>? = none
 
+// A report is too large to compare with the last, so pictures follow this to learn of a new one.
+pub var showing_count = 0
+
 // In seconds from the strike.
 pub var time = 0.0
+pub var is_running = false
 
 pub live is_settled = @report is some(report) and @time >= report.flight_seconds()
 
 pub fn take_kick(shot: Shot) {
   if @phase != :setting_up { return }
   @report = Frozen.of(Report(shot))
+  @showing_count += 1
   @time = -run_up_seconds
   @phase = :kicking
+  @is_running = true
 }
 
-pub fn back_to_setup() { @phase = :setting_up }
+pub fn start_replay() {
+  @time = -replay_lead_seconds
+  @phase = :replaying
+  @is_running = true
+}
+
+// At the end of the replay, this plays it again.
+pub fn toggle_replay() {
+  if @is_settled { start_replay() } else { @is_running = not @is_running }
+}
+
+pub fn scrub_to(tick: Int) {
+  shown = @report else return
+  @time = seconds(tick.clamp(0, shown.last_tick))
+  @is_running = false
+}
+
+pub fn back_to_setup() {
+  @phase = :setting_up
+  @is_running = false
+}
 
 fn advance(elapsed: F64) {
-  shown = @report else return
-  @time += elapsed
-  if @time >= shown.flight_seconds() + aftermath_seconds { back_to_setup() }
+  end = @report?.flight_seconds() else return
+  if @phase == :kicking {
+    @time += elapsed
+    if @time >= end + aftermath_seconds { start_replay() }
+  } else {
+    @time = min(@time + elapsed * replay_speed, end)
+    @is_running = @time < end
+  }
 }
 
 task run_clock {
-  run while @phase == :kicking
+  run while @is_running
 
   var last_frame = await Window.next_frame()
-  loop {
+  while @is_running {
     now = await Window.next_frame()
 
     // A hidden tab gets no frames, so a long gap counts as a short one.

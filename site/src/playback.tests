@@ -1,5 +1,11 @@
 import test_tabs { css, wait }
-import ./helpers { kick_at, open_game, text_of }
+import ./draw/brush { dive_color, hidden_color, keeper_color }
+import ./draw/camera { Pixel }
+import ./helpers {
+  in_her_way, kick_and_watch, kick_at, on_goal, on_plan, open_game, press_at, set_up_curler, shows,
+  size_of, text_of,
+}
+import ./rules/vector { Vector }
 
 with test_tabs
 
@@ -25,4 +31,71 @@ test "a block and a miss each get their own verdict" {
   kick_at(tab, x, y)
   wait(2s)
   expect text_of(tab, ".banner > *") == verdict
+}
+
+const slider = "Moment of the flight"
+
+test "every kick goes on to a replay, which can be paused, plays to the end and can be run again" {
+  tab = open_game()
+  kick_and_watch(tab)
+  wait(2s)
+  tab.click("Pause")
+  paused_at = text_of(tab, "#clock")
+  expect paused_at.starts_with("0.2")
+  wait(1s)
+  expect text_of(tab, "#clock") == paused_at
+  tab.click("Play")
+  wait(4s)
+  expect text_of(tab, "#moment") == "Save. She got there."
+  tab.click("Play")
+  expect text_of(tab, "#clock") == "0.00 s"
+}
+
+test "her guess at a straight shot is drawn where it was aimed, on her left" {
+  tab = open_game()
+  kick_and_watch(tab)
+  aimed = on_goal(tab, Vector { x: 2.5, y: 1.7 })
+  expect aimed.x < size_of(tab, "#guess").width / 2.0
+  tab.type(slider, "20")
+  expect text_of(tab, "#moment") == "She sees it, but can't place it yet."
+  expect not shows(tab, "#guess", aimed, keeper_color)
+  tab.type(slider, "48")
+  expect text_of(tab, "#clock") == "0.20 s"
+  expect text_of(tab, "#moment") == "She's reading it, and waiting as long as she dares."
+  expect shows(tab, "#guess", aimed, keeper_color)
+  expect tab.count(css(".spell")) == 0
+}
+
+test "while the screen hides the ball, her view shows his back and she has no guess" {
+  tab = open_game()
+  press_at(tab, "#plan", on_plan(tab, :arc, in_her_way))
+  kick_and_watch(tab)
+  tab.type(slider, "0")
+  expect text_of(tab, "#moment") == "She can't see the ball."
+  expect (tab.attribute(css(".spell:first-of-type"), "style") else "").contains("left: 0%")
+
+  // She faces the ball, which lies 1.43 m below her eye and 21 m away, behind his shorts.
+  size = size_of(tab, "#eyes")
+  ball = Pixel { x: size.width / 2.0, y: size.height * (0.42 + 2.3 * 1.43 / 21.0) }
+  expect shows(tab, "#eyes", ball, "#f1f5f9")
+  expect shows(tab, "#eyes", ball.moved(size.height * 2.3 * 0.11 / 21.0 + 5.0, 0.0), hidden_color)
+}
+
+test "a curler ends with her guess outside the post and the ball inside it" {
+  tab = open_game()
+  set_up_curler(tab)
+  kick_and_watch(tab)
+  wait(6s)
+  expect text_of(tab, "#moment") == "Goal. Clean in."
+  expect shows(tab, "#guess", on_goal(tab, Vector { x: 3.92, y: 1.13 }), dive_color)
+  expect shows(tab, "#guess", on_goal(tab, Vector { x: 3.21, y: 0.62 }).moved(-4.5, 0.0), "#ffffff")
+}
+
+test "leaving in the middle of a kick ends it, and no replay follows" {
+  tab = open_game()
+  tab.click("Kick")
+  wait(800ms)
+  tab.click(css("[role=tab]:nth-child(3)"))
+  wait(4s)
+  expect tab.is_enabled("Kick") and tab.count(css("#eyes")) == 0
 }

@@ -1,7 +1,7 @@
 import test_tabs { css }
 import ./draw/brush { player_color }
 import ./draw/camera { Pixel }
-import ./helpers { on_pitch, on_plan, open_game, press_at, shows, size_of, text_of }
+import ./helpers { in_her_way, on_pitch, on_plan, open_game, press_at, shows, size_of, text_of }
 import ./rules/vector { Vector }
 
 with test_tabs
@@ -58,14 +58,11 @@ test "each spot keeps its own setup" {
   expect text_of(tab, "#speed") == "112 km/h"
 }
 
-// The line from the keeper at (0.5, 0.25) to the ball at (-3, 21) passes through this.
-const in_her_way = Vector { x: -0.81, z: 8.0 }
-
 test "a teammate who's placed in her sight line hides the strike" {
   tab = open_game()
-  expect text_of(tab, "#cover") == "she sees the strike"
+  expect text_of(tab, "#cover") == "in plain sight"
   press_at(tab, "#plan", on_plan(tab, :arc, in_her_way))
-  expect text_of(tab, "#cover").starts_with("hidden for the first 0.")
+  expect text_of(tab, "#cover").starts_with("hidden for 0.")
   expect shows(
     tab,
     "#pitch",

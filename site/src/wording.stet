@@ -1,6 +1,6 @@
 // The player's choices, in words.
 import ./rules/ball { seconds }
-import ./rules/preview { Sighting }
+import ./rules/film { Frame }
 import ./rules/strike { Aim, Contact }
 
 pub fn meters(centimeters: Int) -> Text { "{(F64(centimeters) / 100.0).to_fixed(1)} m" }
@@ -23,12 +23,9 @@ pub fn describe_spin(contact: Contact) -> Text {
 
 pub fn duration(time: F64) -> Text { "{time.to_fixed(2)} s" }
 
-pub fn describe_cover(preview: [Sighting]) -> Text {
-  match preview.find_where(sighting => sighting.is_seen) {
-    some(0) => "she sees the strike"
-    some(tick) => "hidden for the first {duration(seconds(tick))}"
-    none => "hidden for over {duration(seconds(preview.size))}"
-  }
+pub fn describe_cover(preview: [Frame]) -> Text {
+  hidden_ticks = preview.count(frame => not frame.is_seen)
+  if hidden_ticks == 0 { "in plain sight" } else { "hidden for {duration(seconds(hidden_ticks))}" }
 }
 
 pub fn distance(length: F64) -> Text {

@@ -7,6 +7,7 @@ pub const player_color = "#4fd8ff"  // The kicker's side, and what the player ch
 pub const defender_color = "#e5484d"
 pub const keeper_color = "#ffc53d"  // The keeper, what she sees and what she guesses.
 pub const hidden_color = "#b197fc"
+pub const dive_color = "#ff8a5c"
 pub const night_color = "#070d18"
 
 pub fn sight_color(is_seen: Bool) -> Str {

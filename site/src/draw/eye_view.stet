@@ -1,10 +1,11 @@
 // The free kick as the keeper sees it.
 import ../rules/ball { ball_radius }
+import ../rules/film { Frame }
 import ../rules/keeper { Keeper }
 import ../rules/keeper_body { eye_of }
 import ../rules/kick { Shot }
 import ../rules/lineup { Lineup }
-import ../rules/preview { Sighting }
+import ../rules/report { Report, is_hidden }
 import ../rules/vector { Vector }
 import ./brush { Brush, sight_color }
 import ./camera { Camera }
@@ -13,7 +14,7 @@ import ./kicker { kicker_at, run_up_seconds }
 import ./stadium { draw_stadium }
 
 // Her view while the shot is being set up.
-pub fn draw_outlook(brush: Brush, shot: Shot, preview: [Sighting]) {
+pub fn draw_outlook(brush: Brush, shot: Shot, preview: [Frame]) {
   ball = shot.spot.ball()
   camera = Camera.through_eye(eye_of(Keeper(shot.spot.keeper_x), 0), ball, brush.size)
   draw_stadium(brush, camera)
@@ -24,6 +25,32 @@ pub fn draw_outlook(brush: Brush, shot: Shot, preview: [Sighting]) {
   }
 
   if preview.first() is some(start) { draw_marker(brush, camera, ball, start.is_seen) }
+}
+
+// `time` is in seconds from the strike. Dots mark where the ball has been.
+pub fn draw_replay(brush: Brush, report: Report, time: F64) {
+  frame = report.frame_at(time)
+  so_far = report.flight()[..=frame.tick]
+  camera = Camera.through_eye(eye_of(frame.keeper, frame.tick), gaze_after(so_far), brush.size)
+  draw_stadium(brush, camera)
+  bodies = report.kick.film.lineup.at(frame.tick) + [kicker_at(report.shot.spot, time)]
+  draw_figures(brush, camera, bodies, frame.ball, F64(frame.tick) * 0.08)
+  for tick in 0..frame.tick - 3 by 4 {
+    draw_dot(brush, camera, so_far[tick].ball, so_far[tick].is_seen, 2.0)
+  }
+
+  draw_marker(brush, camera, frame.ball, frame.is_seen)
+  brush.vignette(if is_hidden(frame) { "rgb(60 25 150 / 0.75)" } else { "rgb(3 8 18 / 0.6)" })
+}
+
+// Her head follows the ball with a little lag, and stays put while it's hidden.
+fn gaze_after(frames: [Frame]) -> Vector {
+  var gaze = frames[0].ball
+  for frame in frames {
+    if frame.is_seen { gaze = gaze.toward(frame.ball, 0.1) }
+  }
+
+  gaze
 }
 
 fn draw_dot(brush: Brush, camera: Camera, ball: Vector, is_seen: Bool, radius: F64) {

@@ -5,7 +5,6 @@ import ../rules/keeper { Keeper }
 import ../rules/keeper_body { body_of }
 import ../rules/kick { Shot }
 import ../rules/lineup { Lineup }
-import ../rules/preview { Sighting }
 import ../rules/report { Report }
 import ../rules/vector { Vector }
 import ./brush { Brush, player_color, sight_color }
@@ -17,7 +16,7 @@ import ./stadium { draw_stadium }
 
 const edge_shade = "rgb(3 8 18 / 0.55)"
 
-pub fn draw_setup(brush: Brush, shot: Shot, preview: [Sighting]) {
+pub fn draw_setup(brush: Brush, shot: Shot, preview: [Frame]) {
   camera = Camera.behind_ball(shot.spot, brush.size)
   ball = shot.spot.ball()
   draw_ground(brush, camera, ball, 0.0)
@@ -70,7 +69,7 @@ fn draw_ground(brush: Brush, camera: Camera, ball: Vector, cheering: F64) {
 }
 
 // A row of dots that fades out, each with a shadow that shows how far along the ground it is.
-fn draw_guide(brush: Brush, camera: Camera, path: [Sighting]) {
+fn draw_guide(brush: Brush, camera: Camera, path: [Frame]) {
   for tick in 5..path.size by 5 {
     at = camera.project(path[tick].ball) else continue
     below = camera.project(path[tick].ball.at_height(0.0)) else continue

@@ -1,8 +1,8 @@
 // The free kick from above, with the shadows that the players cast in the keeper's sight.
+import ../rules/film { Frame }
 import ../rules/goal { net_depth }
 import ../rules/keeper { keeper_z }
 import ../rules/kick { Shot }
-import ../rules/preview { Sighting }
 import ../rules/referee { goal_half_width }
 import ../rules/spots { Place, Spot, offside_line }
 import ../rules/vector { Vector }
@@ -30,7 +30,7 @@ pub fn Plan.place_at(self, x: F64, y: F64) -> Place {
 }
 
 // `eye` is where the keeper is, and `path` is the ball's flight so far.
-pub fn draw_plan(brush: Brush, shot: Shot, eye: Vector, path: [Sighting]) {
+pub fn draw_plan(brush: Brush, shot: Shot, eye: Vector, path: [Frame]) {
   plan = Plan(shot.spot, brush.size)
   defenders = shot.spot.wall() + shot.spot.markers()
   draw_field(brush, plan)
@@ -55,7 +55,7 @@ pub fn draw_plan(brush: Brush, shot: Shot, eye: Vector, path: [Sighting]) {
 }
 
 // The plan on which the teammate is placed.
-pub fn draw_placing(brush: Brush, shot: Shot, preview: [Sighting]) {
+pub fn draw_placing(brush: Brush, shot: Shot, preview: [Frame]) {
   draw_plan(brush, shot, Vector { x: shot.spot.keeper_x, z: keeper_z }, preview)
   plan = Plan(shot.spot, brush.size)
   line = plan.pixel(Place { x: 0, z: offside_line }.point())

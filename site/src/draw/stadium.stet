@@ -158,10 +158,11 @@ fn draw_boards(brush: Brush, camera: Camera, start: Vector, end: Vector) {
   }
 }
 
-// A board is small enough that slanting its text looks like perspective.
+// Slanting the text looks like perspective, as long as the board isn't close.
 fn draw_slogan(brush: Brush, camera: Camera, slogan: Str, left: Vector, right: Vector) {
   middle = left.toward(right, 0.5).at_height(boards_height / 2.0)
   at = camera.project(middle) else return
+  if camera.depth_of(middle) < 20.0 { return }
   meter_on = camera.project(middle + (right - left).direction()) else return
   (pen, per_meter) = (brush.pen, 40.0)
   pen.save()

@@ -35,18 +35,19 @@ spec fn follows_guesses(keeper: Keeper, frames: [Frame], now: Int) -> Bool {
   dive.tick < now <= frames.size and identical(frames[dive.tick].guess, some(dive.guess))
 }
 
-pub fn Shot.play(self) -> Kick { play(@spot, @screen, @strike) }
+pub fn Shot.play(self) -> Kick { play(@spot, @screen, @strike, most_ticks) }
+pub fn Shot.play_first(self, ticks: Int) -> Kick { play(@spot, @screen, @strike, ticks) }
 
 // What the same strike would have done with the teammate off the pitch.
-pub fn Shot.play_unscreened(self) -> Kick { play(@spot, none, @strike) }
+pub fn Shot.play_unscreened(self) -> Kick { play(@spot, none, @strike, most_ticks) }
 
-fn play(spot: Spot, screen: Place?, strike: Strike) -> Kick {
+fn play(spot: Spot, screen: Place?, strike: Strike, tick_limit: Int) -> Kick {
   var film = Film(Lineup(spot, screen))
   var ball = strike.launch(spot.ball())
   var keeper = Keeper(spot.keeper_x)
   var first_touch: Touch? = none
   var is_in_play = true, quiet_ticks = 0
-  while quiet_ticks < settling_ticks and film.frames.size < most_ticks {
+  while quiet_ticks < settling_ticks and film.frames.size < tick_limit {
     invariant follows_guesses(keeper, film.frames, film.frames.size)
     invariant every frame in film.frames { follows_guesses(frame.keeper, film.frames, frame.tick) }
 

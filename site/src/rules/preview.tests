@@ -2,15 +2,11 @@ import ./coach { coach_shot }
 import ./spots { Spot }
 import ./strike { Strike }
 
-test "the preview matches the real kick, up to her first sight of it" (spot: Spot, strike: Strike) {
+test "the preview is the start of the real kick, up to any touch" (spot: Spot, strike: Strike) {
   shot = Shot { ..coach_shot(spot), strike }
-  frames = shot.play().film.frames
-  preview = preview_of(shot)
-  first_sight = preview.find_where(sighting => sighting.is_seen) else preview.size
-  for tick, sighting in preview {
-    expect sighting.ball == frames[tick].ball
-    if tick <= first_sight { expect sighting.is_seen == frames[tick].is_seen }
-  }
+  (kick, preview) = (shot.play(), preview_of(shot))
+  expect preview.size > 10 and preview == kick.film.frames[..preview.size]
+  if kick.first_touch is some(touch) { expect preview.size <= touch.tick }
 }
 
 test "it gives away no more than three fifths of the way" (spot: Spot) {

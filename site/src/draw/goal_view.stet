@@ -1,0 +1,105 @@
+// The goal from behind the net, so that left and right are the keeper's, with her guess drawn on
+// it.
+import browser
+import ../rules/ball { ball_radius }
+import ../rules/film { Frame }
+import ../rules/keeper_body { body_of }
+import ../rules/referee { goal_half_width, goal_height }
+import ../rules/report { Report, is_hidden }
+import ../rules/vector { Vector }
+import ../wording { distance }
+import ./brush { Brush, dive_color, keeper_color, sight_color }
+import ./camera { Camera, Pixel, Size2 }
+import ./figures { draw_ball, draw_body }
+import ./net { draw_woodwork }
+
+// From this far back there's hardly any perspective, so the goal is drawn to scale.
+const viewing_distance = 200.0
+
+pub fn goal_camera(size: Size2) -> Camera {
+  scale = min(size.width / 10.0, size.height / 3.5)
+  Camera {
+    position: Vector { z: -viewing_distance },
+    forward: Vector { z: 1.0 },
+    focal: scale * viewing_distance,
+    center_x: size.width / 2.0,
+    horizon: size.height - 0.25 * scale,
+  }
+}
+
+pub fn draw_guesses(brush: Brush, report: Report, frame: Frame) {
+  camera = goal_camera(brush.size)
+  draw_backdrop(brush, camera)
+  draw_body(brush, camera, body_of(frame.keeper, frame.tick), 0)
+
+  // The keeper is dimmed so that her guess stands out.
+  brush.wash("rgb(10 17 32 / 0.3)", "rgb(10 17 32 / 0.3)")
+  draw_woodwork(brush, camera)
+  guesses = report.flight()[..=frame.tick].filter_map(earlier => earlier.guess)
+  brush.line(guesses.map(guess => pinned(brush, camera, guess.point)), keeper_color, 2.0)
+  if guesses.first() is some(first) {
+    brush.disc(pinned(brush, camera, first.point), 3.5, keeper_color)
+  }
+
+  if frame.tick == report.last_tick and report.arrival is some(arrival) {
+    draw_truth(brush, camera, report, arrival)
+  } else {
+    draw_guess(brush, camera, frame)
+  }
+
+  if frame.keeper.dive is some(dive) {
+    at = pinned(brush, camera, dive.guess.point)
+    brush.cross(at, 6.0, "#0a1120", 6.0)
+    brush.cross(at, 6.0, dive_color, 3.0)
+  }
+}
+
+// A point that's outside the picture is drawn at its edge.
+fn pinned(brush: Brush, camera: Camera, point: Vector) -> Pixel {
+  at = camera.project(point) else panic("the goal line is in front of this camera")
+  Pixel { ..at, x: max(min(at.x, brush.size.width - 8.0), 8.0), y: max(at.y, 8.0) }
+}
+
+fn draw_backdrop(brush: Brush, camera: Camera) {
+  brush.wash("#0a1120", "#111d33")
+  brush.pen.fill_style = "#17532f"
+  brush.pen.fill_rect(0, camera.horizon, brush.size.width, brush.size.height)
+  corner = Vector { x: -goal_half_width }
+  (across, upward) = (Vector { x: goal_half_width * 2.0 }, Vector { y: goal_height })
+  for (side, cord, count) in [(across, upward, 24), (upward, across, 8)] {
+    for i in 1..count {
+      start = corner + side * (F64(i) / F64(count))
+      brush.line(camera.outline([start, start + cord]), "rgb(255 255 255 / 0.1)", 1.0)
+    }
+  }
+}
+
+// The circle is as wide as her doubt.
+fn draw_guess(brush: Brush, camera: Camera, frame: Frame) {
+  color = sight_color(not is_hidden(frame))
+  guess = frame.guess else return brush.label(
+    "no guess",
+    pinned(brush, camera, Vector { y: 2.85 }),
+    color,
+    height: 13.0,
+  )
+
+  at = pinned(brush, camera, guess.point)
+  radius = guess.doubt * at.scale
+  brush.disc(at, radius, "{color}2e")
+  brush.ring(at, radius, color, 2.0)
+  brush.disc(at, 4.5, color)
+  brush.label("her guess", at.moved(0.0, -radius - 10.0), color)
+}
+
+fn draw_truth(brush: Brush, camera: Camera, report: Report, arrival: Vector) {
+  at = pinned(brush, camera, arrival)
+  if report.dive is some(dive) and report.guess_error() is some(error) {
+    guessed = pinned(brush, camera, dive.guess.point)
+    brush.dashed_line([guessed, at], "#ffffff", 1.5)
+    above_both = Pixel { x: (at.x + guessed.x) / 2.0, y: min(at.y, guessed.y) - 20.0 }
+    brush.label("{distance(error)} out", above_both, "#ffffff", height: 13.0)
+  }
+
+  draw_ball(brush, at, max(at.scale * ball_radius, 5.0))
+}

@@ -1,0 +1,81 @@
+// The replay: the keeper's view, her guess on the goal, and a timeline to scrub through.
+import icons { Icon }
+import ../commentary { moment }
+import ../draw/eye_view { draw_replay }
+import ../draw/goal_view { draw_guesses }
+import ../playback
+import ../rules/ball { seconds }
+import ../rules/report { Report, is_hidden }
+import ../wording { duration }
+import ./canvases
+
+pub view Replay(report: Frozen<Report>) {
+  live frame = report.frame_at(playback.time)
+
+  task paint {
+    restart on playback.time, playback.showing_count, canvases.resize_count
+
+    if await canvases.brush_for("eyes") is some(brush) {
+      draw_replay(brush, report.value, playback.time)
+    }
+
+    if await canvases.brush_for("guess") is some(brush) {
+      draw_guesses(brush, report.value, @frame)
+    }
+  }
+
+  <figure class="eyes">
+    <canvas id="eyes" role="img" aria-label="The kick, through the keeper's eyes"></canvas>
+    <figcaption>"Through her eyes"</figcaption>
+    <p id="moment" class.blind={is_hidden(@frame)}>{moment(report.value, @frame)}</p>
+  </figure>
+  <figure class="guess">
+    <canvas id="guess" role="img" aria-label="Her guess, drawn on the goal"></canvas>
+    <ul class="legend">
+      <li>"her guesses"</li>
+      <li class="dived">"the one she dived on"</li>
+      <li class="truth">"the ball"</li>
+    </ul>
+    <figcaption>"Her guess"</figcaption>
+  </figure>
+  <Timeline report={report} tick={@frame.tick}/>
+}
+
+view Timeline(report: Frozen<Report>, tick: Int) {
+  live spells = report.blind_spells()
+
+  fn percent(ticks: Int) -> F64 { 100.0 * F64(ticks) / F64(max(report.last_tick, 1)) }
+
+  <div class="timeline">
+    <button
+      class="icon"
+      aria-label={if playback.is_running { "Pause" } else { "Play" }}
+      on.click={playback.toggle_replay()}
+    >
+      <Icon name={if playback.is_running { icons.pause } else { icons.play }}/>
+    </button>
+    <div class="track">
+      for i, spell in @spells key i {
+        <span
+          class="spell"
+          style.left="{percent(spell.0)}%"
+          style.width="{percent(spell.1 - spell.0)}%"
+        ></span>
+      }
+      if report.dive is some(dive) {
+        <span class="dive" style.left="{percent(dive.tick)}%">"dives"</span>
+      }
+      <input
+        type="range"
+        aria-label="Moment of the flight"
+        aria-valuetext={duration(seconds(tick))}
+        min="0"
+        max={report.last_tick}
+        value={tick}
+        on.input={playback.scrub_to(value)}
+      />
+    </div>
+    <span id="clock">{duration(seconds(tick))}</span>
+    <ul class="legend"><li>"seen"</li><li class="blind">"hidden"</li></ul>
+  </div>
+}
