@@ -254,6 +254,49 @@ figcaption {
 .legend .truth { color: white }
 .guess .legend { position: absolute; top: 4px; right: 12px; display: flex; gap: 10px }
 
+/* What happened, and why */
+
+.debrief { display: flex; flex: 1; flex-direction: column; gap: 8px; min-height: 0 }
+.debrief h2 { display: flex; flex-wrap: wrap; align-items: baseline; gap: 0 10px; margin: 0; font-size: 1rem }
+.debrief h2 strong { color: var(--tone); font-size: 1.8rem; font-style: italic; font-weight: 900; text-transform: uppercase }
+.debrief p { margin: 0; line-height: 1.35 }
+.debrief dl { display: grid; grid-template-columns: 1fr 1fr; gap: 6px; margin: 0 }
+.debrief dl div { display: block; padding: 4px 10px; border-radius: 6px; background: var(--night) }
+.debrief dt { color: var(--muted-foreground); font-size: 0.72rem }
+.debrief dd { margin: 0; color: var(--tone, inherit); font-weight: 600; font-variant-numeric: tabular-nums }
+#flight { flex: 1; border-radius: 6px }
+#recipe { color: var(--muted-foreground); font-size: 0.75rem }
+
+/* The record */
+
+.tally { display: flex; gap: 14px; margin: 0 8px }
+.tally div { display: flex; flex-direction: row-reverse; align-items: baseline; gap: 5px }
+.tally dt { color: var(--muted-foreground); font-size: 0.8rem }
+.tally dd { margin: 0; color: var(--tone); font-size: 1.2rem; font-weight: 800 }
+
+.stars, .challenges span { color: #3d4c68 }
+.stars .won, .challenges .won span { color: var(--keeper) }
+
+.challenges {
+  position: absolute;
+  top: 10px;
+  left: 10px;
+  margin: 0;
+  padding: 6px 12px;
+  border-radius: 8px;
+  background: rgb(7 13 24 / 0.78);
+  font-size: 0.85rem;
+  list-style: none;
+  pointer-events: none;
+}
+
+.challenges li { display: flex; align-items: baseline; gap: 7px; margin: 0 }
+.challenges small { color: var(--muted-foreground); font-size: 0.78rem }
+
+.earned { display: flex; flex-wrap: wrap; gap: 6px; margin: 0; padding: 0; list-style: none }
+.earned li { margin: 0; padding: 1px 10px; border-radius: 12px; background: #3a2e0c; color: var(--keeper); font-size: 0.8rem; font-weight: 600 }
+.earned li::before { content: "★ " }
+
 @media (max-width: 860px) {
   main { padding: 10px 10px 32px }
   h1 { font-size: 1.25rem }

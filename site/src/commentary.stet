@@ -3,6 +3,7 @@ import ./rules/film { Frame }
 import ./rules/keeper { is_threat }
 import ./rules/referee { goal_half_width, goal_height }
 import ./rules/report { Report, is_hidden }
+import ./rules/strike { Contact }
 import ./wording { distance }
 
 // What happened to the ball, in a few words.
@@ -26,6 +27,40 @@ fn how_it_missed(report: Report) -> Text {
   (wide, over) = (point.x.abs() - goal_half_width, point.y - goal_height)
   if wide <= 0.0 and over <= 0.0 { return "Stopped on the line" }
   if wide > over { "{distance(wide)} wide" } else { "{distance(over)} over" }
+}
+
+// Why it ended as it did, with a hint for next time.
+pub fn story(report: Report) -> Str {
+  match report.kick.outcome {
+    :goal => why_it_scored(report)
+    :save => why_it_was_saved(report)
+    :block if report.kick.first_touch?.obstacle == :teammate =>
+      "He should stand in her line of sight, and not in the ball's path."
+    :block => "Curl it around them, or aim high and strike the top of the ball to dip it."
+    :miss if report.shot.strike.contact == Contact {} and report.arrival is not none =>
+      "With no spin it goes where you aim, so bring the crosshair inside the frame."
+    :miss =>
+      "The crosshair is where it would go with no spin. Allow for the bend, and for the power."
+  }
+}
+
+fn why_it_scored(report: Report) -> Str {
+  match (report.achieves(:screen), report.achieves(:fool)) {
+    (true, true) => "She saw it late, hadn't read the curl, and dived for a ball that never came."
+    (true, false) => "Your screen made that. With a clear view, she'd have saved it."
+    (false, true) => "She had to go before she'd read the curl, and it bent away from her guess."
+    (false, false) => "That one owed more to the strike than to what she saw."
+  }
+}
+
+fn why_it_was_saved(report: Report) -> Str {
+  if report.hidden_seconds() < 0.1 {
+    "She watched nearly all of it. Move your teammate until the guide's first dots turn violet."
+  } else if report.guess_error() is some(error) and error < 0.3 {
+    "She lost sight of it, but still guessed well. More spin would make her early guess wrong."
+  } else {
+    "She was guessing, but it came within her reach. Go closer to a corner."
+  }
 }
 
 // What the keeper is going through at one moment of the replay.

@@ -3,6 +3,7 @@ import ./draw/kicker { run_up_seconds }
 import ./rules/ball { seconds }
 import ./rules/kick { Shot }
 import ./rules/report { Report }
+import ./scores
 
 // The live picture stays on the ball for this long after the kick is settled.
 const aftermath_seconds = 1.4
@@ -27,7 +28,9 @@ pub live is_settled = @report is some(report) and @time >= report.flight_seconds
 
 pub fn take_kick(shot: Shot) {
   if @phase != :setting_up { return }
-  @report = Frozen.of(Report(shot))
+  taken = Report(shot)
+  scores.record_in_secret(taken)
+  @report = Frozen.of(taken)
   @showing_count += 1
   @time = -run_up_seconds
   @phase = :kicking
@@ -35,6 +38,7 @@ pub fn take_kick(shot: Shot) {
 }
 
 pub fn start_replay() {
+  scores.reveal_all()
   @time = -replay_lead_seconds
   @phase = :replaying
   @is_running = true
@@ -52,6 +56,7 @@ pub fn scrub_to(tick: Int) {
 }
 
 pub fn back_to_setup() {
+  scores.reveal_all()
   @phase = :setting_up
   @is_running = false
 }
@@ -60,6 +65,7 @@ fn advance(elapsed: F64) {
   end = @report?.flight_seconds() else return
   if @phase == :kicking {
     @time += elapsed
+    if @time >= end { scores.reveal_all() }
     if @time >= end + aftermath_seconds { start_replay() }
   } else {
     @time = min(@time + elapsed * replay_speed, end)

@@ -99,3 +99,29 @@ test "leaving in the middle of a kick ends it, and no replay follows" {
   wait(4s)
   expect tab.is_enabled("Kick") and tab.count(css("#eyes")) == 0
 }
+
+test "the debrief gives the figures for a screened curler" {
+  tab = open_game()
+  set_up_curler(tab)
+  kick_and_watch(tab)
+  expect text_of(tab, ".debrief h2 > *") == "Goal | Clean in"
+  expect text_of(tab, "#story").starts_with("She saw it late")
+
+  // It's hidden for 61 ticks of 236, and she dives at tick 89 for (3.92, 1.14) and not (3.21,
+  // 0.62).
+  expect text_of(tab, ".debrief dd") == "0.25 s of 0.98 s | at 0.37 s | 88 cm out | Save"
+  expect text_of(tab, "#recipe")
+    == "Aimed 5.3 m right, 2.0 m up · 108 km/h · curls left 78%, dips 61%"
+}
+
+test "a blocked kick is replayed too, and trying again keeps the setup" {
+  tab = open_game()
+  kick_at(tab, -2.6, 0.5)
+  wait(6s)
+  expect text_of(tab, "#moment") == "Block. Into a defender."
+
+  // She saw it set off for the corner, and had to go before it reached the wall.
+  expect tab.texts(css(".debrief dd"))[1..] == ["at 0.25 s", "–", "Block"]
+  tab.click("Try again")
+  expect text_of(tab, "#aim") == "2.6 m left, 0.5 m up"
+}

@@ -1,7 +1,7 @@
 // The player's choices, in words.
 import ./rules/ball { seconds }
 import ./rules/film { Frame }
-import ./rules/strike { Aim, Contact }
+import ./rules/strike { Aim, Contact, Strike }
 
 pub fn meters(centimeters: Int) -> Text { "{(F64(centimeters) / 100.0).to_fixed(1)} m" }
 
@@ -30,4 +30,8 @@ pub fn describe_cover(preview: [Frame]) -> Text {
 
 pub fn distance(length: F64) -> Text {
   if length < 0.995 { "{(length * 100.0).to_fixed(0)} cm" } else { "{length.to_fixed(1)} m" }
+}
+
+pub fn describe_strike(strike: Strike) -> Text {
+  "Aimed {describe_aim(strike.aim)} · {strike.power} km/h · {describe_spin(strike.contact)}"
 }

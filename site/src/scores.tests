@@ -1,0 +1,76 @@
+import test_tabs { BrowserTab, css, wait }
+import ./helpers { kick_and_watch, kick_at, open_game, set_up_curler, text_of }
+
+with test_tabs
+
+// Goals, saves, blocks and misses.
+fn tally(tab: BrowserTab) -> Text { tab.texts(css(".tally dd")).join(" ") }
+
+test "each kick adds one to just its own count, and the counts outlast a reload" {
+  set_time_limit(2m)
+  tab = open_game()
+  expect tally(tab) == "0 0 0 0"
+  for (x, y, counts) in [(-1.0, 4.5, "0 0 0 1"), (-2.6, 0.5, "0 0 1 1"), (1.0, 1.5, "0 1 1 1")] {
+    kick_at(tab, x, y)
+    wait(4s)
+    expect tally(tab) == counts
+    tab.click("Try again")
+  }
+
+  set_up_curler(tab)
+  kick_and_watch(tab)
+  tab.reload()
+  expect tally(tab) == "1 1 1 1"
+}
+
+test "the tally doesn't give the result away, and a double click or a replay counts once" {
+  tab = open_game()
+  tab.double_click("Kick")
+  wait(1s)
+  expect tally(tab) == "0 0 0 0"
+  wait(1s)
+  expect tally(tab) == "0 1 0 0"
+  wait(8s)
+  tab.click("Play")
+  wait(1s)
+  expect tally(tab) == "0 1 0 0"
+}
+
+test "a kick still counts if the player leaves or reloads while it's in the air" {
+  tab = open_game()
+  tab.click("Kick")
+  tab.click(css("[role=tab]:nth-child(2)"))
+  expect tally(tab) == "0 1 0 0"
+  tab.click("Kick")
+  tab.reload()
+  expect tally(tab) == "0 2 0 0"
+}
+
+test "two tabs that kick at once both get their kicks counted" {
+  (one, other) = (open_game(), open_game())
+  one.click("Kick")
+  kick_at(other, -1.0, 4.5)
+  wait(3s)
+  expect tally(one) == "0 1 0 1" and tally(other) == "0 1 0 1"
+}
+
+test "a goal lights the stars that it earned, at its own spot" {
+  tab = open_game()
+  expect tab.count(css(".won")) == 0
+  set_up_curler(tab)
+  kick_and_watch(tab)
+  expect text_of(tab, ".earned li") == "Score | Unsight her | Fool her"
+  tab.click("Try again")
+  expect tab.count(css(".challenges .won")) == 3
+  expect tab.count(css("[role=tab]:nth-child(1) .won")) == 3 and tab.count(css(".stars .won")) == 3
+  tab.click(css("[role=tab]:nth-child(2)"))
+  expect tab.count(css(".challenges .won")) == 0
+}
+
+test "a damaged record leaves the game playable" {
+  tab = open_game()
+  tab.store(:local, "scorebook", `{"entries":[{"number":"?"}]}`)
+  tab.reload()
+  kick_and_watch(tab)
+  expect tally(tab) == "0 1 0 0"
+}

@@ -1,0 +1,70 @@
+// The panel beside the replay, which says what happened and why.
+import ../commentary { headline, story }
+import ../draw/plan_view { draw_plan }
+import ../playback
+import ../rules/ball { seconds }
+import ../rules/keeper_body { eye_of }
+import ../rules/report { Report }
+import ../wording { describe_strike, distance, duration }
+import ./canvases
+
+pub view Debrief(report: Frozen<Report>) {
+  outcome = report.kick.outcome
+
+  <div class="debrief">
+    <div role="status">
+      <h2 class={outcome.name}>
+        <strong>{outcome.label}</strong><span>{headline(report.value)}</span>
+      </h2>
+      <p id="story">{story(report.value)}</p>
+    </div>
+    if outcome == :goal {
+      <ul class="earned" aria-label="Stars for this kick">
+        for feat in report.feats() { <li>{feat.title}</li> }
+      </ul>
+    }
+    <Figures report={report}/>
+    <FlightPlan report={report}/>
+    <p id="recipe">{describe_strike(report.shot.strike)}</p>
+  </div>
+  <footer>
+    <button class="primary" on.click={playback.back_to_setup()}>"Try again"</button>
+  </footer>
+}
+
+view Figures(report: Frozen<Report>) {
+  <dl>
+    <div>
+      <dt>"Hidden for"</dt>
+      <dd>"{duration(report.hidden_seconds())} of {duration(report.flight_seconds())}"</dd>
+    </div>
+    <div>
+      <dt>"She dived"</dt>
+      <dd>
+        if report.dive is some(dive) { "at {duration(seconds(dive.tick))}" } else { "no" }
+      </dd>
+    </div>
+    <div>
+      <dt>"Her guess then"</dt>
+      <dd>
+        if report.guess_error() is some(error) { "{distance(error)} out" } else { "–" }
+      </dd>
+    </div>
+    <div>
+      <dt>"With no screen"</dt>
+      <dd class={report.unscreened_outcome.name}>{report.unscreened_outcome.label}</dd>
+    </div>
+  </dl>
+}
+
+view FlightPlan(report: Frozen<Report>) {
+  task paint {
+    restart on playback.time, playback.showing_count, canvases.resize_count
+
+    brush = await canvases.brush_for("flight") else return
+    frame = report.frame_at(playback.time)
+    draw_plan(brush, report.shot, eye_of(frame.keeper, frame.tick), report.flight()[..=frame.tick])
+  }
+
+  <canvas id="flight" role="img" aria-label="The flight from above"></canvas>
+}
