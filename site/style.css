@@ -177,8 +177,8 @@ figcaption {
 
 /* The replay */
 
-.replay figure { position: relative; display: grid; grid-template-rows: minmax(0, 1fr); min-height: 0; margin: 0 }
-.replay canvas { height: 100% }
+.replaying figure { position: relative; display: grid; grid-template-rows: minmax(0, 1fr); min-height: 0; margin: 0 }
+.replaying canvas { height: 100% }
 .eyes { flex: 3 }
 .guess { flex: 2 }
 
@@ -296,6 +296,24 @@ figcaption {
 .earned { display: flex; flex-wrap: wrap; gap: 6px; margin: 0; padding: 0; list-style: none }
 .earned li { margin: 0; padding: 1px 10px; border-radius: 12px; background: #3a2e0c; color: var(--keeper); font-size: 0.8rem; font-weight: 600 }
 .earned li::before { content: "★ " }
+
+.source {
+  position: absolute;
+  top: 8px;
+  right: 8px;
+  margin: 0;
+  padding: 2px 10px;
+  border-radius: 12px;
+  background: var(--player);
+  color: var(--night);
+  font-size: 0.8rem;
+  font-weight: 700;
+}
+
+.log { display: grid; grid-template-columns: minmax(0, 1fr); gap: 8px; margin-top: 20px }
+.log > header { display: flex; align-items: center; justify-content: space-between }
+.log h2 { margin: 0 }
+.log b { color: var(--tone) }
 
 @media (max-width: 860px) {
   main { padding: 10px 10px 32px }

@@ -1,13 +1,19 @@
+import widgets/dialog
 import widgets/tabs
 import ./playback
 import ./rules/spots { Spot }
+import ./scores
 import ./setup
 import ./views/controls { Controls }
 import ./views/debrief { Debrief }
 import ./views/pitch { AimingPitch, LivePitch }
-import ./views/record { Tally }
+import ./views/record { KickLog, Tally }
 import ./views/replay { Replay }
 import ./views/stars { Challenges, StarCount }
+
+claim before scores.erase() { dialog.confirm returned true }
+
+live replayed = if playback.phase == :replaying { playback.report } else { none }
 
 view Page() {
   <main class="dark">
@@ -20,22 +26,34 @@ view Page() {
     </header>
     <SpotTabs/>
     <tabs.Panel id="spots" class="match">
-      if playback.phase == :replaying and playback.report is some(report) {
-        <div class="stage replay"><Replay report={report}/></div>
-        <aside><Debrief report={report}/></aside>
-      } else {
-        <div class="stage">
-          if playback.phase == :kicking {
-            <LivePitch/>
-          } else {
-            <AimingPitch/>
-            <Challenges spot={setup.shot.spot}/>
-          }
-        </div>
-        <aside><Controls/></aside>
-      }
+      <Stage/>
+      <aside>
+        if @replayed is some(report) { <Debrief report={report}/> } else { <Controls/> }
+      </aside>
     </tabs.Panel>
+    <KickLog/>
+    <dialog.ConfirmDialog/>
   </main>
+}
+
+view Stage() {
+  <div id="stage" class="stage {playback.phase.name}">
+    if @replayed is some(report) {
+      <Replay report={report}/>
+    } else if playback.phase == :kicking {
+      <LivePitch/>
+    } else {
+      <AimingPitch/>
+      <Challenges spot={setup.shot.spot}/>
+    }
+    if playback.phase != :setting_up {
+      match playback.source {
+        :taken => {}
+        :recorded(number) => <p class="source">"Your kick {number}"</p>
+        :coach => <p class="source">"The coach's kick"</p>
+      }
+    }
+  </div>
 }
 
 view SpotTabs() {

@@ -4,6 +4,7 @@ import ./rules/ball { seconds }
 import ./rules/kick { Shot }
 import ./rules/report { Report }
 import ./scores
+import ./setup
 
 // The live picture stays on the ball for this long after the kick is settled.
 const aftermath_seconds = 1.4
@@ -12,7 +13,11 @@ const replay_lead_seconds = 0.2
 
 pub type Phase = setting_up | kicking | replaying
 
+// Where the kick that's showing came from.
+pub type Source = taken | recorded(number: Int) | coach
+
 pub var phase = Phase.setting_up
+pub var source = Source.taken
 
 // This stays after the kick, so that the next shot can be compared with it.
 pub var report: Frozen<Report>? = none
@@ -26,15 +31,28 @@ pub var is_running = false
 
 pub live is_settled = @report is some(report) and @time >= report.flight_seconds()
 
-pub fn take_kick(shot: Shot) {
+// This is the only way for a kick to get into the record.
+pub fn take_kick() {
   if @phase != :setting_up { return }
-  taken = Report(shot)
+  taken = Report(setup.shot)
   scores.record_in_secret(taken)
-  @report = Frozen.of(taken)
+  show(taken, :taken)
+}
+
+pub fn watch(shot: Shot, from: Source) {
+  scores.reveal_all()
+  setup.go_to(shot.spot)
+  show(Report(shot), from)
+}
+
+fn show(take shown: Report, from: Source) {
+  @report = Frozen.of(shown)
+  @source = from
   @showing_count += 1
   @time = -run_up_seconds
   @phase = :kicking
   @is_running = true
+  Window.scroll_into_view("stage")
 }
 
 pub fn start_replay() {

@@ -74,3 +74,51 @@ test "a damaged record leaves the game playable" {
   kick_and_watch(tab)
   expect tally(tab) == "0 1 0 0"
 }
+
+test "the log lists each kick, newest first, and one can be watched and set up again" {
+  set_time_limit(2m)
+  tab = open_game()
+  set_up_curler(tab)
+  kick_and_watch(tab)
+  tab.click(css("[role=tab]:nth-child(2)"))
+  kick_and_watch(tab)
+  expect text_of(tab, ".log tbody tr:first-child td")
+    .starts_with("2 | Inside right | Save | 95 km/h")
+  expect text_of(tab, ".log tbody tr:last-child td")
+    == "1 | Edge of the D | Goal | 108 km/h | 0.25 s | curls left 78%, dips 61% | ★★★ | Watch"
+
+  // A reload puts every spot back to its opening shot.
+  tab.reload()
+  tab.click(css("[role=tab]:nth-child(3)"))
+  tab.click("Watch kick 1")
+  wait(4s)
+  expect text_of(tab, ".source") == "Your kick 1" and text_of(tab, ".debrief h2 strong") == "Goal"
+  tab.click("Use this setup")
+  expect text_of(tab, "output")
+    == "hidden for 0.25 s | 5.3 m right, 2.0 m up | 108 km/h | curls left 78%, dips 61%"
+  expect tally(tab) == "1 1 0 0"
+}
+
+test "the coach's goal isn't the player's, and leaves the setup alone" {
+  tab = open_game()
+  tab.click("Watch the coach")
+  wait(4s)
+  expect text_of(tab, ".source") == "The coach's kick"
+    and text_of(tab, ".debrief h2 strong") == "Goal"
+  tab.click("Your turn")
+  expect tally(tab) == "0 0 0 0" and tab.count(css(".won")) == 0
+  expect text_of(tab, "#spin") == "no spin"
+}
+
+test "starting over asks first" {
+  tab = open_game()
+  expect tab.is_disabled("Start over")
+  kick_and_watch(tab)
+  tab.click("Start over")
+  tab.click("Cancel")
+  expect tally(tab) == "0 1 0 0"
+  tab.click("Start over")
+  tab.click("Erase")
+  tab.reload()
+  expect tally(tab) == "0 0 0 0"
+}

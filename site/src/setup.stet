@@ -18,6 +18,12 @@ pub fn go_to(spot: Spot) {
   @shot = @left_shots.get(spot) else opening_shot(spot)
 }
 
+pub fn adopt(other: Shot) {
+  go_to(other.spot)
+  @shot.strike = other.strike
+  place_screen(other.screen)
+}
+
 pub fn place_screen(wanted: Place) {
   if @shot.spot.nearest_allowed(wanted) is some(place) { @shot.screen = place }
 }

@@ -1,5 +1,6 @@
 // The panel beside the pitch, while a shot is being set up.
 import ../playback
+import ../rules/coach { coach_shot }
 import ../rules/strike { least_power, most_power }
 import ../setup
 import ../wording { describe_aim, describe_cover, describe_spin }
@@ -42,8 +43,9 @@ pub view Controls() {
     </section>
   </div>
   <footer>
-    <button class="primary" disabled={@is_kicking} on.click={playback.take_kick(setup.shot)}>
-      "Kick"
+    <button class="primary" disabled={@is_kicking} on.click={playback.take_kick()}>"Kick"</button>
+    <button disabled={@is_kicking} on.click={playback.watch(coach_shot(setup.shot.spot), :coach)}>
+      "Watch the coach"
     </button>
   </footer>
 }

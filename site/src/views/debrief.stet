@@ -5,6 +5,7 @@ import ../playback
 import ../rules/ball { seconds }
 import ../rules/keeper_body { eye_of }
 import ../rules/report { Report }
+import ../setup
 import ../wording { describe_strike, distance, duration }
 import ./canvases
 
@@ -18,7 +19,7 @@ pub view Debrief(report: Frozen<Report>) {
       </h2>
       <p id="story">{story(report.value)}</p>
     </div>
-    if outcome == :goal {
+    if outcome == :goal and playback.source == :taken {
       <ul class="earned" aria-label="Stars for this kick">
         for feat in report.feats() { <li>{feat.title}</li> }
       </ul>
@@ -28,7 +29,19 @@ pub view Debrief(report: Frozen<Report>) {
     <p id="recipe">{describe_strike(report.shot.strike)}</p>
   </div>
   <footer>
-    <button class="primary" on.click={playback.back_to_setup()}>"Try again"</button>
+    <button class="primary" on.click={playback.back_to_setup()}>
+      if playback.source == :taken { "Try again" } else { "Your turn" }
+    </button>
+    if playback.source is not (:taken | :coach) {
+      <button
+        on.click={
+          setup.adopt(report.shot)
+          playback.back_to_setup()
+        }
+      >
+        "Use this setup"
+      </button>
+    }
   </footer>
 }
 

@@ -1,7 +1,12 @@
-// The tally of the player's kicks.
+// The tally of the player's kicks, and the table that lists them.
+import fields
+import extra/data_table
+import widgets/dialog
+import ../playback
 import ../rules/referee { Outcome }
-import ../rules/scorebook { count_of }
+import ../rules/scorebook { Entry, count_of }
 import ../scores
+import ../wording { describe_spin, duration }
 
 pub view Tally() {
   <dl class="tally">
@@ -12,4 +17,88 @@ pub view Tally() {
       </div>
     }
   </dl>
+}
+
+data Row {
+  number: Int,
+  spot: Text,
+  outcome: Outcome,
+  power: Int,
+  spin: Text,
+  hidden_seconds: F64,
+  stars: Int,
+}
+
+Row is fields.Fields
+
+fn row_for(entry: Entry) -> Row {
+  Row {
+    number: entry.number,
+    spot: entry.shot.spot.title,
+    outcome: entry.outcome,
+    power: entry.shot.strike.power,
+    spin: describe_spin(entry.shot.strike.contact),
+    hidden_seconds: entry.hidden_seconds,
+    stars: entry.feats.size,
+  }
+}
+
+fn watch_again(number: Int) {
+  entry = scores.entries.first_where(it => it.number == number) else return
+  playback.watch(entry.shot, :recorded(number))
+}
+
+action ask_to_erase() {
+  skip if running
+
+  question = "Erase all your kicks and stars?"
+  if await dialog.confirm(question, accept: "Erase", is_destructive: true) { scores.erase() }
+}
+
+pub view KickLog() {
+  live columns = [
+    data_table.column("number", "No."),
+    data_table.column("spot", "Spot"),
+    data_table.column("outcome", "Result"),
+    data_table.column("power", "Power", numeric: true),
+    data_table.column("hidden_seconds", "Hidden for", numeric: true),
+    data_table.column("spin", "Spin", sortable: false),
+    data_table.column("stars", "Stars"),
+    data_table.actions_column("Replay", width: 96),
+  ]
+
+  live rows = scores.entries.reversed().map(row_for)
+  live table = data_table.table(@rows, row => "{row.number}", @columns)
+
+  <section class="log">
+    <header>
+      <h2>"Your kicks"</h2>
+      <button class="ghost small" disabled={@rows.is_empty()} on.click={ask_to_erase()}>
+        "Start over"
+      </button>
+    </header>
+    <data_table.Table
+      table={@table}
+      label="Your kicks"
+      empty="Each kick that you take is kept here, to watch again."
+    >
+      view cell(row, field) {
+        match field {
+          "number" | "spot" | "spin" => "{@table.cell_text(row, field)}"
+          "outcome" => <b class={row.outcome.name}>{row.outcome.label}</b>
+          "power" => "{row.power} km/h"
+          "hidden_seconds" => "{duration(row.hidden_seconds)}"
+          "stars" => if row.stars == 0 { "–" } else { "{"★".repeat(row.stars)}" }
+          else => <button
+            class="small"
+            aria-label="Watch kick {row.number}"
+            on.click={watch_again(row.number)}
+          >
+            "Watch"
+          </button>
+        }
+      }
+    </data_table.Table>
+    if not @rows.is_empty() { <data_table.Footer table={@table}/> }
+  </section>
 }
