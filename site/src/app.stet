@@ -1,9 +1,12 @@
 import widgets/dialog
 import widgets/tabs
+import widgets/toasts
+import widgets/tooltips
 import ./playback
 import ./rules/spots { Spot }
 import ./scores
 import ./setup
+import ./sharing
 import ./views/controls { Controls }
 import ./views/debrief { Debrief }
 import ./views/pitch { AimingPitch, LivePitch }
@@ -16,6 +19,8 @@ claim before scores.erase() { dialog.confirm returned true }
 live replayed = if playback.phase == :replaying { playback.report } else { none }
 
 view Page() {
+  task open_link { sharing.open_link() }
+
   <main class="dark">
     <header>
       <hgroup>
@@ -33,6 +38,8 @@ view Page() {
     </tabs.Panel>
     <KickLog/>
     <dialog.ConfirmDialog/>
+    <toasts.ToastList/>
+    <tooltips.Tooltips/>
   </main>
 }
 
@@ -51,6 +58,7 @@ view Stage() {
         :taken => {}
         :recorded(number) => <p class="source">"Your kick {number}"</p>
         :coach => <p class="source">"The coach's kick"</p>
+        :shared => <p class="source">"A shared kick"</p>
       }
     }
   </div>

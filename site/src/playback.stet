@@ -14,7 +14,7 @@ const replay_lead_seconds = 0.2
 pub type Phase = setting_up | kicking | replaying
 
 // Where the kick that's showing came from.
-pub type Source = taken | recorded(number: Int) | coach
+pub type Source = taken | recorded(number: Int) | coach | shared
 
 pub var phase = Phase.setting_up
 pub var source = Source.taken

@@ -1,4 +1,5 @@
 // The panel beside the replay, which says what happened and why.
+import icons { Icon }
 import ../commentary { headline, story }
 import ../draw/plan_view { draw_plan }
 import ../playback
@@ -6,6 +7,7 @@ import ../rules/ball { seconds }
 import ../rules/keeper_body { eye_of }
 import ../rules/report { Report }
 import ../setup
+import ../sharing
 import ../wording { describe_strike, distance, duration }
 import ./canvases
 
@@ -42,6 +44,13 @@ pub view Debrief(report: Frozen<Report>) {
         "Use this setup"
       </button>
     }
+    <button
+      aria-label="Copy a link to this kick"
+      data-tip="Copy a link to this kick"
+      on.click={sharing.copy_link(report.shot)}
+    >
+      <Icon name={icons.link}/>
+    </button>
   </footer>
 }
 
