@@ -315,6 +315,10 @@ figcaption {
 .log h2 { margin: 0 }
 .log b { color: var(--tone) }
 
+.help { width: min(36rem, 100vw - 2rem); max-width: none }
+.help .seen { color: var(--keeper) }
+.help .blind { color: var(--hidden) }
+
 @media (max-width: 860px) {
   main { padding: 10px 10px 32px }
   h1 { font-size: 1.25rem }

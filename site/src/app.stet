@@ -1,4 +1,6 @@
+import icons { Icon }
 import widgets/dialog
+import widgets/shortcuts
 import widgets/tabs
 import widgets/toasts
 import widgets/tooltips
@@ -9,6 +11,7 @@ import ./setup
 import ./sharing
 import ./views/controls { Controls }
 import ./views/debrief { Debrief }
+import ./views/help { Help, commands }
 import ./views/pitch { AimingPitch, LivePitch }
 import ./views/record { KickLog, Tally }
 import ./views/replay { Replay }
@@ -18,25 +21,49 @@ claim before scores.erase() { dialog.confirm returned true }
 
 live replayed = if playback.phase == :replaying { playback.report } else { none }
 
+var is_showing_help = false
+var listener = shortcuts.Listener()
+
+fn hear_key(event: KeyEvent) {
+  if event.repeat { return }
+  match (@listener.press(event, commands), playback.phase) {
+    (some(:kick), :setting_up) => playback.take_kick()
+    (some(:kick), :replaying) => playback.back_to_setup()
+    (some(:play), :replaying) => playback.toggle_replay()
+    (some(:coach), :setting_up | :replaying) => playback.watch_coach()
+    (some(:help), _) => @is_showing_help = true
+    else => {}
+  }
+}
+
 view Page() {
   task open_link { sharing.open_link() }
 
-  <main class="dark">
+  <main class="dark" on.keydown={hear_key(event)}>
     <header>
       <hgroup>
         <h1>"What the " <em>"Keeper"</em> " Saw"</h1>
         <p>"She can only save what she sees. Hide the ball, then bend it."</p>
       </hgroup>
       <Tally/>
+      <button
+        class="ghost icon"
+        aria-label="How to play"
+        data-tip="How to play"
+        on.click={@is_showing_help = true}
+      >
+        <Icon name={icons.circle_question_mark}/>
+      </button>
     </header>
     <SpotTabs/>
     <tabs.Panel id="spots" class="match">
       <Stage/>
-      <aside>
+      <aside tabindex="-1">
         if @replayed is some(report) { <Debrief report={report}/> } else { <Controls/> }
       </aside>
     </tabs.Panel>
     <KickLog/>
+    if @is_showing_help { <Help on.close={@is_showing_help = false}/> }
     <dialog.ConfirmDialog/>
     <toasts.ToastList/>
     <tooltips.Tooltips/>

@@ -1,6 +1,7 @@
 // The kick that's being watched, and how far into it we are.
 import ./draw/kicker { run_up_seconds }
 import ./rules/ball { seconds }
+import ./rules/coach { coach_shot }
 import ./rules/kick { Shot }
 import ./rules/report { Report }
 import ./scores
@@ -44,6 +45,8 @@ pub fn watch(shot: Shot, from: Source) {
   setup.go_to(shot.spot)
   show(Report(shot), from)
 }
+
+pub fn watch_coach() { watch(coach_shot(setup.shot.spot), :coach) }
 
 fn show(take shown: Report, from: Source) {
   @report = Frozen.of(shown)

@@ -1,6 +1,5 @@
 // The panel beside the pitch, while a shot is being set up.
 import ../playback
-import ../rules/coach { coach_shot }
 import ../rules/strike { least_power, most_power }
 import ../setup
 import ../wording { describe_aim, describe_cover, describe_spin }
@@ -43,9 +42,19 @@ pub view Controls() {
     </section>
   </div>
   <footer>
-    <button class="primary" disabled={@is_kicking} on.click={playback.take_kick()}>"Kick"</button>
-    <button disabled={@is_kicking} on.click={playback.watch(coach_shot(setup.shot.spot), :coach)}>
+    <button
+      class="primary"
+      aria-keyshortcuts="K"
+      disabled={@is_kicking}
+      on.click={if is_first_click(event) { playback.take_kick() }}
+    >
+      "Kick"
+    </button>
+    <button disabled={@is_kicking} on.click={if is_first_click(event) { playback.watch_coach() }}>
       "Watch the coach"
     </button>
   </footer>
 }
+
+// These buttons appear where the replay's were, so a double click on one of those would press them.
+fn is_first_click(event: PointerEvent) -> Bool { event.click_count <= 1 }

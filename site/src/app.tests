@@ -1,0 +1,44 @@
+import test_tabs { css, role, wait }
+import ./helpers { kick_and_watch, open_game, text_of }
+
+with test_tabs
+
+test "a whole turn can be played from the keyboard, and a held key kicks once" {
+  tab = open_game()
+  tab.key_down("k")
+  wait(4s)
+  for _ in 0..4 { tab.key_repeat("k") }
+  tab.key_up("k")
+  expect tab.is_visible("Pause") and text_of(tab, ".tally dd") == "0 | 1 | 0 | 0"
+  tab.press("p")
+  expect tab.is_visible("Play")
+  tab.press("k")
+  expect tab.is_enabled("Kick")
+  tab.press("c")
+  expect text_of(tab, ".source") == "The coach's kick"
+}
+
+test "the keys still work after Kick was clicked, and a double click on Try again doesn't kick" {
+  tab = open_game()
+  kick_and_watch(tab)
+  tab.press("p")
+  expect tab.is_visible("Play")
+  tab.double_click("Try again")
+  expect tab.is_enabled("Kick")
+}
+
+test "the help opens and closes, and K doesn't kick from behind it" {
+  tab = open_game()
+  tab.press("?")
+  tab.press("k")
+  expect tab.is_visible(role(:dialog, "How to play"))
+  tab.click("Got it")
+  expect tab.count(css("dialog")) == 0 and tab.is_enabled("Kick")
+  tab.click("How to play")
+  expect tab.is_visible(role(:dialog, "How to play"))
+}
+
+test "random play never breaks the page" {
+  set_time_limit(2m)
+  open_game().run_random_steps(60)
+}

@@ -1,0 +1,49 @@
+// How to play, and the keyboard's shortcuts.
+import widgets/dialog
+import widgets/shortcuts
+
+pub type Shortcut = kick | coach | play | help
+
+pub const commands: List<shortcuts.Command<Shortcut>> = [
+  shortcuts.Command { id: :kick, label: "Kick, or go back for another", keys: "k" },
+  shortcuts.Command { id: :play, label: "Pause or play the replay", keys: "p" },
+  shortcuts.Command { id: :coach, label: "Watch the coach", keys: "c" },
+  shortcuts.Command { id: :help, label: "Show this help", keys: "?" },
+]
+
+pub view Help(on.close) {
+  <dialog.Dialog class="help" aria-label="How to play" on.close={on.close()}>
+    <h2>"How to beat her"</h2>
+    <p>
+      "The keeper knows nothing about your kick but what she sees of the ball. She needs an eighth "
+      "of a second of it to guess at all, and about half a second to read half of the curl. She "
+      "dives at the last moment that still gets her there, and then she can't turn back."
+    </p>
+    <ol>
+      <li>
+        <b>"Hide it."</b>
+        " Drag your teammate between her and the start of the flight. The guide's dots are "
+        <span class="seen">"yellow"</span>
+        " where she sees the ball, and "
+        <span class="blind">"violet"</span>
+        " where she doesn't. He has to stay onside, and a meter from the defenders."
+      </li>
+      <li>
+        <b>"Bend it."</b>
+        " The crosshair is where the ball would go with no spin, which is also what she'll assume. "
+        "So aim outside the post, and curl it back in."
+      </li>
+      <li>
+        <b>"Watch it."</b>
+        " The replay shows what she saw, and how her guess moved. Nothing is left to chance, so "
+        "change one thing and go again."
+      </li>
+    </ol>
+    <shortcuts.Sheet commands={commands}/>
+    <p class="muted">
+      "Tab to the pitch, the plan or the ball, and the arrow keys make fine changes. Shift makes "
+      "them larger."
+    </p>
+    <footer><button class="primary" on.click={on.close()}>"Got it"</button></footer>
+  </dialog.Dialog>
+}
