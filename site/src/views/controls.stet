@@ -46,15 +46,12 @@ pub view Controls() {
       class="primary"
       aria-keyshortcuts="K"
       disabled={@is_kicking}
-      on.click={if is_first_click(event) { playback.take_kick() }}
+      on.click={playback.take_kick()}
     >
       "Kick"
     </button>
-    <button disabled={@is_kicking} on.click={if is_first_click(event) { playback.watch_coach() }}>
+    <button disabled={@is_kicking} on.click={playback.watch_coach()}>
       "Watch the coach"
     </button>
   </footer>
 }
-
-// These buttons appear where the replay's were, so a double click on one of those would press them.
-fn is_first_click(event: PointerEvent) -> Bool { event.click_count <= 1 }
