@@ -9,6 +9,7 @@ import ./rules/spots { Spot }
 import ./scores
 import ./setup
 import ./sharing
+import ./sound
 import ./views/controls { Controls }
 import ./views/debrief { Debrief }
 import ./views/help { Help, commands }
@@ -26,12 +27,14 @@ var listener = shortcuts.Listener()
 
 fn hear_key(event: KeyEvent) {
   if event.repeat { return }
-  match (@listener.press(event, commands), playback.phase) {
-    (some(:kick), :setting_up) => playback.take_kick()
-    (some(:kick), :replaying) => playback.back_to_setup()
-    (some(:play), :replaying) => playback.toggle_replay()
-    (some(:coach), :setting_up | :replaying) => playback.watch_coach()
-    (some(:help), _) => @is_showing_help = true
+  shortcut = @listener.press(event, commands) else return
+  sound.wake()
+  match (shortcut, playback.phase) {
+    (:kick, :setting_up) => playback.take_kick()
+    (:kick, :replaying) => playback.back_to_setup()
+    (:play, :replaying) => playback.toggle_replay()
+    (:coach, :setting_up | :replaying) => playback.watch_coach()
+    (:help, _) => @is_showing_help = true
     else => {}
   }
 }
@@ -39,13 +42,22 @@ fn hear_key(event: KeyEvent) {
 view Page() {
   task open_link { sharing.open_link() }
 
-  <main class="dark" on.keydown={hear_key(event)}>
+  <main class="dark" on.keydown={hear_key(event)} on.click={sound.wake()}>
     <header>
       <hgroup>
         <h1>"What the " <em>"Keeper"</em> " Saw"</h1>
         <p>"She can only save what she sees. Hide the ball, then bend it."</p>
       </hgroup>
       <Tally/>
+      <button
+        class="ghost icon"
+        aria-label="Mute"
+        data-tip="Mute"
+        aria-pressed={sound.is_muted}
+        on.click={sound.toggle()}
+      >
+        <Icon name={if sound.is_muted { icons.volume_x } else { icons.volume_2 }}/>
+      </button>
       <button
         class="ghost icon"
         aria-label="How to play"

@@ -42,3 +42,12 @@ test "random play never breaks the page" {
   set_time_limit(2m)
   open_game().run_random_steps(60)
 }
+
+test "muting is remembered, and a muted kick plays out as usual" {
+  tab = open_game()
+  expect tab.attribute("Mute", "aria-pressed") == "false"
+  tab.click("Mute")
+  tab.reload()
+  expect tab.attribute("Mute", "aria-pressed") == "true"
+  kick_and_watch(tab)
+}

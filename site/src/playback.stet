@@ -6,6 +6,7 @@ import ./rules/kick { Shot }
 import ./rules/report { Report }
 import ./scores
 import ./setup
+import ./sound
 
 // The live picture stays on the ball for this long after the kick is settled.
 const aftermath_seconds = 1.4
@@ -82,16 +83,21 @@ pub fn back_to_setup() {
   @is_running = false
 }
 
-fn advance(elapsed: F64) {
-  end = @report?.flight_seconds() else return
-  if @phase == :kicking {
-    @time += elapsed
-    if @time >= end { scores.reveal_all() }
-    if @time >= end + aftermath_seconds { start_replay() }
-  } else {
-    @time = min(@time + elapsed * replay_speed, end)
-    @is_running = @time < end
+fn advance_live(shown: Report, elapsed: F64) {
+  (before, end) = (@time, shown.flight_seconds())
+  @time += elapsed
+  if before < 0.0 <= @time { sound.play_strike() }
+  if before < end <= @time {
+    scores.reveal_all()
+    sound.play_result(shown.kick)
   }
+
+  if @time >= end + aftermath_seconds { start_replay() }
+}
+
+fn advance_replay(shown: Report, elapsed: F64) {
+  @time = min(@time + elapsed * replay_speed, shown.flight_seconds())
+  @is_running = not @is_settled
 }
 
 task run_clock {
@@ -102,7 +108,13 @@ task run_clock {
     now = await Window.next_frame()
 
     // A hidden tab gets no frames, so a long gap counts as a short one.
-    advance(min(now - last_frame, 100.0) / 1000.0)
+    elapsed = min(now - last_frame, 100.0) / 1000.0
     last_frame = now
+    shown = @report else return
+    if @phase == :kicking {
+      advance_live(shown.value, elapsed)
+    } else {
+      advance_replay(shown.value, elapsed)
+    }
   }
 }

@@ -50,8 +50,6 @@ pub view Controls() {
     >
       "Kick"
     </button>
-    <button disabled={@is_kicking} on.click={playback.watch_coach()}>
-      "Watch the coach"
-    </button>
+    <button disabled={@is_kicking} on.click={playback.watch_coach()}>"Watch the coach"</button>
   </footer>
 }
