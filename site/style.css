@@ -14,7 +14,20 @@
   --dive: #ff8a5c;
 }
 
-body { background: var(--night) }
+/* Stet's own parts take their colors from these. */
+:root, main {
+  color-scheme: dark;
+  --background: var(--night);
+  --card: var(--panel);
+  --popover: var(--panel);
+  --muted: #182338;
+  --secondary: #1c2940;
+  --accent: #1c2940;
+  --border: var(--edge);
+  --muted-foreground: #9fadc4;
+  --primary: var(--player);
+  --primary-foreground: var(--night);
+}
 
 main {
   display: grid;
@@ -57,7 +70,7 @@ h1 em { color: var(--keeper) }
   display: grid;
   grid-template-columns: minmax(0, 1fr) 330px;
   gap: 10px;
-  height: clamp(590px, 100dvh - 124px, 860px);
+  height: clamp(510px, 100dvh - 114px, 860px);
   margin: 0;
   padding: 0;
 }
@@ -75,12 +88,13 @@ h1 em { color: var(--keeper) }
 aside { gap: 10px; padding: 12px 14px }
 aside > footer { display: flex; gap: 8px }
 aside > footer button { min-height: 44px }
-aside > footer .primary { flex: 1; background: var(--player); color: var(--night); font-size: 1.05rem; font-weight: 700 }
+aside > footer .primary { flex: 1; font-size: 1.05rem; font-weight: 700 }
 
 /* A canvas takes the room that it's given, whatever the size of its own picture. */
 canvas { display: block; width: 100%; min-height: 0; contain: size }
 #pitch { flex: 1; outline-offset: -2px }
 .pad { cursor: crosshair; touch-action: none; user-select: none }
+.pad:focus:not(:focus-visible) { outline: none }
 #pitch.on-teammate { cursor: ew-resize }
 
 /* Setting up */
@@ -270,7 +284,7 @@ figcaption {
 /* The record */
 
 .tally { display: flex; gap: 14px; margin: 0 8px }
-.tally div { display: flex; flex-direction: row-reverse; align-items: baseline; gap: 5px }
+.tally div { display: flex; align-items: baseline; gap: 5px }
 .tally dt { color: var(--muted-foreground); font-size: 0.8rem }
 .tally dd { margin: 0; color: var(--tone); font-size: 1.2rem; font-weight: 800 }
 
@@ -318,12 +332,44 @@ figcaption {
 .help { width: min(36rem, 100vw - 2rem); max-width: none }
 .help .seen { color: var(--keeper) }
 .help .blind { color: var(--hidden) }
+.help .feats { list-style: "★  " }
+.help .feats ::marker { color: var(--keeper) }
 
-@media (max-width: 860px) {
-  main { padding: 10px 10px 32px }
-  h1 { font-size: 1.25rem }
-  hgroup p { font-size: 0.8rem }
-  .match { grid-template-columns: minmax(0, 1fr); height: auto }
-  .stage { height: min(100vw, 80dvh); min-height: 300px }
-  .with-plan { flex: none; height: 290px }
+/* Narrow windows */
+
+@media (max-width: 1000px) {
+  hgroup p { display: none }
+  .challenges { display: flex; gap: 12px; padding: 3px 10px; font-size: 0.75rem }
+  .challenges small { display: none }
+}
+
+@media (max-width: 720px) {
+  main { gap: 8px; padding: 8px 8px 32px }
+  main > header { flex-wrap: wrap; gap: 0 2px }
+  h1 { font-size: 1.3rem }
+  .tally { order: 1; justify-content: space-between; width: 100%; margin: 0; padding: 0 2px }
+  .match { display: flex; flex-direction: column; gap: 8px; height: auto }
+  .stage { height: min(84vw, 80dvh) }
+  .stage.replaying { height: min(118vw, 96dvh) }
+  aside > footer { position: sticky; bottom: 0; margin: -8px 0; padding: 8px 0; background: var(--panel) }
+  .peek { right: 6px; bottom: 6px; width: 36% }
+  figcaption { padding: 0 5px 1px; font-size: 0.6rem }
+  aside { padding: 10px }
+
+  /* The controls go two abreast, so that they fit under the pitch. */
+  .steps { display: grid; grid-template: "plan ball" 204px ". ." / 3fr 2fr; gap: 8px 12px }
+  .step, .step + .step { display: flex; flex-direction: column; align-items: stretch; gap: 1px; min-width: 0; padding: 0; border: 0 }
+  .step h2 { font-size: 0.9rem }
+  .step output { font-size: 0.78rem; text-align: start }
+  .step h2 b, .with-ball p { display: none }
+  .step p { font-size: 0.72rem }
+  .log { padding: 0 4px }
+  .with-plan { grid-area: plan }
+  .with-ball { grid-area: ball }
+  #plan { flex: 1; height: auto }
+  #boot { order: 1; align-self: center; width: 124px; height: 124px; margin: auto 0 }
+  .guess .legend { right: 6px; gap: 6px; font-size: 0.6rem }
+  .timeline { gap: 10px; padding: 8px }
+  #moment { bottom: 4px; font-size: 0.75rem }
+  #flight { flex: none; height: 240px }
 }

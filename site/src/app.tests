@@ -51,3 +51,17 @@ test "muting is remembered, and a muted kick plays out as usual" {
   expect tab.attribute("Mute", "aria-pressed") == "true"
   kick_and_watch(tab)
 }
+
+test "on a phone, nothing runs off the side, and all the controls are in view with the pitch" {
+  tab = open_game()
+  tab.resize(390, 800)
+  for target in [css("#pitch"), css("#plan"), css("#boot"), css("#power"), "Kick"] {
+    box = tab.bounding_box(target)
+    expect box.y >= 0.0 and box.y + box.height <= 800.0
+  }
+
+  expect not tab.overflows_horizontally(css("html"))
+  kick_and_watch(tab)
+  expect tab.bounding_box(css("#eyes")).y >= 0.0
+  expect not tab.overflows_horizontally(css("html"))
+}

@@ -81,7 +81,7 @@ pub fn Brush.cross(self, at: Pixel, radius: F64, color: Str, width: F64) {
   @line([at.moved(-radius, radius), at.moved(radius, -radius)], color, width)
 }
 
-// Text with a dark edge, so that it can be read on anything. It's kept inside the canvas.
+// Text on a dark patch, so that it can be read on anything. It's kept inside the canvas.
 pub fn Brush.label(self, text: Str, at: Pixel, color: Str, height: F64 = 12.0) {
   @pen.font = "600 {height}px system-ui, sans-serif"
   @pen.text_align = :center
@@ -89,9 +89,10 @@ pub fn Brush.label(self, text: Str, at: Pixel, color: Str, height: F64 = 12.0) {
   margin = @pen.measure_text(text).width / 2.0 + 4.0
   x = max(min(at.x, @size.width - margin), margin)
   y = max(min(at.y, @size.height - height), height)
-  @pen.line_width = 3.5
-  @pen.stroke_style = "rgb(7 13 24 / 0.8)"
-  @pen.stroke_text(text, x, y)
+  @pen.begin_path()
+  @pen.round_rect(x - margin, y - height * 0.7, margin * 2.0, height * 1.4, 4.0)
+  @pen.fill_style = "rgb(7 13 24 / 0.75)"
+  @pen.fill()
   @pen.fill_style = color
   @pen.fill_text(text, x, y)
 }

@@ -20,6 +20,7 @@ fn color_of(part: Part, role: Obstacle, looks: Int) -> Str {
     (:hand, :keeper) => "#ffffff"
     (:shirt | :sleeve | :forearm | :sock, :keeper) => keeper_color
     (:head | :hand | :forearm | :thigh, _) => skin
+    (:shorts, :keeper) => "#c98a12"
     (:shorts, :teammate) => "#f1f5f9"
     (:shorts, _) => "#1b2233"
     (_, :teammate) => player_color

@@ -41,16 +41,17 @@ pub fn draw_guesses(brush: Brush, report: Report, frame: Frame) {
     brush.disc(pinned(brush, camera, first.point), 3.5, keeper_color)
   }
 
-  if frame.tick == report.last_tick and report.arrival is some(arrival) {
-    draw_truth(brush, camera, report, arrival)
-  } else {
-    draw_guess(brush, camera, frame)
-  }
-
+  arrival = if frame.tick == report.last_tick { report.arrival } else { none }
+  if arrival is none { draw_guess(brush, camera, frame) } else { draw_error(brush, camera, report) }
   if frame.keeper.dive is some(dive) {
     at = pinned(brush, camera, dive.guess.point)
     brush.cross(at, 6.0, "#0a1120", 6.0)
     brush.cross(at, 6.0, dive_color, 3.0)
+  }
+
+  if arrival is some(point) {
+    at = pinned(brush, camera, point)
+    draw_ball(brush, at, max(at.scale * ball_radius, 5.0))
   }
 }
 
@@ -92,14 +93,12 @@ fn draw_guess(brush: Brush, camera: Camera, frame: Frame) {
   brush.label("her guess", at.moved(0.0, -radius - 10.0), color)
 }
 
-fn draw_truth(brush: Brush, camera: Camera, report: Report, arrival: Vector) {
-  at = pinned(brush, camera, arrival)
-  if report.dive is some(dive) and report.guess_error() is some(error) {
-    guessed = pinned(brush, camera, dive.guess.point)
-    brush.dashed_line([guessed, at], "#ffffff", 1.5)
-    above_both = Pixel { x: (at.x + guessed.x) / 2.0, y: min(at.y, guessed.y) - 20.0 }
-    brush.label("{distance(error)} out", above_both, "#ffffff", height: 13.0)
-  }
-
-  draw_ball(brush, at, max(at.scale * ball_radius, 5.0))
+// Measures from the guess that she dived on to where the ball really went.
+fn draw_error(brush: Brush, camera: Camera, report: Report) {
+  (some(dive), some(arrival), some(error)) =
+    (report.dive, report.arrival, report.guess_error()) else return
+  (guessed, actual) = (pinned(brush, camera, dive.guess.point), pinned(brush, camera, arrival))
+  brush.dashed_line([guessed, actual], "#ffffff", 1.5)
+  above_both = Pixel { x: (guessed.x + actual.x) / 2.0, y: min(guessed.y, actual.y) - 22.0 }
+  brush.label("{distance(error)} out", above_both, "#ffffff", height: 13.0)
 }

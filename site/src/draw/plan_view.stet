@@ -68,7 +68,12 @@ pub fn draw_placing(brush: Brush, shot: Shot, preview: [Frame]) {
   at = plan.pixel(shot.screen.point())
   brush.ring(at, 10.0, player_color, 1.5)
   if shot.screen == shot.spot.waiting_place() {
-    brush.label("drag him into her sight line", at.moved(0.0, 22.0), player_color, height: 11.0)
+    brush.label(
+      "drag him into her sight line",
+      Pixel { x: at.x, y: line.y - 26.0 },
+      player_color,
+      height: 11.0,
+    )
   }
 }
 

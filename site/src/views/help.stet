@@ -1,6 +1,7 @@
 // How to play, and the keyboard's shortcuts.
 import widgets/dialog
 import widgets/shortcuts
+import ../rules/report { Feat }
 
 pub type Shortcut = kick | coach | play | help
 
@@ -39,6 +40,9 @@ pub view Help(on.close) {
         "change one thing and go again."
       </li>
     </ol>
+    <ul class="feats" aria-label="Each spot's stars">
+      for feat in Feat.all { <li><b>"{feat.title}. "</b>{feat.task}</li> }
+    </ul>
     <shortcuts.Sheet commands={commands}/>
     <p class="muted">
       "Tab to the pitch, the plan or the ball, and the arrow keys make fine changes. Shift makes "

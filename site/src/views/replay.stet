@@ -36,7 +36,7 @@ pub view Replay(report: Frozen<Report>) {
       <li class="dived">"the one she dived on"</li>
       <li class="truth">"the ball"</li>
     </ul>
-    <figcaption>"Her guess"</figcaption>
+    <figcaption>"Behind the net"</figcaption>
   </figure>
   <Timeline report={report} tick={@frame.tick}/>
 }
