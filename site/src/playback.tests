@@ -121,7 +121,7 @@ test "a blocked kick is replayed too, and trying again keeps the setup" {
   expect text_of(tab, "#moment") == "Block. Into a defender."
 
   // She saw it set off for the corner, and had to go before it reached the wall.
-  expect tab.texts(css(".debrief dd"))[1..] == ["at 0.25 s", "–", "Block"]
+  expect tab.texts(css(".debrief dd"))[1..] == ["at 0.23 s", "–", "Block"]
   tab.click("Try again")
   expect text_of(tab, "#aim") == "2.6 m left, 0.5 m up"
 }

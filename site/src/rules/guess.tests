@@ -29,7 +29,7 @@ test "one early look is enough for a shot with no spin" {
   whole = flight(Contact {})
   expect error_of(whole[..30], whole) < 0.12
   guess = estimate(whole[..30]) else panic("she had no guess")
-  expect guess.arrival_seconds.is_near(seconds(whole.size), 0.01)
+  expect guess.arrival_seconds.is_near(seconds(whole.count(it => it.ball.z > 0.3)), 0.01)
 }
 
 test "her first guess at a curler is where it was aimed, and it closes in as she watches" {

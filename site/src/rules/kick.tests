@@ -45,3 +45,19 @@ test "any kick comes to rest, and is in the net just when it's a goal" (
   expect frames.size < most_ticks
   expect (kick.outcome == :goal) == (end.x.abs() < 3.66 and end.y < 2.44 and -1.8 < end.z < -0.11)
 }
+
+test "a ball that trickles to her feet doesn't go through her legs" {
+  (x, y, right, above) = each((236, 21, -3, 71), (-292, 41, -64, 76), (-538, 108, -47, 87))
+  strike = Strike { aim: Aim { x, y }, power: 60, contact: Contact { right, above } }
+  expect Shot { spot: :far, screen: Place { x: -232, z: 842 }, strike }.play().outcome == :save
+}
+
+test "she isn't thrown by a bounce that she watches" {
+  strike = Strike {
+    aim: Aim { x: 245, y: 214 },
+    power: 62,
+    contact: Contact { right: -6, above: 81 },
+  }
+
+  expect Shot { spot: :right, screen: Place { x: 231, z: 1053 }, strike }.play().outcome == :save
+}
