@@ -38,26 +38,33 @@ pub fn story(report: Report) -> Str {
       "He should stand in her line of sight, and not in the ball's path."
     :block => "Curl it around them, or aim high and strike the top of the ball to dip it."
     :miss if report.shot.strike.contact == Contact {} and report.arrival is not none =>
-      "With no spin it goes where you aim, so bring the crosshair inside the frame."
+      "With no spin and enough power it goes where you aim, so aim well inside the frame."
     :miss =>
       "The crosshair is where it would go with no spin. Allow for the bend, and for the power."
   }
 }
 
 fn why_it_scored(report: Report) -> Str {
+  if report.kick.first_touch?.obstacle is some(:defender | :teammate) {
+    return "It changed course off a player, which no keeper can read. They all count."
+  }
+
   match (report.achieves(:screen), report.achieves(:fool)) {
-    (true, true) => "She saw it late, hadn't read the curl, and dived for a ball that never came."
+    (true, true) =>
+      "Your screen cost her a good look, so she had to dive before she'd read the ball."
     (true, false) => "Your screen made that. With a clear view, she'd have saved it."
-    (false, true) => "She had to go before she'd read the curl, and it bent away from her guess."
+    (false, true) => "She had to go before she'd read the ball, and it ended far from her guess."
     (false, false) => "That one owed more to the strike than to what she saw."
   }
 }
 
 fn why_it_was_saved(report: Report) -> Str {
-  if report.hidden_seconds() < 0.1 {
+  if report.arrival is some(point) and (point.x.abs() > goal_half_width or point.y > goal_height) {
+    "It was going to miss anyway, but she wasn't taking the chance."
+  } else if report.hidden_seconds() < 0.1 {
     "She watched nearly all of it. Move your teammate until the guide's first dots turn violet."
   } else if report.guess_error() is some(error) and error < 0.3 {
-    "She lost sight of it, but still guessed well. More spin would make her early guess wrong."
+    "She lost sight of it, but still guessed well. Try more spin, or hide it for longer."
   } else {
     "She was guessing, but it came within her reach. Go closer to a corner."
   }

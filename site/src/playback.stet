@@ -11,6 +11,7 @@ import ./sound
 // The live picture stays on the ball for this long after the kick is settled.
 const aftermath_seconds = 1.4
 const replay_speed = 0.22
+const longest_replay_seconds = 7.0
 const replay_lead_seconds = 0.2
 
 pub type Phase = setting_up | kicking | replaying
@@ -96,7 +97,8 @@ fn advance_live(shown: Report, elapsed: F64) {
 }
 
 fn advance_replay(shown: Report, elapsed: F64) {
-  @time = min(@time + elapsed * replay_speed, shown.flight_seconds())
+  speed = max(replay_speed, shown.flight_seconds() / longest_replay_seconds)
+  @time = min(@time + elapsed * speed, shown.flight_seconds())
   @is_running = not @is_settled
 }
 

@@ -105,7 +105,7 @@ test "the debrief gives the figures for a screened curler" {
   set_up_curler(tab)
   kick_and_watch(tab)
   expect text_of(tab, ".debrief h2 > *") == "Goal | Clean in"
-  expect text_of(tab, "#story").starts_with("She saw it late")
+  expect text_of(tab, "#story").starts_with("Your screen cost her")
 
   // It's hidden for 61 ticks of 236, and she dives at tick 89 for (3.92, 1.14) and not (3.21,
   // 0.62).
@@ -124,4 +124,12 @@ test "a blocked kick is replayed too, and trying again keeps the setup" {
   expect tab.texts(css(".debrief dd"))[1..] == ["at 0.23 s", "–", "Block"]
   tab.click("Try again")
   expect text_of(tab, "#aim") == "2.6 m left, 0.5 m up"
+}
+
+test "the replay of a slow roller doesn't drag on" {
+  tab = open_game(address: "/?kick=far_-232_842_-292_41_60_-64_76")
+
+  // It rolls for over 4 s, so the live picture lasts 6 s, and the usual slow motion would take 20.
+  wait(14s)
+  expect text_of(tab, "#moment") == "Save. She got there."
 }

@@ -122,3 +122,10 @@ test "starting over asks first" {
   tab.reload()
   expect tally(tab) == "0 0 0 0"
 }
+
+test "a kick still plays when the browser has no room to keep it" {
+  tab = open_game()
+  tab.set_storage_full(true)
+  kick_and_watch(tab)
+  expect text_of(tab, ".debrief h2 strong") == "Save"
+}

@@ -6,7 +6,8 @@ import ./kick { Kick, Shot }
 import ./referee { Outcome }
 import ./vector { Vector }
 
-const fooling_meters = 0.75
+// An error is shown to the nearest centimeter, so the star goes by that figure.
+const fooling_centimeters = 75.0
 
 // Each spot has a star for each of these.
 pub table Feat | title: Str    | task: Str {
@@ -94,7 +95,7 @@ pub fn Report.achieves(self, feat: Feat) -> Bool {
   @kick.outcome == :goal and match feat {
     :score => true
     :screen => @unscreened_outcome == :save
-    :fool => @guess_error() is some(error) and error >= fooling_meters
+    :fool => @guess_error() is some(error) and (error * 100.0).round() >= fooling_centimeters
   }
 }
 

@@ -31,7 +31,7 @@ pub view Help(on.close) {
       </li>
       <li>
         <b>"Bend it."</b>
-        " The crosshair is where the ball would go with no spin, which is also what she'll assume. "
+        " The crosshair is where a firm shot would go with no spin, which is also what she'll assume. "
         "So aim outside the post, and curl it back in."
       </li>
       <li>

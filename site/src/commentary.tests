@@ -1,0 +1,38 @@
+import ./rules/link { shot_from }
+
+fn report_of(code: Str) -> Report { Report(shot_from(code) else panic("the code is damaged")) }
+
+test "each kind of kick is told as what it was" {
+  (code, expected_headline, story_start) = each(
+    ("arc_-40_700_530_200_108_78_61", "Clean in", "Your screen cost her"),
+    ("arc_250_850_-335_222_88_0_0", "Clean in", "That one owed more to the strike"),
+    ("right_389_700_135_218_117_-84_-48", "In off a deflection", "It changed course"),
+    ("arc_250_850_250_170_95_0_0", "She got there", "She watched nearly all"),
+    ("arc_250_850_385_120_80_0_0", "She got there", "It was going to miss anyway"),
+    ("arc_-30_700_100_100_110_0_0", "Into your own screen", "He should stand"),
+    ("arc_250_850_-260_100_110_0_0", "Into a defender", "Curl it around"),
+    ("arc_250_850_-300_256_90_0_0", "Off the frame", "With no spin"),
+  )
+  report = report_of(code)
+  expect headline(report) == expected_headline
+  expect story(report).starts_with(story_start)
+}
+
+test "the replay says so when she loses a ball that she had been watching" {
+  report = report_of("arc_250_850_-335_222_88_0_0")
+  lines = report.flight().map(frame => moment(report, frame))
+  expect lines[0] == "She sees it, but can't place it yet."
+  expect lines.has("She has dived, and can't turn back.")
+  for tick, line in lines {
+    if line.contains("frozen") {
+      expect report.flight()[tick].guess == report.flight()[tick - 1].guess
+    }
+  }
+
+  expect lines.any(line => line.contains("frozen"))
+}
+
+test "the replay says so when she leaves a ball" {
+  report = report_of("arc_250_850_100_450_95_0_0")
+  expect moment(report, report.flight()[100]) == "She thinks it's going to miss."
+}
