@@ -4,6 +4,7 @@
 
 /* The last four match the colors in src/draw/brush.stet. */
 :root {
+  color-scheme: dark;
   --radius: 10px;
   --night: #070d18;
   --panel: #0f1828;
@@ -14,9 +15,10 @@
   --dive: #ff8a5c;
 }
 
+body { background: var(--night) }
+
 /* Stet's own parts take their colors from these. */
-:root, main {
-  color-scheme: dark;
+main {
   --background: var(--night);
   --card: var(--panel);
   --popover: var(--panel);
