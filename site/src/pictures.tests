@@ -1,0 +1,55 @@
+// Reads the drawings back for one kick, the coach's curler on the first spot. It's hidden from tick
+// 1 to tick 61, she dives at tick 89, and it crosses the line at tick 236.
+import test_tabs { BrowserTab, css }
+import ./draw/brush { hidden_color, keeper_color }
+import ./draw/plan_view { Plan }
+import ./helpers {
+  kick_and_watch, on_goal, on_pitch, on_plan, open_game, set_up_curler, shows, size_of,
+}
+import ./rules/coach { coach_shot }
+import ./rules/vector { Vector }
+
+with test_tabs
+
+fn ball_at(tick: Int) -> Vector { coach_shot(:arc).play().film.frames[tick].ball }
+
+fn replay_at(tick: Int) -> BrowserTab {
+  tab = open_game()
+  set_up_curler(tab)
+  kick_and_watch(tab)
+  tab.type("Moment of the flight", "{tick}")
+  tab
+}
+
+test "the guide and the plan are violet where the ball will be hidden, and yellow after that" {
+  tab = open_game()
+  set_up_curler(tab)
+  for (tick, color) in [(30, hidden_color), (70, keeper_color)] {
+    expect shows(tab, "#pitch", on_pitch(tab, :arc, ball_at(tick)), color)
+    expect shows(tab, "#plan", on_plan(tab, :arc, ball_at(tick)), color)
+  }
+}
+
+test "the replay's plan has the flight so far, in the same colors" {
+  tab = replay_at(160)
+  plan = Plan(:arc, size_of(tab, "#flight"))
+  expect shows(tab, "#flight", plan.pixel(ball_at(30)), hidden_color)
+  expect shows(tab, "#flight", plan.pixel(ball_at(150)), keeper_color)
+  expect not shows(tab, "#flight", plan.pixel(ball_at(190)), keeper_color)
+}
+
+test "the timeline marks the blind spell and the dive at their ticks" {
+  tab = replay_at(0)
+  track = tab.bounding_box(css(".track"))
+  (spell, dive) = (tab.bounding_box(css(".spell")), tab.bounding_box(css(".dive")))
+  per_tick = track.width / 236.0
+  expect (spell.x - track.x).is_near(per_tick, 1.0) and spell.width.is_near(61.0 * per_tick, 1.0)
+  expect (dive.x - track.x).is_near(89.0 * per_tick, 1.0)
+}
+
+test "the goal shows the guess that she has at the time, and not the truth" {
+  tab = replay_at(125)
+  guess = coach_shot(:arc).play().film.frames[125].guess else panic("she had no guess")
+  expect shows(tab, "#guess", on_goal(tab, guess.point).moved(0.0, 2.5), keeper_color)
+  expect not shows(tab, "#guess", on_goal(tab, ball_at(236)), keeper_color)
+}
