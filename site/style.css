@@ -331,6 +331,9 @@ figcaption {
 .log h2 { margin: 0 }
 .log b { color: var(--tone) }
 
+/* At the bottom, a toast would cover the main button. */
+.toasts { --toasts-inset: 1rem 1rem auto auto }
+
 .help { width: min(36rem, 100vw - 2rem); max-width: none }
 .help .seen { color: var(--keeper) }
 .help .blind { color: var(--hidden) }

@@ -40,10 +40,10 @@ pub fn draw_kick(brush: Brush, report: Report, time: F64) {
   }
 
   draw_ground(brush, camera, frame.ball, cheering)
+  draw_streak(brush, camera, report.kick.film.frames[..min(frame.tick, report.last_tick)])
   bodies = report.kick.film.lineup.at(frame.tick)
     + [kicker_at(report.shot.spot, time), body_of(frame.keeper, frame.tick)]
   draw_figures(brush, camera, bodies, frame.ball, F64(frame.tick) * 0.08)
-  draw_streak(brush, camera, report.kick.film.frames[..min(frame.tick, report.last_tick)])
   brush.vignette(edge_shade)
 }
 
