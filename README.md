@@ -22,8 +22,8 @@ There are six spots, with three stars at each, and the coach has a kick that win
 
 **The keeper's estimate uses only moments when the ball was in her line of sight.**
 - Proved: at every tick, her guess is a function of the times and places at which she has seen the ball so far, and of nothing else. A moment counts as seen just when the ball is in front of her and no player's body hides it. A hidden moment never changes her guess, and she has no guess before she has seen the ball.
-- Proved: she dives only on the guess that she had at that moment, and never changes a dive. She goes just when her guess is on or near the goal and, by her own reckoning, a tick later would be too late.
-- Only tested: the geometry that says whether a body is in the way (against a slow search), that her guesses are good ones, and that her dive gets her there.
+- Proved: she dives only on the guess that she had at that moment. Each time that she decides, she keeps to any dive that she has begun, and otherwise goes just when her guess is on or near the goal and, by her own reckoning, a tick later would be too late.
+- Only tested: the geometry that says whether a body is in the way (against a slow search), that her guesses are good ones, that she gets to decide at every tick, and that her dive gets her there.
 
 **A goal counts only when the whole ball crosses the line inside the frame.**
 - Proved: a kick is a goal just when, at the first tick that all of the ball is behind the line, all of it is between the posts and under the bar. That's claimed of the same frames that get drawn.
@@ -33,7 +33,7 @@ There are six spots, with three stars at each, and the coach has a kick that win
 - Proved: recording a kick adds one entry, raises the count for its own outcome by one, and leaves the other counts and the earlier entries alone. The four counts add up to the number of kicks. A kick that isn't a goal is a save, a block or a miss according to its first touch.
 - Only tested: finding that first touch, and that the page records each kick once, through double clicks, reloads in mid-flight, replays and a second tab.
 
-It's also proved that no star is won without a goal, that dragging, stepping and links give the teammate only a place that the game allows, and that the page erases your record only after a yes in its dialog. What the page draws and says is only tested, by reading back its text and some of its pixels. The sound isn't tested, beyond its not breaking the page.
+It's also proved that no star is won without a goal, that the functions behind dragging, stepping and links give the teammate only a place that the game allows, and that the page erases your record only after a yes in its dialog. What the page draws and says is only tested, by reading back its text and some of its pixels. The sound isn't tested, beyond its not breaking the page.
 
 ## Where the brief was silent
 

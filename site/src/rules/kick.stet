@@ -27,6 +27,7 @@ pub type Kick {
   // It's a goal just when the ball that's in the film wholly crosses the line inside the frame.
   claim (@outcome == :goal)
     == any tick in 0..@film.frames.size { scores_at(@film.frames.map(frame => frame.ball), tick) }
+  claim @outcome == judge(@film.frames.map(frame => frame.ball), @first_touch?.obstacle)
   // She dives only at the guess that the film has for that moment.
   claim every frame in @film.frames { follows_guesses(frame.keeper, @film.frames, frame.tick) }
 
