@@ -36,6 +36,7 @@ pub fn Film.record(edit self, ball: Vector, keeper: Keeper) -> Guess? {
   spec tick_now = old @frames.size
   claim @frames.size == tick_now + 1 and identical(@frames[..tick_now], old @frames[..])
   claim identical(result, @frames[tick_now].guess)
+  claim identical(@frames[tick_now].ball, ball) and identical(@frames[tick_now].keeper, keeper)
 
   // While the ball is hidden, nothing that it does can change her mind.
   claim if tick_now > 0 and not @frames[tick_now].is_seen {
@@ -48,4 +49,30 @@ pub fn Film.record(edit self, ball: Vector, keeper: Keeper) -> Guess? {
   guess = estimate(@glimpses)
   @frames.push(Frame { tick, ball, keeper, is_seen, guess })
   guess
+}
+
+// To her, two moments are alike if the ball is hidden in both, or seen in the same place.
+pub spec fn look_alike(one: Frame, other: Frame) -> Bool {
+  one.is_seen == other.is_seen and (not one.is_seen or identical(one.ball, other.ball))
+}
+
+// If two flights have looked alike so far, she has the same guess about both.
+pub proof fn unseen_flight_never_sways_her(one: Film, other: Film, now: Size) {
+  require now < one.frames.size and now < other.frames.size
+  require every tick in 0..=now { look_alike(one.frames[tick], other.frames[tick]) }
+
+  claim identical(one.frames[now].guess, other.frames[now].guess)
+
+  have_same_glimpses(one.frames[..now + 1], other.frames[..now + 1])
+}
+
+proof fn have_same_glimpses(one: [Frame], other: [Frame]) {
+  require one.size == other.size
+  require every i, frame in one { frame.tick == other[i].tick and look_alike(frame, other[i]) }
+
+  claim identical(glimpses_in(one), glimpses_in(other))
+
+  if one.size > 0 {
+    have_same_glimpses(one[..one.size - 1], other[..other.size - 1])
+  }
 }

@@ -51,3 +51,26 @@ test "given time, her body is in the way of a ball wherever she guessed it" {
     }
   }
 }
+
+test "as her dive ends, both gloves are at her guess" {
+  for across in -10..=10 {
+    for height in 0..=9 {
+      point = Vector { x: F64(across) * 0.3, y: 0.2 + F64(height) * 0.225, z: keeper_z }
+      keeper = after_holding(guess_at(point.x, point.y, 1.25))
+      gloves = body_of(keeper, 301).limbs.filter(limb => limb.part == :hand)
+      expect gloves.size == 2
+      for glove in gloves {
+        gap = (glove.shape.start - point).length()
+
+        // Her hips can't go through the grass, so her gloves only just touch the lowest balls.
+        expect if height == 0 { gap < glove.shape.radius + 0.11 } else { gap.is_near(0.09, 0.005) }
+      }
+    }
+  }
+}
+
+test "for a guess that's right at her hands, they stay where they are" {
+  offset = each(0.0, 1e-200, 0.0005)
+  hands = Keeper(0.0).plan(guess_at(offset, 1.1, 0.3), 0).hands
+  expect (hands - Vector { x: offset, y: 1.1, z: 0.25 }).length() < 1e-9
+}

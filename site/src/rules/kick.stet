@@ -1,7 +1,7 @@
 // Plays a whole kick out. Nothing is left to chance, so the same shot always gives the same kick.
 import ./ball { Ball }
 import ./body { Body }
-import ./film { Film, Frame }
+import ./film { Film, Frame, look_alike, unseen_flight_never_sways_her }
 import ./goal { meet_net, woodwork }
 import ./keeper { Keeper }
 import ./keeper_body { body_of, parry }
@@ -30,6 +30,28 @@ pub type Kick {
   claim @outcome == judge(@film.frames.map(frame => frame.ball), @first_touch?.obstacle)
   // She dives only at the guess that the film has for that moment.
   claim every frame in @film.frames { follows_guesses(frame.keeper, @film.frames, frame.tick) }
+  // Her every move, on her feet or in the air, is her reaction to her guess of the tick before.
+  claim every tick in 1..@film.frames.size {
+    identical(@film.frames[tick].keeper, keeper_after(@film.frames[tick - 1]))
+  }
+
+spec fn keeper_after(frame: Frame) -> Keeper { frame.keeper.after(frame.guess, frame.tick) }
+
+// Take two kicks at which she starts alike, and has had the same glimpses at each tick before
+// `now`. Then she's in the same place and the same dive at `now`, wherever the balls went while
+// they were hidden, and whoever hid them.
+pub proof fn unseen_flight_never_moves_her(one: Kick, other: Kick, now: Size) {
+  require now < one.film.frames.size and now < other.film.frames.size
+  require identical(one.film.frames[0].keeper, other.film.frames[0].keeper)
+  require every tick in 0..now { look_alike(one.film.frames[tick], other.film.frames[tick]) }
+
+  claim identical(one.film.frames[now].keeper, other.film.frames[now].keeper)
+
+  if now > 0 {
+    unseen_flight_never_moves_her(one, other, now - 1)
+    unseen_flight_never_sways_her(one.film, other.film, now - 1)
+  }
+}
 
 spec fn follows_guesses(keeper: Keeper, frames: [Frame], now: Int) -> Bool {
   dive = keeper.dive else return true
@@ -51,6 +73,10 @@ fn play(spot: Spot, screen: Place?, strike: Strike, tick_limit: Int) -> Kick {
   while quiet_ticks < settling_ticks and film.frames.size < tick_limit {
     invariant follows_guesses(keeper, film.frames, film.frames.size)
     invariant every frame in film.frames { follows_guesses(frame.keeper, film.frames, frame.tick) }
+    invariant if film.frames.last() is some(last) { identical(keeper, keeper_after(last)) }
+    invariant every tick in 1..film.frames.size {
+      identical(film.frames[tick].keeper, keeper_after(film.frames[tick - 1]))
+    }
 
     tick = film.frames.size
     keeper.react(film.record(ball.position, keeper), tick)

@@ -1,3 +1,4 @@
+import ./keeper_body { eye_of }
 import ./strike { Aim, Contact, Power }
 
 const curler = Shot {
@@ -60,4 +61,41 @@ test "she isn't thrown by a bounce that she watches" {
   }
 
   expect Shot { spot: :right, screen: Place { x: 231, z: 1053 }, strike }.play().outcome == :save
+}
+
+test "two different strikes find her in the same place, until she has seen one of them" {
+  screened = Shot { ..curler, screen: Place { x: -70, z: 750 } }
+  one = screened.play().film.frames
+  other = Shot { ..screened, strike: straight(0, 150, 90).strike }.play().film.frames
+  first_seen = one.find_where(frame => frame.is_seen or other[frame.tick].is_seen) else 0
+  expect first_seen > 0 and one[first_seen].ball != other[first_seen].ball
+  expect one[..=first_seen].all(frame => frame.keeper == other[frame.tick].keeper)
+  expect one[200].keeper != other[200].keeper
+}
+
+// The teammate stands `aside` centimeters from the line between the ball and the middle of the
+// goal, where he's likely to hide the ball or be hit by it.
+fn screened_shot(spot: Spot, depth: u8, aside: i8, strike: Strike) -> Shot {
+  z = 700 + (spot.z - 900) * depth / 255
+  wanted = Place { x: spot.x * z / spot.z + aside, z }
+  Shot {
+    spot,
+    screen: spot.nearest_allowed(wanted) else panic("there was no place for him"),
+    strike,
+  }
+}
+
+test "in any kick, she stays in her goal and never jumps from one place to another" (
+  spot: Spot,
+  depth: u8,
+  aside: i8,
+  strike: Strike,
+) {
+  frames = screened_shot(spot, depth, aside, strike).play().film.frames
+  for tick in 1..frames.size {
+    (before, now) = (frames[tick - 1], frames[tick])
+    expect now.keeper.x.abs() < 3.66 and (now.keeper.x - before.keeper.x).abs() <= 0.01
+    expect (eye_of(now.keeper, tick) - eye_of(before.keeper, tick - 1)).length() < 0.05
+    if now.guess is some(guess) { expect guess.point.length() < 1000.0 }
+  }
 }
