@@ -4,9 +4,18 @@ import ./guess { Glimpse, Guess, estimate }
 import ./keeper { Keeper }
 import ./keeper_body { eye_of }
 import ./lineup { Lineup, is_in_sight }
+import ./referee { Obstacle }
 import ./vector { Vector }
 
-pub data Frame { tick: Size, ball: Vector, keeper: Keeper, is_seen: Bool, guess: Guess? }
+// `hit` is what the ball ran into on its way to this frame, whether or not it was in play.
+pub data Frame {
+  tick: Size,
+  ball: Vector,
+  hit: Obstacle?,
+  keeper: Keeper,
+  is_seen: Bool,
+  guess: Guess?,
+}
 
 pub spec fn glimpses_in(frames: [Frame]) -> [Glimpse] {
   frames.filter(frame => frame.is_seen).map(frame => Glimpse { tick: frame.tick, ball: frame.ball })
@@ -32,11 +41,12 @@ pub type Film {
 pub fn Film.new(take lineup: Lineup) -> Film { Film { lineup } }
 
 // Adds the next tick, and returns her guess.
-pub fn Film.record(edit self, ball: Vector, keeper: Keeper) -> Guess? {
+pub fn Film.record(edit self, ball: Vector, hit: Obstacle?, keeper: Keeper) -> Guess? {
   spec tick_now = old @frames.size
   claim @frames.size == tick_now + 1 and identical(@frames[..tick_now], old @frames[..])
   claim identical(result, @frames[tick_now].guess)
   claim identical(@frames[tick_now].ball, ball) and identical(@frames[tick_now].keeper, keeper)
+  claim @frames[tick_now].hit == hit
 
   // While the ball is hidden, nothing that it does can change her mind.
   claim if tick_now > 0 and not @frames[tick_now].is_seen {
@@ -47,7 +57,7 @@ pub fn Film.record(edit self, ball: Vector, keeper: Keeper) -> Guess? {
   is_seen = is_in_sight(eye_of(keeper, tick), ball, @lineup.at(tick))
   if is_seen { @glimpses.push(Glimpse { tick, ball }) }
   guess = estimate(@glimpses)
-  @frames.push(Frame { tick, ball, keeper, is_seen, guess })
+  @frames.push(Frame { tick, ball, hit, keeper, is_seen, guess })
   guess
 }
 

@@ -5,7 +5,7 @@ fn watch(detour: Vector) -> Film {
   var film = Film(Lineup(:center, none))
   for tick in 0..120 {
     in_view = Vector { x: 2.0, y: 4.0, z: 25.0 - F64(tick) * 0.12 }
-    _ = film.record(if 40 <= tick < 80 { detour } else { in_view }, Keeper(0.0))
+    _ = film.record(if 40 <= tick < 80 { detour } else { in_view }, none, Keeper(0.0))
   }
 
   film

@@ -6,7 +6,9 @@ import ./goal { meet_net, woodwork }
 import ./keeper { Keeper }
 import ./keeper_body { body_of, parry }
 import ./lineup { Lineup }
-import ./referee { Obstacle, Outcome, Touch, is_over_line, judge, scores_at }
+import ./referee {
+  Obstacle, Outcome, Touch, find_first_touch, is_first_touch, is_over_line, judge, scores_at,
+}
 import ./spots { Place, Spot }
 import ./strike { Strike }
 
@@ -28,6 +30,12 @@ pub type Kick {
   claim (@outcome == :goal)
     == any tick in 0..@film.frames.size { scores_at(@film.frames.map(frame => frame.ball), tick) }
   claim @outcome == judge(@film.frames.map(frame => frame.ball), @first_touch?.obstacle)
+  // The first touch is the first thing in the film that the ball hit while it was in play.
+  claim is_first_touch(
+    @first_touch,
+    @film.frames.map(frame => frame.ball),
+    @film.frames.map(frame => frame.hit),
+  )
   // She dives only at the guess that the film has for that moment.
   claim every frame in @film.frames { follows_guesses(frame.keeper, @film.frames, frame.tick) }
   // Her every move, on her feet or in the air, is her reaction to her guess of the tick before.
@@ -68,7 +76,7 @@ fn play(spot: Spot, screen: Place?, strike: Strike, tick_limit: Int) -> Kick {
   var film = Film(Lineup(spot, screen))
   var ball = strike.launch(spot.ball())
   var keeper = Keeper(spot.keeper_x)
-  var first_touch: Touch? = none
+  var hit: Obstacle? = none
   var is_in_play = true, quiet_ticks = 0
   while quiet_ticks < settling_ticks and film.frames.size < tick_limit {
     invariant follows_guesses(keeper, film.frames, film.frames.size)
@@ -79,19 +87,16 @@ fn play(spot: Spot, screen: Place?, strike: Strike, tick_limit: Int) -> Kick {
     }
 
     tick = film.frames.size
-    keeper.react(film.record(ball.position, keeper), tick)
+    keeper.react(film.record(ball.position, hit, keeper), tick)
 
     hit = advance(edit ball, body_of(keeper, tick + 1), film.lineup.at(tick + 1))
-    if is_in_play and first_touch is none and hit is some(obstacle) {
-      first_touch = Touch { tick: tick + 1, obstacle }
-    }
-
     if is_over_line(ball.position) { is_in_play = false }
     quiet_ticks = if is_in_play and ball.velocity.z < -0.5 { 0 } else { quiet_ticks + 1 }
   }
 
-  outcome = judge(film.frames.map(frame => frame.ball), first_touch?.obstacle)
-  Kick { film, first_touch, outcome }
+  path = film.frames.map(frame => frame.ball)
+  first_touch = find_first_touch(path, film.frames.map(frame => frame.hit))
+  Kick { film, first_touch, outcome: judge(path, first_touch?.obstacle) }
 }
 
 // Moves the ball on by a tick, and returns what it hit.

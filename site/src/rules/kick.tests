@@ -1,4 +1,5 @@
 import ./keeper_body { eye_of }
+import ./link { shot_from }
 import ./strike { Aim, Contact, Power }
 
 const curler = Shot {
@@ -98,4 +99,29 @@ test "in any kick, she stays in her goal and never jumps from one place to anoth
     expect (eye_of(now.keeper, tick) - eye_of(before.keeper, tick - 1)).length() < 0.05
     if now.guess is some(guess) { expect guess.point.length() < 1000.0 }
   }
+}
+
+fn shot_for(code: Str) -> Shot { shot_from(code) else panic("the code is damaged") }
+
+test "a ball that hits two things is put down to the first, unless it goes in" {
+  (code, first, last, outcome) = each(
+    ("center_-39_1747_-45_156_91_32_52", Obstacle.defender, Obstacle.keeper, Outcome.block),
+    ("channel_-804_1392_417_225_112_-59_-62", :teammate, :keeper, :block),
+    ("arc_-91_974_15_82_91_73_67", :defender, :teammate, :block),
+    ("right_600_1722_371_319_61_1_-76", :keeper, :woodwork, :save),
+    ("close_157_1028_-185_77_98_-7_-91", :woodwork, :keeper, :miss),
+    ("close_272_1399_-266_274_112_65_46", :woodwork, :defender, :miss),
+    ("arc_-170_926_484_23_109_50_23", :woodwork, :keeper, :goal),
+    ("close_-24_1280_-444_218_98_-55_10", :teammate, :woodwork, :goal),
+  )
+  kick = shot_for(code).play()
+  expect kick.film.frames.filter_map(frame => frame.hit).last() == last
+  expect kick.first_touch?.obstacle == first and kick.outcome == outcome
+}
+
+test "a film that's cut short has a touch only if it shows it" {
+  shot = straight(-260, 100, 110)
+  touch = shot.play().first_touch else panic("it missed the wall")
+  expect shot.play_first(touch.tick).first_touch is none
+  expect shot.play_first(touch.tick + 1).first_touch == touch
 }

@@ -9,7 +9,7 @@ const most_ticks = 400
 pub fn preview_of(shot: Shot) -> List<Frame> {
   opening = shot.play_first(ticks_previewed(shot))
   frames = opening.film.frames
-  frames[..min(opening.first_touch?.tick else frames.size, frames.size)]
+  frames[..opening.first_touch?.tick else frames.size]
 }
 
 fn ticks_previewed(shot: Shot) -> Int {

@@ -50,3 +50,33 @@ pub fn judge(path: [Vector], first_touch: Obstacle?) -> Outcome {
     some(:woodwork) | none => :miss
   }
 }
+
+// The ball is in play until all of it has been behind the line. What it hit on its way to a tick
+// counts if it was in play at the tick before.
+pub spec fn is_in_play_until(path: [Vector], tick: Int) -> Bool {
+  every earlier in 0..min(tick, path.size) { not (path[earlier].z + 0.11 < 0.0) }
+}
+
+pub spec fn is_first_touch(touch: Touch?, path: [Vector], hits: [Obstacle?]) -> Bool {
+  match touch {
+    some(Touch { tick, obstacle }) => tick < hits.size
+      and hits[tick] == obstacle
+      and is_in_play_until(path, tick)
+      and every earlier in 0..tick { hits[earlier] is none }
+    none => every tick, hit in hits { hit is none or not is_in_play_until(path, tick) }
+  }
+}
+
+// `hits` has what the ball ran into on its way to each point of `path`.
+pub fn find_first_touch(path: [Vector], hits: [Obstacle?]) -> Touch? {
+  require path.size == hits.size
+
+  claim is_first_touch(result, path, hits)
+
+  for tick, hit in hits {
+    if hit is some(obstacle) { return Touch { tick, obstacle } }
+    if is_over_line(path[tick]) { return none }
+  }
+
+  none
+}

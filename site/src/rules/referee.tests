@@ -30,3 +30,13 @@ test "any other kick is put down to what it hit first" {
   expect judge(wide, :woodwork) == :miss
   expect judge([], none) == :miss
 }
+
+test "the first touch is the earliest, and there's none once the ball has been out of play" {
+  path = [2.0, 1.0, -0.1, -0.12, 0.1].map(z => Vector { z })
+  expect find_first_touch(path, [none, :defender, :keeper, none, none])
+    == Touch { tick: 1, obstacle: :defender }
+  expect find_first_touch(path, [none, none, none, :woodwork, :keeper])
+    == Touch { tick: 3, obstacle: :woodwork }
+  expect find_first_touch(path, [none, none, none, none, :keeper]) is none
+  expect find_first_touch([], []) is none
+}
