@@ -80,8 +80,15 @@ pub fn Body.hides(self, eye: Vector, ball: Vector) -> Bool {
   @bounds().is_between(eye, ball) and @limbs.any(limb => limb.shape.is_between(eye, ball))
 }
 
+pub spec fn Body.overlaps(self, center: Vector) -> Bool {
+  any limb in @limbs { limb.shape.overlaps(center) }
+}
+
 // Bounces the ball off the first limb that it overlaps, and returns whether there was one.
 pub fn Body.deflect(self, edit ball: Ball) -> Bool {
+  claim result == @overlaps(old ball.position)
+  claim result or identical(ball, old ball)
+
   for limb in @limbs {
     if limb.shape.deflect(edit ball, 0.25) { return true }
   }

@@ -29,8 +29,16 @@ pub fn Capsule.is_between(self, eye: Vector, target: Vector) -> Bool {
 
 fn flattened(offset: Vector, ray: Vector) -> Vector { offset - ray * offset.dot(ray) }
 
+// Whether a ball whose middle is at `center` is nearer to the capsule than its own radius.
+pub spec fn Capsule.overlaps(self, center: Vector) -> Bool {
+  not ((center - nearest_on(@start, @end, center)).length() >= @radius + 0.11)
+}
+
 // Bounces the ball off the capsule if the two overlap, and returns whether they did.
 pub fn Capsule.deflect(self, edit ball: Ball, bounce: F64) -> Bool {
+  claim result == @overlaps(old ball.position)
+  claim result or identical(ball, old ball)
+
   core = nearest_on(@start, @end, ball.position)
   clearance = @radius + ball_radius
   if (ball.position - core).length() >= clearance { return false }

@@ -41,3 +41,14 @@ test "a ball comes back off a pole that it hits, and passes one that it doesn't"
   expect pole.deflect(edit ball, 0.5)
   expect ball.velocity.z.is_near(10.0, 0.001) and ball.position.z.is_near(5.21, 0.001)
 }
+
+test "a capsule stops the balls that a search along it finds within reach, and no others" (
+  points: [GridPoint; 3],
+) {
+  capsule = Capsule { start: points[0].point(), end: points[1].point(), radius: 0.3 }
+  var ball = Ball { position: points[2].point() }
+  gap = gap_by_search(capsule, ball.position, ball.position)
+  is_stopped = capsule.deflect(edit ball, 0.5)
+  if gap < 0.409 { expect is_stopped }
+  if gap > 0.412 { expect not is_stopped }
+}

@@ -37,3 +37,22 @@ test "around the frame, a ball ends up in the net exactly when it's given as a g
     }
   }
 }
+
+test "the fastest ball can't jump through a post or the bar between two ticks" {
+  (x, y) = each((-3.72, 1.0), (3.72, 1.0), (0.0, 2.5))
+  for start in 0..20 {
+    var ball = Ball {
+      position: Vector { x, y, z: 0.5 + F64(start) * 0.01 },
+      velocity: Vector { z: -120.0 / 3.6 },
+    }
+
+    for _ in 0..12 {
+      before = ball.position
+      ball.fly()
+      for part in woodwork { _ = part.deflect(edit ball, 0.6) }
+      meet_net(edit ball, before)
+    }
+
+    expect ball.position.z > 0.17
+  }
+}

@@ -11,6 +11,7 @@ import ./referee {
 }
 import ./spots { Place, Spot }
 import ./strike { Strike }
+import ./vector { Vector }
 
 const woodwork_bounce = 0.6
 const most_ticks = 2400
@@ -25,6 +26,7 @@ pub type Kick {
   pub readonly film: Film,
   pub readonly first_touch: Touch?,
   pub readonly outcome: Outcome,
+  flight: ProofOnly<List<Ball>>,  // The ball of each frame, with its velocity and its spin.
 }
   // It's a goal just when the ball that's in the film wholly crosses the line inside the frame.
   claim (@outcome == :goal)
@@ -42,6 +44,20 @@ pub type Kick {
   claim every tick in 1..@film.frames.size {
     identical(@film.frames[tick].keeper, keeper_after(@film.frames[tick - 1]))
   }
+  // The ball in the film is moved, and hit, only by the players and the keeper who are in the film.
+  claim is_film_of(@film, @flight)
+
+spec fn is_film_of(film: Film, flight: [Ball]) -> Bool {
+  flight.size == film.frames.size
+    and (every tick, frame in film.frames { identical(frame.ball, flight[tick].position) })
+    and every tick in 1..flight.size {
+      frame = film.frames[tick]
+      identical(
+        (flight[tick], frame.hit),
+        advanced(flight[tick - 1], frame.keeper, film.lineup, tick),
+      )
+    }
+}
 
 spec fn keeper_after(frame: Frame) -> Keeper { frame.keeper.after(frame.guess, frame.tick) }
 
@@ -78,6 +94,7 @@ fn play(spot: Spot, screen: Place?, strike: Strike, tick_limit: Int) -> Kick {
   var keeper = Keeper(spot.keeper_x)
   var hit: Obstacle? = none
   var is_in_play = true, quiet_ticks = 0
+  spec var flight: [Ball] = []
   while quiet_ticks < settling_ticks and film.frames.size < tick_limit {
     invariant follows_guesses(keeper, film.frames, film.frames.size)
     invariant every frame in film.frames { follows_guesses(frame.keeper, film.frames, frame.tick) }
@@ -86,29 +103,71 @@ fn play(spot: Spot, screen: Place?, strike: Strike, tick_limit: Int) -> Kick {
       identical(film.frames[tick].keeper, keeper_after(film.frames[tick - 1]))
     }
 
+    invariant is_film_of(film, flight)
+    invariant if flight.last() is some(last) {
+      identical((ball, hit), advanced(last, keeper, film.lineup, flight.size))
+    }
+
     tick = film.frames.size
+    spec flight = flight + [ball]
     keeper.react(film.record(ball.position, hit, keeper), tick)
 
-    hit = advance(edit ball, body_of(keeper, tick + 1), film.lineup.at(tick + 1))
+    hit = advance(edit ball, keeper, film.lineup, tick + 1)
     if is_over_line(ball.position) { is_in_play = false }
     quiet_ticks = if is_in_play and ball.velocity.z < -0.5 { 0 } else { quiet_ticks + 1 }
   }
 
   path = film.frames.map(frame => frame.ball)
   first_touch = find_first_touch(path, film.frames.map(frame => frame.hit))
-  Kick { film, first_touch, outcome: judge(path, first_touch?.obstacle) }
+  Kick {
+    film,
+    first_touch,
+    outcome: judge(path, first_touch?.obstacle),
+    flight: proof_only(flight),
+  }
 }
 
-// Moves the ball on by a tick, and returns what it hit.
-fn advance(edit ball: Ball, keeper: Body, players: [Body]) -> Obstacle? {
+// A hit names something that a ball at `center` overlaps, and none means that it overlaps nothing.
+// If it overlaps the keeper and something else, the touch is hers.
+spec fn is_true_hit(hit: Obstacle?, center: Vector, keeper: Body, players: [Body]) -> Bool {
+  if keeper.overlaps(center) { return hit == :keeper }
+  match hit {
+    some(obstacle) => (any player in players {
+      player.role == obstacle and player.overlaps(center)
+    }) or (obstacle == :woodwork and any part in woodwork { part.overlaps(center) })
+    none => (every player in players { not player.overlaps(center) })
+      and every part in woodwork { not part.overlaps(center) }
+  }
+}
+
+// Moves the ball on to `tick`, and returns what it hit.
+fn advance(edit ball: Ball, keeper: Keeper, lineup: Lineup, tick: Int) -> Obstacle? {
+  claim is_true_hit(result, flown(old ball).position, body_of(keeper, tick), lineup.at(tick))
+
   before = ball.position
   ball.fly()
-  hit = collide(edit ball, keeper, players)
+  hit = collide(edit ball, body_of(keeper, tick), lineup.at(tick))
   meet_net(edit ball, before)
   hit
 }
 
+// These two are for claims, which can't make a call that edits the ball.
+fn flown(ball: Ball) -> Ball {
+  var moved = copy ball
+  moved.fly()
+  moved
+}
+
+fn advanced(ball: Ball, keeper: Keeper, lineup: Lineup, tick: Int) -> (Ball, Obstacle?) {
+  var moved = copy ball
+  hit = advance(edit moved, keeper, lineup, tick)
+  (moved, hit)
+}
+
 fn collide(edit ball: Ball, keeper: Body, players: [Body]) -> Obstacle? {
+  claim is_true_hit(result, old ball.position, keeper, players)
+  claim result is not none or identical(ball, old ball)
+
   if parry(keeper, edit ball) { return :keeper }
   for player in players {
     if player.deflect(edit ball) { return player.role }

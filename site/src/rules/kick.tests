@@ -125,3 +125,21 @@ test "a film that's cut short has a touch only if it shows it" {
   expect shot.play_first(touch.tick).first_touch is none
   expect shot.play_first(touch.tick + 1).first_touch == touch
 }
+
+test "the ball flies freely until its first touch, and is knocked aside just there" (
+  spot: Spot,
+  depth: u8,
+  aside: i8,
+  strike: Strike,
+) {
+  kick = screened_shot(spot, depth, aside, strike).play()
+  var free = strike.launch(spot.ball())
+  for frame in kick.film.frames {
+    // From here on, the net can turn it too.
+    if free.position.z < 0.06 { break }
+    is_touched = kick.first_touch?.tick == frame.tick
+    expect (frame.ball != free.position) == is_touched
+    if is_touched { break }
+    free.fly()
+  }
+}
