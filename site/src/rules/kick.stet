@@ -82,13 +82,39 @@ spec fn follows_guesses(keeper: Keeper, frames: [Frame], now: Int) -> Bool {
   dive.tick < now <= frames.size and identical(frames[dive.tick].guess, some(dive.guess))
 }
 
-pub fn Shot.play(self) -> Kick { play(@spot, @screen, @strike, most_ticks) }
-pub fn Shot.play_first(self, ticks: Int) -> Kick { play(@spot, @screen, @strike, ticks) }
+// The kick has the players of this spot and this screen, and starts with the keeper on her mark and
+// the ball leaving the boot.
+pub spec fn Kick.starts_from(self, spot: Spot, screen: Place?, strike: Strike) -> Bool {
+  identical(@film.lineup, Lineup(spot, screen))
+    and if @film.frames.first() is some(start) {
+      identical(@flight[0], strike.launch(spot.ball()))
+        and identical(start.keeper, Keeper(spot.keeper_x))
+        and start.hit is none
+    }
+}
+
+pub fn Shot.play(self) -> Kick {
+  claim result.starts_from(@spot, @screen, @strike)
+
+  play(@spot, @screen, @strike, most_ticks)
+}
+
+pub fn Shot.play_first(self, ticks: Int) -> Kick {
+  claim result.starts_from(@spot, @screen, @strike)
+
+  play(@spot, @screen, @strike, ticks)
+}
 
 // What the same strike would have done with the teammate off the pitch.
-pub fn Shot.play_unscreened(self) -> Kick { play(@spot, none, @strike, most_ticks) }
+pub fn Shot.play_unscreened(self) -> Kick {
+  claim result.starts_from(@spot, none, @strike)
+
+  play(@spot, none, @strike, most_ticks)
+}
 
 fn play(spot: Spot, screen: Place?, strike: Strike, tick_limit: Int) -> Kick {
+  claim result.starts_from(spot, screen, strike)
+
   var film = Film(Lineup(spot, screen))
   var ball = strike.launch(spot.ball())
   var keeper = Keeper(spot.keeper_x)
@@ -104,6 +130,10 @@ fn play(spot: Spot, screen: Place?, strike: Strike, tick_limit: Int) -> Kick {
     }
 
     invariant is_film_of(film, flight)
+    invariant identical(film.lineup, Lineup(spot, screen))
+    invariant identical(flight.first() else ball, strike.launch(spot.ball()))
+    invariant identical(film.frames.first()?.keeper else keeper, Keeper(spot.keeper_x))
+    invariant if film.frames.first() is some(start) { start.hit is none } else { hit is none }
     invariant if flight.last() is some(last) {
       identical((ball, hit), advanced(last, keeper, film.lineup, flight.size))
     }

@@ -14,6 +14,25 @@ const extra_heights = [0.05, -0.02, 0.03, -0.04, 0.01]
 
 pub type Lineup { ball: Vector, wall: List<Place>, standing: List<Body> }
 
+// Whether a body has this role, and has its hips over this place.
+spec fn stands_at(body: Body, role: Obstacle, place: Place) -> Bool {
+  body.role == role
+    and (body.pose.hips.x * 100.0 - F64(place.x)).abs() <= 0.1
+    and (body.pose.hips.z * 100.0 - F64(place.z)).abs() <= 0.1
+}
+
+// At every tick, the spot's defenders are in their places, the teammate is where he was put, and
+// there's nobody else.
+pub proof fn has_just_its_players(spot: Spot, screen: Place?, tick: Size) {
+  spec bodies = Lineup(spot, screen).at(tick)
+  spec wall_start = if screen is none { 2 } else { 3 }
+
+  claim bodies.size == wall_start + spot.wall().size
+  claim every i, place in spot.markers() { stands_at(bodies[i], :defender, place) }
+  claim if screen is some(place) { stands_at(bodies[2], :teammate, place) }
+  claim every i, place in spot.wall() { stands_at(bodies[wall_start + i], :defender, place) }
+}
+
 pub fn Lineup.new(spot: Spot, screen: Place?) -> Lineup {
   ball = spot.ball()
   var standing = spot.markers().map(place => at_ease(:defender, place, ball))
@@ -47,16 +66,24 @@ fn upright(feet: Vector, ball: Vector, hip_height: F64, stance: F64, hand: Vecto
 }
 
 fn in_wall(place: Place, ball: Vector, lift: F64, extra_height: F64) -> Body {
+  proved require lift.abs() <= 2.0 and extra_height.abs() <= 1.0
+
+  claim stands_at(result, :defender, place)
+
   hand = Vector { x: 0.04, y: 0.92, z: 0.16 }
   Body(:defender, upright(place.point() + up * lift, ball, 0.96 + extra_height, 0.11, hand))
 }
 
 fn at_ease(role: Obstacle, place: Place, ball: Vector) -> Body {
+  claim stands_at(result, role, place)
+
   Body(role, upright(place.point(), ball, 0.94, 0.2, Vector { x: 0.3, y: 0.85 }))
 }
 
 // The teammate is the tallest on the pitch, and he makes himself wide with his hands on his hips.
 fn screening(place: Place, ball: Vector) -> Body {
+  claim stands_at(result, :teammate, place)
+
   Body(:teammate, upright(place.point(), ball, 1.1, 0.13, Vector { x: 0.2, y: 1.12 }))
 }
 

@@ -3,7 +3,7 @@ import ./ball { seconds, tick_seconds }
 import ./film { Frame }
 import ./keeper { Dive, keeper_z }
 import ./kick { Kick, Shot }
-import ./referee { Outcome }
+import ./referee { Outcome, scores_at }
 import ./vector { Vector }
 
 // An error is shown to the nearest centimeter, so the star goes by that figure.
@@ -16,16 +16,38 @@ pub table Feat | title: Str    | task: Str {
   fool         | "Fool her"    | "Score with her guess 75 cm out as she dives."
 }
 
-pub data Report {
-  shot: Shot,
-  kick: Kick,
-  unscreened_outcome: Outcome,
-  last_tick: Size,   // When the ball reached the line, or was stopped on its way.
-  arrival: Vector?,  // Where it met the line, or was just about to when it was stopped.
-  dive: Dive?,
+pub type Report {
+  pub readonly shot: Shot,
+  pub readonly kick: Kick,
+  pub readonly unscreened_outcome: Outcome,
+  pub readonly last_tick: Size,  // When the ball reached the line, or was stopped on its way.
+  // Where it met the line, or was just about to when it was stopped.
+  pub readonly arrival: Vector?,
+  pub readonly dive: Dive?,
+}
+  // The kick is the one that the shot plays, and is compared with the same shot without its screen.
+  claim identical(@kick, @shot.play())
+  claim @unscreened_outcome == @shot.play_unscreened().outcome
+  // The dive is the one that the film has as the flight ends.
+  claim @last_tick < @kick.film.frames.size
+    and identical(@dive, @kick.film.frames[@last_tick].keeper.dive)
+  // A goal's flight ends, and arrives, at the first frame that has the ball's middle on the line.
+  claim if @kick.outcome == :goal {
+    reaches_line_at(@kick.film.frames, @last_tick)
+      and if @arrival is some(point) {
+        identical(point, Vector { ..@kick.film.frames[@last_tick].ball, z: 0.0 })
+      }
+  }
+
+spec fn reaches_line_at(frames: [Frame], tick: Int) -> Bool {
+  0 <= tick < frames.size
+    and frames[tick].ball.z <= 0.0
+    and every earlier in 0..tick { not (frames[earlier].ball.z <= 0.0) }
 }
 
 pub fn Report.new(shot: Shot) -> Report {
+  claim result.shot == shot
+
   kick = shot.play()
   last_tick = last_tick_of(kick)
   frames = kick.film.frames
@@ -40,6 +62,12 @@ pub fn Report.new(shot: Shot) -> Report {
 }
 
 fn last_tick_of(kick: Kick) -> Size {
+  claim if kick.outcome == :goal { reaches_line_at(kick.film.frames, result) }
+
+  prove every tick, frame in kick.film.frames {
+    if scores_at(kick.film.frames.map(it => it.ball), tick) { frame.ball.z <= 0.0 }
+  }
+
   if kick.outcome != :goal and kick.first_touch is some(touch) { return touch.tick }
   kick.film.frames.find_where(frame => frame.ball.z <= 0.0) else (kick.film.frames.size - 1)
 }

@@ -1,5 +1,5 @@
 import ./coach { coach_shot, opening_shot }
-import ./spots { Spot }
+import ./spots { Place, Spot }
 import ./strike { Aim, Strike }
 
 fn straight(x: Int, y: Int) -> Report {
@@ -47,4 +47,17 @@ test "the blind spells cover the hidden ticks and no others" (spot: Spot, strike
 test "a goal that needed no screen and no curl earns just the first star" {
   shot = Shot { ..opening_shot(:arc), strike: Strike { aim: Aim { x: -335, y: 222 }, power: 88 } }
   expect Report(shot).feats() == [:score]
+}
+
+test "a report's film starts from its own shot, and its comparison leaves only the screen out" {
+  shot = coach_shot(each(Spot.all))
+  report = Report(shot)
+  start = report.kick.film.frames[0]
+  expect start.ball == Vector { x: F64(shot.spot.x) / 100.0, y: 0.11, z: F64(shot.spot.z) / 100.0 }
+  expect start.keeper.x == shot.spot.keeper_x
+
+  players = report.kick.film.lineup.at(50)
+  teammates = players.filter(body => body.role == :teammate)
+  expect teammates.map(body => Place.under(body.pose.hips)) == [shot.screen]
+  expect shot.play_unscreened().film.lineup.at(50) == players.filter(body => body.role == :defender)
 }
