@@ -14,7 +14,7 @@ import ./strike { Strike }
 import ./vector { Vector }
 
 const woodwork_bounce = 0.6
-const most_ticks = 2400
+const most_ticks = 3600
 
 // Play runs on for this long once the ball has stopped coming, so that it can be seen to settle.
 const settling_ticks = 260
@@ -93,8 +93,23 @@ pub spec fn Kick.starts_from(self, spot: Spot, screen: Place?, strike: Strike) -
     }
 }
 
+// A film isn't stopped before its limit while the ball is in play and on its way in.
+spec fn Kick.is_played_out(self, tick_limit: Int) -> Bool {
+  @film.frames.size >= tick_limit
+    or (@flight.last() is some(last) and has_died(last))
+    or any frame in @film.frames { frame.ball.z + 0.11 < 0.0 }
+}
+
+// It's coming at no more than 0.5 m/s, and either it's outside the posts, or two more seconds of
+// that wouldn't take it over the line.
+spec fn has_died(ball: Ball) -> Bool {
+  may_roll_in =
+    ball.position.x.abs() <= 3.66 and ball.position.z + ball.velocity.z * 2.0 + 0.11 < 0.0
+  not (ball.velocity.z < -0.5 or may_roll_in)
+}
+
 pub fn Shot.play(self) -> Kick {
-  claim result.starts_from(@spot, @screen, @strike)
+  claim result.starts_from(@spot, @screen, @strike) and result.is_played_out(3600)
 
   play(@spot, @screen, @strike, most_ticks)
 }
@@ -107,13 +122,13 @@ pub fn Shot.play_first(self, ticks: Int) -> Kick {
 
 // What the same strike would have done with the teammate off the pitch.
 pub fn Shot.play_unscreened(self) -> Kick {
-  claim result.starts_from(@spot, none, @strike)
+  claim result.starts_from(@spot, none, @strike) and result.is_played_out(3600)
 
   play(@spot, none, @strike, most_ticks)
 }
 
 fn play(spot: Spot, screen: Place?, strike: Strike, tick_limit: Int) -> Kick {
-  claim result.starts_from(spot, screen, strike)
+  claim result.starts_from(spot, screen, strike) and result.is_played_out(tick_limit)
 
   var film = Film(Lineup(spot, screen))
   var ball = strike.launch(spot.ball())
@@ -130,6 +145,12 @@ fn play(spot: Spot, screen: Place?, strike: Strike, tick_limit: Int) -> Kick {
     }
 
     invariant is_film_of(film, flight)
+
+    spec has_gone_out = any frame in film.frames { is_over_line(frame.ball) }
+
+    invariant is_in_play or has_gone_out or is_over_line(ball.position)
+    invariant quiet_ticks < 1 or not is_in_play or has_died(ball)
+    invariant quiet_ticks < 2 or has_gone_out or (flight.last() is some(last) and has_died(last))
     invariant identical(film.lineup, Lineup(spot, screen))
     invariant identical(flight.first() else ball, strike.launch(spot.ball()))
     invariant identical(film.frames.first()?.keeper else keeper, Keeper(spot.keeper_x))
@@ -144,7 +165,7 @@ fn play(spot: Spot, screen: Place?, strike: Strike, tick_limit: Int) -> Kick {
 
     hit = advance(edit ball, keeper, film.lineup, tick + 1)
     if is_over_line(ball.position) { is_in_play = false }
-    quiet_ticks = if is_in_play and ball.velocity.z < -0.5 { 0 } else { quiet_ticks + 1 }
+    quiet_ticks = if is_in_play and is_coming(ball) { 0 } else { quiet_ticks + 1 }
   }
 
   path = film.frames.map(frame => frame.ball)
@@ -155,6 +176,13 @@ fn play(spot: Spot, screen: Place?, strike: Strike, tick_limit: Int) -> Kick {
     outcome: judge(path, first_touch?.obstacle),
     flight: proof_only(flight),
   }
+}
+
+// A slow ball is still coming if it's near the goal and may yet roll over the line. It has little
+// more than a second's travel left in it, so two seconds leaves room for a bounce.
+fn is_coming(ball: Ball) -> Bool {
+  is_near_goal = ball.position.x.abs() < 4.5
+  ball.velocity.z < -0.5 or (is_near_goal and is_over_line(ball.position + ball.velocity * 2.0))
 }
 
 // A hit names something that a ball at `center` overlaps, and none means that it overlaps nothing.

@@ -143,3 +143,18 @@ test "the ball flies freely until its first touch, and is knocked aside just the
     free.fly()
   }
 }
+
+test "a ball that trickles in behind her is played out, and is a goal" {
+  code = each(
+    "channel_-634_957_-28_217_79_79_60",
+    "arc_-367_1424_-70_120_98_9_81",
+    "far_-516_2720_-354_14_114_91_-2",
+    "close_262_1564_376_168_63_-41_77",
+  )
+  kick = shot_for(code).play()
+  expect kick.outcome == :goal and kick.film.frames.size < most_ticks
+}
+
+test "nobody waits for a slow ball that's well wide" {
+  expect shot_for("far_-368_2731_454_329_62_-61_78").play().film.frames.size < 1600
+}
