@@ -3,11 +3,14 @@ import ./ball { seconds, tick_seconds }
 import ./film { Frame }
 import ./keeper { Dive, keeper_z }
 import ./kick { Kick, Shot }
-import ./referee { Outcome, scores_at }
+import ./referee { Outcome, is_over_line, scores_at }
 import ./vector { Vector }
 
 // An error is shown to the nearest centimeter, so the star goes by that figure.
 const fooling_centimeters = 75.0
+
+// A goal is called as the ball's middle reaches the line, but a slow one has to be nearly over it.
+const most_lead_ticks = 24
 
 // Each spot has a star for each of these.
 pub table Feat | title: Str    | task: Str {
@@ -31,18 +34,22 @@ pub type Report {
   // The dive is the one that the film has as the flight ends.
   claim @last_tick < @kick.film.frames.size
     and identical(@dive, @kick.film.frames[@last_tick].keeper.dive)
-  // A goal's flight ends, and arrives, at the first frame that has the ball's middle on the line.
+  // A goal isn't called before it's going in, and arrives where its middle first meets the line.
   claim if @kick.outcome == :goal {
-    reaches_line_at(@kick.film.frames, @last_tick)
-      and if @arrival is some(point) {
-        identical(point, Vector { ..@kick.film.frames[@last_tick].ball, z: 0.0 })
-      }
+    is_going_in(@kick.film.frames, @last_tick)
+      and identical(@arrival, meeting_with_line(@kick.film.frames[..=@last_tick]))
   }
 
-spec fn reaches_line_at(frames: [Frame], tick: Int) -> Bool {
+spec fn meeting_with_line(flight: [Frame]) -> Vector? {
+  frame = try flight.first_where(it => it.ball.z <= 0.0)
+  Vector { ..frame.ball, z: 0.0 }
+}
+
+// The ball's middle has reached the line, and all of it goes in within the next tenth of a second.
+spec fn is_going_in(frames: [Frame], tick: Int) -> Bool {
   0 <= tick < frames.size
     and frames[tick].ball.z <= 0.0
-    and every earlier in 0..tick { not (frames[earlier].ball.z <= 0.0) }
+    and any over in tick..=tick + 24 { scores_at(frames.map(frame => frame.ball), over) }
 }
 
 pub fn Report.new(shot: Shot) -> Report {
@@ -62,18 +69,29 @@ pub fn Report.new(shot: Shot) -> Report {
 }
 
 fn last_tick_of(kick: Kick) -> Size {
-  claim if kick.outcome == :goal { reaches_line_at(kick.film.frames, result) }
+  claim if kick.outcome == :goal { is_going_in(kick.film.frames, result) }
 
-  prove every tick, frame in kick.film.frames {
-    if scores_at(kick.film.frames.map(it => it.ball), tick) { frame.ball.z <= 0.0 }
+  frames = kick.film.frames
+  if kick.outcome == :goal {
+    over =
+      frames.find_where(frame => is_over_line(frame.ball)) else panic("a goal crosses the line")
+    prove scores_at(frames.map(frame => frame.ball), over)
+    return frames.find_where(frame => frame.ball.z <= 0.0 and frame.tick >= over - most_lead_ticks)
+      else over
   }
 
-  if kick.outcome != :goal and kick.first_touch is some(touch) { return touch.tick }
-  kick.film.frames.find_where(frame => frame.ball.z <= 0.0) else (kick.film.frames.size - 1)
+  if kick.first_touch is some(touch) { return touch.tick }
+  frames.find_where(frame => frame.ball.z <= 0.0) else (frames.size - 1)
 }
 
-// A touch moves the ball in the last frame, so this carries on from the two frames before that.
 fn arrival_of(flight: [Frame], outcome: Outcome) -> Vector? {
+  if outcome == :goal {
+    return flight
+      .first_where(frame => frame.ball.z <= 0.0)
+      .map(frame => Vector { ..frame.ball, z: 0.0 })
+  }
+
+  // A touch moves the ball in the last frame, so this carries on from the two frames before that.
   [.., first, second, last] = flight else return none
   if last.ball.z <= 0.0 { return Vector { ..last.ball, z: 0.0 } }
   if outcome == :block or last.ball.z > 1.0 or second.ball.z >= first.ball.z { return none }

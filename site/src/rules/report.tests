@@ -1,4 +1,5 @@
 import ./coach { coach_shot, opening_shot }
+import ./link { shot_from }
 import ./spots { Place, Spot }
 import ./strike { Aim, Strike }
 
@@ -60,4 +61,17 @@ test "a report's film starts from its own shot, and its comparison leaves only t
   teammates = players.filter(body => body.role == :teammate)
   expect teammates.map(body => Place.under(body.pose.hips)) == [shot.screen]
   expect shot.play_unscreened().film.lineup.at(50) == players.filter(body => body.role == :defender)
+}
+
+test "a goal that dawdles on the line isn't called until it's about to be over" {
+  report = Report(shot_from("close_262_1564_376_168_63_-41_77") else panic("the code is damaged"))
+  frames = report.kick.film.frames
+  expect report.kick.outcome == :goal and frames[report.last_tick - 240].ball.z < 0.0
+  expect frames[report.last_tick + 23].ball.z >= -0.11
+    and frames[report.last_tick + 24].ball.z < -0.11
+}
+
+test "her guess is measured from where a slow goal first met the line, and not where it rolled to" {
+  report = Report(shot_from("close_-21_751_-443_112_105_-71_-69") else panic("the code is damaged"))
+  expect report.feats() == [:score]
 }
