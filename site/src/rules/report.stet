@@ -138,6 +138,17 @@ pub fn Report.guess_error(self) -> F64? { ((try @dive).guess.point - (try @arriv
 pub fn Report.achieves(self, feat: Feat) -> Bool {
   claim if result { @kick.outcome == :goal }
 
+  // A goal wins each star just as its task says.
+  claim if @kick.outcome == :goal {
+    result == match feat {
+      :score => true
+      :screen => @shot.play_unscreened().outcome == :save
+      :fool => @kick.film.frames[@last_tick].keeper.dive is some(dive)
+        and @arrival is some(point)
+        and ((dive.guess.point - point).length() * 100.0).round() >= 75.0
+    }
+  }
+
   @kick.outcome == :goal and match feat {
     :score => true
     :screen => @unscreened_outcome == :save
@@ -145,4 +156,10 @@ pub fn Report.achieves(self, feat: Feat) -> Bool {
   }
 }
 
-pub fn Report.feats(self) -> List<Feat> { Feat.all.filter(feat => @achieves(feat)) }
+pub fn Report.feats(self) -> List<Feat> {
+  claim every feat: Feat {
+    result.count_of(feat) == if @achieves(feat) { 1 } else { 0 }
+  }
+
+  Feat.all.filter(feat => @achieves(feat))
+}
