@@ -20,6 +20,15 @@ import ./views/stars { Challenges, StarCount }
 
 claim before scores.erase() { dialog.confirm returned true }
 
+// Only taking a kick adds to the record, and nothing else writes to it but erasing.
+claim never uses scores.record_in_secret except [playback.take_kick]
+claim never uses Storage.set except [scores.record_in_secret, scores.erase, sound.toggle]
+
+// A kick that's shown as just taken has been handed to the record first.
+claim before playback.show(shown, from) {
+  from != :taken or any scores.record_in_secret(recorded) returned _ { identical(recorded, shown) }
+}
+
 live replayed = if playback.phase == :replaying { playback.report } else { none }
 
 var is_showing_help = false

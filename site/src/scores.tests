@@ -129,3 +129,29 @@ test "a kick still plays when the browser has no room to keep it" {
   kick_and_watch(tab)
   expect text_of(tab, ".debrief h2 strong") == "Save"
 }
+
+test "pressing K again and again during a kick records it once" {
+  tab = open_game()
+  for _ in 0..5 {
+    tab.press("k")
+    wait(300ms)
+  }
+
+  wait(1s)
+  expect tally(tab) == "0 1 0 0"
+}
+
+test "a record that an earlier version saved keeps its kicks and stars" {
+  tab = open_game()
+  shot = `"shot":{"spot":"far","screen":{"x":-106,"z":708},"strike":{"aim":{"x":10,"y":400},"power":118,"contact":{"right":-70,"above":60}}}`
+  goal = `"outcome":"goal","hidden_seconds":0.25,"feats":["score","fool"]`
+  block = `"outcome":"block","hidden_seconds":0.0,"feats":[]`
+  tab.store(
+    :local,
+    "scorebook",
+    "\{\"entries\":[\{\"number\":1,{shot},{goal}},\{\"number\":2,{shot},{block}}]}",
+  )
+  tab.reload()
+  expect tally(tab) == "1 0 1 0"
+  expect tab.count(css("[role=tab]:nth-child(6) .won")) == 2 and tab.count(css(".stars .won")) == 2
+}
