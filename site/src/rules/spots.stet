@@ -65,6 +65,16 @@ fn are_apart(a: Place, b: Place) -> Bool {
 }
 
 pub fn Spot.allows(self, screen: Place) -> Bool {
+  // He's onside, 2 m ahead of the ball, within 20 m of the middle, and 1.5 m from the middle of
+  // every defender.
+  claim result
+    == (700 <= screen.z <= @z - 200
+      and screen.x.abs() <= 2000
+      and every defender in @wall() + @markers() {
+        (across, along) = (Int(defender.x) - screen.x, Int(defender.z) - screen.z)
+        across * across + along * along >= 150 * 150
+      })
+
   offside_line <= screen.z <= @z - room_to_kick
     and -widest_place <= screen.x <= widest_place
     and (@wall() + @markers()).all(defender => are_apart(defender, screen))
