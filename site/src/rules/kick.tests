@@ -1,3 +1,4 @@
+import ./capsule { Capsule }
 import ./keeper_body { eye_of }
 import ./link { shot_from }
 import ./strike { Aim, Contact, Power }
@@ -157,4 +158,61 @@ test "a ball that trickles in behind her is played out, and is a goal" {
 
 test "nobody waits for a slow ball that's well wide" {
   expect shot_for("far_-368_2731_454_329_62_-61_78").play().film.frames.size < 1600
+}
+
+// The least of a function on 0 to 1 that falls and then rises, as the distance between lines does.
+fn least_of(distance: fn(F64) -> F64) -> F64 {
+  var low = 0.0, high = 1.0
+  for _ in 0..30 {
+    third = (high - low) / 3.0
+    if distance(low + third) < distance(high - third) { high -= third } else { low += third }
+  }
+
+  distance(low)
+}
+
+// How far the line of sight passes outside a limb, found without the game's own geometry.
+fn clearance(limb: Capsule, eye: Vector, ball: Vector) -> F64 {
+  sight = ball - eye
+  gap = least_of(share => {
+    offset = limb.start + (limb.end - limb.start) * share - eye
+    (offset - sight * (offset.dot(sight) / sight.dot(sight)).clamp(0.0, 1.0)).length()
+  })
+
+  gap - limb.radius
+}
+
+test "in any kick, she sees the ball just when a line from her head to it misses every limb" (
+  spot: Spot,
+  depth: u8,
+  aside: i8,
+  strike: Strike,
+) {
+  film = screened_shot(spot, depth, aside, strike).play_first(300).film
+  for tick in 0..film.frames.size by 23 {
+    frame = film.frames[tick]
+    head = body_of(frame.keeper, tick).limbs.first_where(limb => limb.part == :head)
+      else panic("she has no head")
+    eye = head.shape.end
+    var least = F64.infinity()
+    for body in film.lineup.at(tick) {
+      for limb in body.limbs { least = min(least, clearance(limb.shape, eye, frame.ball)) }
+    }
+
+    if least < -0.0001 or frame.ball.z <= eye.z { expect not frame.is_seen }
+    if least > 0.0001 and frame.ball.z > eye.z { expect frame.is_seen }
+  }
+}
+
+test "a screened or deflected ball is in the net just when it's a goal" (
+  spot: Spot,
+  depth: u8,
+  aside: i8,
+  strike: Strike,
+) {
+  kick = screened_shot(spot, depth, aside, strike).play()
+  frames = kick.film.frames
+  end = frames[frames.size - 1].ball
+  expect frames.size < most_ticks
+  expect (kick.outcome == :goal) == (end.x.abs() < 3.66 and end.y < 2.44 and -1.8 < end.z < -0.11)
 }
