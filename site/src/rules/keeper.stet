@@ -87,7 +87,8 @@ pub fn Keeper.react(edit self, guess: Guess?, tick: Size) {
     identical(dive, before.plan(dive.guess, tick)) and identical(@x, before.x)
   }
 
-  // On her feet, she keeps to 2.2 m/s, and never speeds up away from a guess that's on the goal.
+  // On her feet, she keeps to 2.2 m/s, and never speeds up away from a guess that's within 3 m of
+  // the middle of the goal.
   claim if guess is some(latest) and is_in_range(before, latest) and before.speed.abs() <= 2.201 {
     @speed.abs() <= 2.201
       and (@x - before.x).abs() <= 0.01

@@ -44,7 +44,7 @@ pub type Kick {
   claim every tick in 1..@film.frames.size {
     identical(@film.frames[tick].keeper, keeper_after(@film.frames[tick - 1]))
   }
-  // The ball in the film is moved, and hit, only by the players and the keeper who are in the film.
+  // Each frame's ball and hit follow from the last, against the keeper and players of that frame.
   claim is_film_of(@film, @flight)
 
 spec fn is_film_of(film: Film, flight: [Ball]) -> Bool {
@@ -137,6 +137,13 @@ fn play(spot: Spot, screen: Place?, strike: Strike, tick_limit: Int) -> Kick {
   var is_in_play = true, quiet_ticks = 0
   spec var flight: [Ball] = []
   while quiet_ticks < settling_ticks and film.frames.size < tick_limit {
+    // It began as the shot says.
+    invariant identical(film.lineup, Lineup(spot, screen))
+    invariant identical(flight.first() else ball, strike.launch(spot.ball()))
+    invariant identical(film.frames.first()?.keeper else keeper, Keeper(spot.keeper_x))
+    invariant if film.frames.first() is some(start) { start.hit is none } else { hit is none }
+
+    // She has acted only on her guesses.
     invariant follows_guesses(keeper, film.frames, film.frames.size)
     invariant every frame in film.frames { follows_guesses(frame.keeper, film.frames, frame.tick) }
     invariant if film.frames.last() is some(last) { identical(keeper, keeper_after(last)) }
@@ -144,20 +151,18 @@ fn play(spot: Spot, screen: Place?, strike: Strike, tick_limit: Int) -> Kick {
       identical(film.frames[tick].keeper, keeper_after(film.frames[tick - 1]))
     }
 
+    // The ball is one tick ahead of the film.
     invariant is_film_of(film, flight)
+    invariant if flight.last() is some(last) {
+      identical((ball, hit), advanced(last, keeper, film.lineup, flight.size))
+    }
 
+    // A tick is quiet only if the ball has gone out or died.
     spec has_gone_out = any frame in film.frames { is_over_line(frame.ball) }
 
     invariant is_in_play or has_gone_out or is_over_line(ball.position)
     invariant quiet_ticks < 1 or not is_in_play or has_died(ball)
     invariant quiet_ticks < 2 or has_gone_out or (flight.last() is some(last) and has_died(last))
-    invariant identical(film.lineup, Lineup(spot, screen))
-    invariant identical(flight.first() else ball, strike.launch(spot.ball()))
-    invariant identical(film.frames.first()?.keeper else keeper, Keeper(spot.keeper_x))
-    invariant if film.frames.first() is some(start) { start.hit is none } else { hit is none }
-    invariant if flight.last() is some(last) {
-      identical((ball, hit), advanced(last, keeper, film.lineup, flight.size))
-    }
 
     tick = film.frames.size
     spec flight = flight + [ball]
