@@ -20,32 +20,47 @@ There are six spots, with three stars at each, and the coach has a kick that win
 
 ## The rules that it keeps
 
+Every proof is about calls that return. That playing a kick never panics or hangs is only tested.
+
 **The keeper's estimate uses only moments when the ball was in her line of sight.**
 - Proved: at every tick, her guess is a function of the times and places at which she has seen the ball so far, and of nothing else. A moment counts as seen just when the ball is in front of her and no player's body hides it. A hidden moment never changes her guess, and she has no guess before she has seen the ball.
-- Proved: she dives only on the guess that she had at that moment. Each time that she decides, she keeps to any dive that she has begun, and otherwise goes just when her guess is on or near the goal and, by her own reckoning, a tick later would be too late.
-- Only tested: the geometry that says whether a body is in the way (against a slow search), that her guesses are good ones, that she gets to decide at every tick, and that her dive gets her there.
+- Proved: she starts on her mark, and at every tick her steps and her dive are her reaction to her guess, and to nothing else. So two kicks from one spot that have looked the same to her find her in the same place, wherever the ball went while it was hidden. With no guess, she takes no step and begins no dive.
+- Proved: she keeps to any dive that she has begun, and otherwise goes just when her guess is on or near the goal and, by her own reckoning, a tick later would be too late.
+- Proved, to a millimeter: she dives with her hands aimed at her guess, or 2.7 m straight toward it if it's further than that. No step takes her above 2.2 m/s, or speeds her up away from a guess that's within 3 m of the middle. These two suppose that she's within 100 m of the goal and her guess within 1 km, and leave out a guess that's within a millimeter of her hands. That real kicks keep to those ranges is only tested.
+- Only tested: the geometry that says where her eye is and whether a body is in the way (against a slow search, on whole kicks too), that she makes guesses and they're good ones, and that her drawn body and gloves get to where she aimed them.
 
 **A goal counts only when the whole ball crosses the line inside the frame.**
 - Proved: a kick is a goal just when, at the first tick that all of the ball is behind the line, all of it is between the posts and under the bar. That's claimed of the same frames that get drawn.
-- Only tested: the ball's flight and its bounces, and that it ends up in the drawn net just when it's given as a goal.
+- Proved: a kick isn't stopped, short of its limit of 15 s, while the ball is in play and either coming at over 0.5 m/s, or between the posts and within two seconds of being over the line. A goal's flight ends, which is when the page calls it, at most a tenth of a second before the ball is in.
+- Only tested: the ball's flight, its bounces and the net, that it can't jump through a post, that kicks end before the limit, and that the ball ends up in the drawn net just when it's given as a goal.
 
 **Each kick is recorded as exactly one of goal, save, block or miss.**
-- Proved: recording a kick adds one entry, raises the count for its own outcome by one, and leaves the other counts and the earlier entries alone. The four counts add up to the number of kicks. A kick that isn't a goal is a save, a block or a miss according to its first touch.
-- Only tested: finding that first touch, and that the page records each kick once, through double clicks, reloads in mid-flight, replays and a second tab.
+- Proved: a kick that isn't a goal is a save, a block or a miss according to its first touch. That's the first thing in its film that the ball hit while it was in play. At each tick, the film has a hit just when the ball has flown into the keeper, a player or the frame, as they are at that tick, and names one that it flew into.
+- Proved: a kick starts from its own shot's strike. Its film has that spot's defenders in their places, the teammate where he was put, and nobody else. A report's kick is the one that its shot plays, and "With no screen" is the same shot with only the teammate left out.
+- Proved: recording a kick adds one entry, which has its shot and the outcome that this shot plays to. It raises the count for that outcome by one, and leaves the other counts and the earlier entries alone. The four counts add up to the number of kicks.
+- Proved of the page: only the function that takes a kick asks for one to be recorded, and a kick is handed to the record before it's shown as just taken. Nothing else writes to the browser's storage but erasing and the mute button, and erasing comes only after a yes in its dialog.
+- Only tested: the geometry that says whether the ball overlaps a limb or a post, the shapes of the bodies and where each spot's defenders stand, and that the page saves each kick exactly once, through double clicks, repeated keys, reloads in mid-flight, replays and a second tab.
 
-It's also proved that no star is won without a goal, that the functions behind dragging, stepping and links give the teammate only a place that the game allows, and that the page erases your record only after a yes in its dialog. What the page draws and says is only tested, by reading back its text and some of its pixels. The sound isn't tested, beyond its not breaking the page.
+**No star is won without a goal.**
+- Proved: no entry in the record has a star unless it's a goal, and a spot has no stars until it has a goal. An entry has each star just when its kick did what the star asks. A saved record is checked for stars without goals as it's read, and one that has any isn't used.
+
+**The teammate can only be where the game allows.**
+- Proved: in the shot that's being set up, and in one that's read from a link, he's onside, two meters ahead of the ball, and 1.5 m from the middle of every defender. Dropped in such a place, he stays there.
+- Checked at run time: that each spot's opening place is allowed. A test tries all six.
+
+What the page draws and says is only tested, by reading back its text and some of its pixels. So are the times that it gives for how long the ball was hidden. The sound isn't tested, beyond its not breaking the page. The proofs about the page rely on Stet's experimental model of one.
 
 ## Where the brief was silent
 
 - The ball is seen when its middle is. She can glimpse it between two heads or through a bent arm.
-- A ball that goes in is a goal, whoever touched it. Otherwise the first touch decides: the keeper's is a save, even if it was going wide, and any other player's is a block, even your teammate's. The frame, or no touch at all, is a miss.
+- A ball that goes in is a goal, whoever touched it. Otherwise the first touch decides: the keeper's is a save, even if it was going wide, and any other player's is a block, even your teammate's. The frame, or no touch at all, is a miss. A slow ball is played out for as long as it may roll in.
 - The teammate stays onside, at least a meter from the defenders, and two meters ahead of the ball. He can't be placed anywhere else.
 - A kick is recorded as it's struck, and shown in the tally when it arrives. The coach's kicks, shared kicks and replays don't count.
 - The record is kept in the browser, which has no lock on it, so two tabs that kick within a few milliseconds can lose one. It keeps each shot and not its film, so after a change to the physics an old kick may replay differently.
 
 ## The code
 
-- site/src/rules has the game, with no vars or views. Start at kick.stet. The three rules are in film.stet, referee.stet and scorebook.stet.
+- site/src/rules has the game, with no vars or views. Start at kick.stet. The three rules are in film.stet, referee.stet and scorebook.stet, and the claims in kick.stet and report.stet tie them to a shot.
 - site/src/draw paints the canvases. Players are drawn from the same capsules that hide the ball and stop it.
 - site/src/views has the markup, and setup.stet, playback.stet and scores.stet have the state.
 
