@@ -216,3 +216,14 @@ test "a screened or deflected ball is in the net just when it's a goal" (
   expect frames.size < most_ticks
   expect (kick.outcome == :goal) == (end.x.abs() < 3.66 and end.y < 2.44 and -1.8 < end.z < -0.11)
 }
+
+test "a ball that pops up off the frame is played out, and is a goal if it drops in" {
+  code = each(
+    "center_88_734_-330_211_98_8_-9",
+    "arc_-1_718_-326_140_78_10_-37",
+    "center_60_727_312_198_115_14_-15",
+    "right_573_1663_326_209_74_1_-8",
+  )
+  kick = shot_for(code).play()
+  expect kick.first_touch?.obstacle == :woodwork and kick.outcome == :goal
+}
