@@ -93,19 +93,25 @@ pub spec fn Kick.starts_from(self, spot: Spot, screen: Place?, strike: Strike) -
     }
 }
 
-// A film isn't stopped before its limit while the ball is in play and on its way in.
+// A film isn't stopped before its limit until the ball has gone out of play, or has been dead for
+// a whole second. A single tick wouldn't do, since a ball hangs still at the top of a bounce.
 spec fn Kick.is_played_out(self, tick_limit: Int) -> Bool {
   @film.frames.size >= tick_limit
-    or (@flight.last() is some(last) and has_died(last))
+    or ends_dead(@flight, 240)
     or any frame in @film.frames { frame.ball.z + 0.11 < 0.0 }
 }
 
-// It's coming at no more than 0.5 m/s, and either it's outside the posts, or two more seconds of
-// that wouldn't take it over the line.
+spec fn ends_dead(flight: [Ball], ticks: Int) -> Bool {
+  ticks <= flight.size
+    and every tick, ball in flight { tick < flight.size - ticks or has_died(ball) }
+}
+
+// It's coming, rising or falling at no more than 0.5 m/s, and either it's outside the posts, or two
+// more seconds of that wouldn't take it over the line.
 spec fn has_died(ball: Ball) -> Bool {
   may_roll_in =
     ball.position.x.abs() <= 3.66 and ball.position.z + ball.velocity.z * 2.0 + 0.11 < 0.0
-  not (ball.velocity.z < -0.5 or may_roll_in)
+  not (ball.velocity.z < -0.5 or ball.velocity.y.abs() > 0.5 or may_roll_in)
 }
 
 pub fn Shot.play(self) -> Kick {
@@ -162,7 +168,7 @@ fn play(spot: Spot, screen: Place?, strike: Strike, tick_limit: Int) -> Kick {
 
     invariant is_in_play or has_gone_out or is_over_line(ball.position)
     invariant quiet_ticks < 1 or not is_in_play or has_died(ball)
-    invariant quiet_ticks < 2 or has_gone_out or (flight.last() is some(last) and has_died(last))
+    invariant has_gone_out or ends_dead(flight, quiet_ticks - 1)
 
     tick = film.frames.size
     spec flight = flight + [ball]
