@@ -16,7 +16,7 @@ import ./vector { Vector }
 const woodwork_bounce = 0.6
 const most_ticks = 3600
 
-// Play runs on for this long once the ball has stopped coming, so that it can be seen to settle.
+// Play runs on for this long once the ball has gone out or died, so that it can be seen to settle.
 const settling_ticks = 260
 
 // All that the player chooses.
@@ -176,7 +176,11 @@ fn play(spot: Spot, screen: Place?, strike: Strike, tick_limit: Int) -> Kick {
 
     hit = advance(edit ball, keeper, film.lineup, tick + 1)
     if is_over_line(ball.position) { is_in_play = false }
-    quiet_ticks = if is_in_play and is_coming(ball) { 0 } else { quiet_ticks + 1 }
+    quiet_ticks = if is_in_play and (is_coming(ball) or is_bouncing(ball)) {
+      0
+    } else {
+      quiet_ticks + 1
+    }
   }
 
   path = film.frames.map(frame => frame.ball)
@@ -195,6 +199,9 @@ fn is_coming(ball: Ball) -> Bool {
   is_near_goal = ball.position.x.abs() < 4.5
   ball.velocity.z < -0.5 or (is_near_goal and is_over_line(ball.position + ball.velocity * 2.0))
 }
+
+// A ball that's in the air may yet drop in off the frame or a player, whichever way it's heading.
+fn is_bouncing(ball: Ball) -> Bool { ball.velocity.y.abs() > 0.5 }
 
 // A hit names something that a ball at `center` overlaps, and none means that it overlaps nothing.
 // If it overlaps the keeper and something else, the touch is hers.
