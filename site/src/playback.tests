@@ -5,6 +5,7 @@ import ./helpers {
   in_her_way, kick_and_watch, kick_at, on_goal, on_plan, open_game, press_at, set_up_curler, shows,
   size_of, text_of,
 }
+import ./rules/link { shot_from }
 import ./rules/vector { Vector }
 
 with test_tabs
@@ -132,4 +133,10 @@ test "the replay of a slow roller doesn't drag on" {
   // It rolls for over 4 s, so the live picture lasts 6 s, and the usual slow motion would take 20.
   wait(14s)
   expect text_of(tab, "#moment") == "Save. She got there."
+}
+
+test "a ball that sails over the bar keeps flying until the replay begins" {
+  shown = Report(shot_from("arc_250_850_100_450_95_0_0") else panic("the code is damaged"))
+  end = shown.flight_seconds() + aftermath_seconds
+  expect shown.frame_at(end).ball != shown.frame_at(end - 0.1).ball
 }
