@@ -6,6 +6,8 @@ import ./helpers {
   size_of, text_of,
 }
 import ./rules/link { shot_from }
+import ./rules/spots { Spot }
+import ./rules/strike { Strike }
 import ./rules/vector { Vector }
 
 with test_tabs
@@ -139,4 +141,14 @@ test "a ball that sails over the bar keeps flying until the replay begins" {
   shown = Report(shot_from("arc_250_850_100_450_95_0_0") else panic("the code is damaged"))
   end = shown.flight_seconds() + aftermath_seconds
   expect shown.frame_at(end).ball != shown.frame_at(end - 0.1).ball
+}
+
+test "a kick's film lasts as long as its live picture, unless the ball lies dying on the grass" (
+  spot: Spot,
+  strike: Strike,
+) {
+  shown = Report(Shot { spot, screen: spot.waiting_place(), strike })
+  [.., before, last] = shown.kick.film.frames else panic("the film is empty")
+  is_dying = last.ball.y == 0.11 and (last.ball - before.ball).length() / seconds(1) < 1.0
+  expect is_dying or seconds(last.tick) >= shown.flight_seconds() + aftermath_seconds
 }
