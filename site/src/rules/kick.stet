@@ -1,5 +1,5 @@
 // Plays a whole kick out. Nothing is left to chance, so the same shot always gives the same kick.
-import ./ball { Ball }
+import ./ball { Ball, ball_radius }
 import ./body { Body }
 import ./film { Film, Frame, look_alike, unseen_flight_never_sways_her }
 import ./goal { meet_net, woodwork }
@@ -15,9 +15,6 @@ import ./vector { Vector }
 
 const woodwork_bounce = 0.6
 const most_ticks = 3600
-
-// Play runs on for this long once the ball has gone out or died, so that it can be seen to settle.
-const settling_ticks = 260
 
 // All that the player chooses.
 pub data Shot { spot: Spot, screen: Place, strike: Strike }
@@ -140,7 +137,7 @@ fn play(spot: Spot, screen: Place?, strike: Strike, tick_limit: Int) -> Kick {
   var ball = strike.launch(spot.ball())
   var keeper = Keeper(spot.keeper_x)
   var hit: Obstacle? = none
-  var is_in_play = true, quiet_ticks = 0
+  var is_in_play = true, quiet_ticks = 0, settling_ticks = settling_ticks_for(ball)
   spec var flight: [Ball] = []
   while quiet_ticks < settling_ticks and film.frames.size < tick_limit {
     // It began as the shot says.
@@ -167,12 +164,14 @@ fn play(spot: Spot, screen: Place?, strike: Strike, tick_limit: Int) -> Kick {
     spec has_gone_out = any frame in film.frames { is_over_line(frame.ball) }
 
     invariant is_in_play or has_gone_out or is_over_line(ball.position)
+    invariant settling_ticks > 240
     invariant quiet_ticks < 1 or not is_in_play or has_died(ball)
     invariant has_gone_out or ends_dead(flight, quiet_ticks - 1)
 
     tick = film.frames.size
     spec flight = flight + [ball]
     keeper.react(film.record(ball.position, hit, keeper), tick)
+    settling_ticks = settling_ticks_for(ball)
 
     hit = advance(edit ball, keeper, film.lineup, tick + 1)
     if is_over_line(ball.position) { is_in_play = false }
@@ -191,6 +190,12 @@ fn play(spot: Spot, screen: Place?, strike: Strike, tick_limit: Int) -> Kick {
     outcome: judge(path, first_touch?.obstacle),
     flight: proof_only(flight),
   }
+}
+
+// Play runs on for this long once the ball has gone out or died. One that's still on the move has
+// to outlast the live picture, or it would be seen to freeze.
+fn settling_ticks_for(ball: Ball) -> Int {
+  if ball.position.y == ball_radius and ball.velocity.length() < 0.5 { 260 } else { 340 }
 }
 
 // A slow ball is still coming if it's near the goal and may yet roll over the line. It has little
