@@ -75,3 +75,11 @@ test "her guess is measured from where a slow goal first met the line, and not w
   report = Report(shot_from("close_-21_751_-443_112_105_-71_-69") else panic("the code is damaged"))
   expect report.feats() == [:score]
 }
+
+test "a ball that she saves just as it's about to bounce was going where she guessed" {
+  code = each("channel_-963_1330_302_145_72_-5_50", "right_409_948_-234_298_65_19_19")
+  report = Report(shot_from(code) else panic("the code is damaged"))
+  expect report.kick.outcome == :save and report.hidden_seconds() == 0.0
+  expect report.arrival is some(point) and 0.11 <= point.y < 0.7
+  expect report.guess_error() is some(error) and error < 0.2
+}
