@@ -16,6 +16,9 @@ const rolling_loss = 0.9  // The share of its speed that a rolling ball loses in
 // The spin is an axis whose length is in radians a second.
 pub data Ball { position: Vector, velocity: Vector = Vector {}, spin: Vector = Vector {} }
 
+// Whether a ball with its middle here isn't sunk into the ground.
+pub spec fn is_above_grass(center: Vector) -> Bool { not (center.y < 0.11) }
+
 pub fn seconds(ticks: Int) -> F64 { F64(ticks) * tick_seconds }
 
 // What gravity and drag do to any ball, whatever its spin.

@@ -1,5 +1,5 @@
 // Plays a whole kick out. Nothing is left to chance, so the same shot always gives the same kick.
-import ./ball { Ball, ball_radius }
+import ./ball { Ball, ball_radius, is_above_grass }
 import ./body { Body }
 import ./film { Film, Frame, look_alike, unseen_flight_never_sways_her }
 import ./goal { meet_net, woodwork }
@@ -43,6 +43,7 @@ pub type Kick {
   }
   // Each frame's ball and hit follow from the last, against the keeper and players of that frame.
   claim is_film_of(@film, @flight)
+  claim every frame in @film.frames { is_above_grass(frame.ball) }
 
 spec fn is_film_of(film: Film, flight: [Ball]) -> Bool {
   flight.size == film.frames.size
@@ -160,6 +161,10 @@ fn play(spot: Spot, screen: Place?, strike: Strike, tick_limit: Int) -> Kick {
       identical((ball, hit), advanced(last, keeper, film.lineup, flight.size))
     }
 
+    // It never sinks into the grass.
+    invariant is_above_grass(ball.position)
+    invariant every frame in film.frames { is_above_grass(frame.ball) }
+
     // A tick is quiet only if the ball has gone out or died.
     spec has_gone_out = any frame in film.frames { is_over_line(frame.ball) }
 
@@ -224,6 +229,7 @@ spec fn is_true_hit(hit: Obstacle?, center: Vector, keeper: Body, players: [Body
 // Moves the ball on to `tick`, and returns what it hit.
 fn advance(edit ball: Ball, keeper: Keeper, lineup: Lineup, tick: Int) -> Obstacle? {
   claim is_true_hit(result, flown(old ball).position, body_of(keeper, tick), lineup.at(tick))
+  claim if is_above_grass(old ball.position) { is_above_grass(ball.position) }
 
   before = ball.position
   ball.fly()
@@ -248,6 +254,7 @@ fn advanced(ball: Ball, keeper: Keeper, lineup: Lineup, tick: Int) -> (Ball, Obs
 fn collide(edit ball: Ball, keeper: Body, players: [Body]) -> Obstacle? {
   claim is_true_hit(result, old ball.position, keeper, players)
   claim result is not none or identical(ball, old ball)
+  claim if is_above_grass(old ball.position) { is_above_grass(ball.position) }
 
   if parry(keeper, edit ball) { return :keeper }
   for player in players {

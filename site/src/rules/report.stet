@@ -1,5 +1,5 @@
 // The story of a kick, read from its film.
-import ./ball { seconds, tick_seconds }
+import ./ball { is_above_grass, seconds, tick_seconds }
 import ./film { Frame }
 import ./keeper { Dive, keeper_z }
 import ./kick { Kick, Shot }
@@ -39,6 +39,8 @@ pub type Report {
     is_going_in(@kick.film.frames, @last_tick)
       and identical(@arrival, meeting_with_line(@kick.film.frames[..=@last_tick]))
   }
+  // However the kick ends, the ball is never shown arriving below the grass.
+  claim if @arrival is some(point) { is_above_grass(point) }
 
 spec fn meeting_with_line(flight: [Frame]) -> Vector? {
   frame = try flight.first_where(it => it.ball.z <= 0.0)
