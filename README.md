@@ -32,6 +32,7 @@ Every proof is about calls that return. That playing a kick never panics or hang
 **A goal counts only when the whole ball crosses the line inside the frame.**
 - Proved: a kick is a goal just when, at the first tick that all of the ball is behind the line, all of it is between the posts and under the bar. That's claimed of the same frames that get drawn.
 - Proved: a kick isn't stopped, short of its limit of 15 s, until the ball has gone out of play or been dead for a second. It isn't dead while it's coming, rising or falling at over 0.5 m/s, or is between the posts and within two seconds of being over the line. A goal's flight ends, which is when the page calls it, at most a tenth of a second before the ball is in.
+- Proved: the ball is never below the grass, either in a film or where the replay says that it arrived.
 - Only tested: the ball's flight, its bounces and the net, that it can't jump through a post, that kicks end before the limit, and that the ball ends up in the drawn net just when it's given as a goal.
 
 **Each kick is recorded as exactly one of goal, save, block or miss.**
@@ -54,6 +55,7 @@ What the page draws and says is only tested, by reading back its text and some o
 
 - The ball is seen when its middle is. She can glimpse it between two heads or through a bent arm.
 - A ball that goes in is a goal, whoever touched it. Otherwise the first touch decides: the keeper's is a save, even if it was going wide, and any other player's is a block, even your teammate's. The frame, or no touch at all, is a miss. A slow or bouncing ball is played out for as long as it may go in.
+- When she or the frame stops the ball, her guess is measured from where it would have met the line.
 - The teammate stays onside, at least a meter from the defenders, and two meters ahead of the ball. He can't be placed anywhere else.
 - A kick is recorded as it's struck, and shown in the tally when it arrives. The coach's kicks, shared kicks and replays don't count.
 - The record is kept in the browser, which has no lock on it, so two tabs that kick within a few milliseconds can lose one. It keeps each shot and not its film, so after a change to the physics an old kick may replay differently.

@@ -14,7 +14,7 @@ import ./strike { Strike }
 import ./vector { Vector }
 
 const woodwork_bounce = 0.6
-const most_ticks = 3600
+pub const most_ticks = 3600
 
 // All that the player chooses.
 pub data Shot { spot: Spot, screen: Place, strike: Strike }

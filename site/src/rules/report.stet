@@ -2,7 +2,7 @@
 import ./ball { is_above_grass, seconds, tick_seconds }
 import ./film { Frame }
 import ./keeper { Dive, keeper_z }
-import ./kick { Kick, Shot }
+import ./kick { Kick, Shot, most_ticks }
 import ./referee { Outcome, is_over_line, scores_at }
 import ./vector { Vector }
 
@@ -24,7 +24,7 @@ pub type Report {
   pub readonly kick: Kick,
   pub readonly unscreened_outcome: Outcome,
   pub readonly last_tick: Size,  // When the ball reached the line, or was stopped on its way.
-  // Where it met the line, or was just about to when it was stopped.
+  // Where it met the line, or would have if she or the frame hadn't stopped it.
   pub readonly arrival: Vector?,
   pub readonly dive: Dive?,
 }
@@ -64,7 +64,7 @@ pub fn Report.new(shot: Shot) -> Report {
     shot,
     unscreened_outcome: shot.play_unscreened().outcome,
     last_tick,
-    arrival: arrival_of(frames[..=last_tick], kick.outcome),
+    arrival: arrival_of(shot, kick, last_tick),
     dive: frames[last_tick].keeper.dive,
     kick,
   }
@@ -86,18 +86,25 @@ fn last_tick_of(kick: Kick) -> Size {
   frames.find_where(frame => frame.ball.z <= 0.0) else (frames.size - 1)
 }
 
-fn arrival_of(flight: [Frame], outcome: Outcome) -> Vector? {
-  if outcome == :goal {
-    return flight
-      .first_where(frame => frame.ball.z <= 0.0)
-      .map(frame => Vector { ..frame.ball, z: 0.0 })
+fn arrival_of(shot: Shot, kick: Kick, last_tick: Size) -> Vector? {
+  if kick.outcome == :block { return none }
+  if kick.outcome != :goal and kick.first_touch is not none { return untouched_arrival(shot) }
+  kick.film.frames[..=last_tick]
+    .first_where(frame => frame.ball.z <= 0.0)
+    .map(frame => Vector { ..frame.ball, z: 0.0 })
+}
+
+// Where the ball would have met the line with nothing in its way. It's none if it would stop short.
+fn untouched_arrival(shot: Shot) -> Vector? {
+  claim if result is some(point) { is_above_grass(point) }
+
+  var ball = shot.strike.launch(shot.spot.ball())
+  for _ in 0..most_ticks {
+    ball.fly()
+    if ball.position.z <= 0.0 { return Vector { ..ball.position, z: 0.0 } }
   }
 
-  // A touch moves the ball in the last frame, so this carries on from the two frames before that.
-  [.., first, second, last] = flight else return none
-  if last.ball.z <= 0.0 { return Vector { ..last.ball, z: 0.0 } }
-  if outcome == :block or last.ball.z > 1.0 or second.ball.z >= first.ball.z { return none }
-  first.ball.toward(second.ball, first.ball.z / (first.ball.z - second.ball.z))
+  none
 }
 
 pub fn Report.flight(self) -> [Frame] { @kick.film.frames[..=@last_tick] }
