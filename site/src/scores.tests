@@ -155,3 +155,34 @@ test "a record that an earlier version saved keeps its kicks and stars" {
   expect tally(tab) == "1 0 1 0"
   expect tab.count(css("[role=tab]:nth-child(6) .won")) == 2 and tab.count(css(".stars .won")) == 2
 }
+
+// A browser's local storage can fall behind. A tab's copy lags another's writes by a few
+// milliseconds, and a browser that's killed comes back without its last minute of them.
+fn local_storage_of(tab: BrowserTab) -> Map<Text, Text?> {
+  Map.of(tab.stored_keys(:local), key => (key, tab.stored(:local, key)))
+}
+
+fn set_back(tab: BrowserTab, earlier: Map<Text, Text?>) {
+  for key in tab.stored_keys(:local) {
+    tab.store(:local, key, earlier.get(key) else none, is_heard: false)
+  }
+}
+
+test "a kick isn't lost when another tab kicks before it has heard of it" {
+  (one, other) = (open_game(), open_game())
+  before = local_storage_of(other)
+  one.click("Kick")
+  set_back(other, before)
+  kick_at(other, -1.0, 4.5)
+  wait(3s)
+  expect tally(one) == "0 1 0 1" and tally(other) == "0 1 0 1"
+}
+
+test "a kick isn't lost when the browser is killed soon after it" {
+  tab = open_game()
+  before = local_storage_of(tab)
+  kick_and_watch(tab)
+  set_back(tab, before)
+  tab.reload()
+  expect tally(tab) == "0 1 0 0"
+}
