@@ -186,3 +186,42 @@ test "a kick isn't lost when the browser is killed soon after it" {
   tab.reload()
   expect tally(tab) == "0 1 0 0"
 }
+
+// The Bool says which of two tabs takes the step.
+type Step = kick(Bool) | kick_unheard(Bool) | reload(Bool) | erase(Bool)
+type Steps = List<Step> where it.size <= 5
+
+test "two tabs both list every kick since the last erasing, once and in order" (steps: Steps) {
+  set_time_limit(5m)
+  tabs = [open_game(), open_game()]
+
+  // Each kick has a power of its own, to know it by.
+  var expected = List<Text>()
+  for i, step in steps {
+    :kick(is_second) | :kick_unheard(is_second) | :reload(is_second) | :erase(is_second) = step
+    tab = tabs[if is_second { 1 } else { 0 }]
+    before = local_storage_of(tab)
+    match step {
+      :kick(_) | :kick_unheard(_) => {
+        tab.click(css("[role=tab]:nth-child(1)"))
+        tab.type(css("#power"), "{100 + i}")
+        tab.press("k")
+        tab.click(css("[role=tab]:nth-child(2)"))
+        expected.insert(0, "{expected.size + 1} | {100 + i} km/h")
+        if step is :kick_unheard(_) { set_back(tab, before) }
+      }
+      :reload(_) => tab.reload()
+      :erase(_) => if not expected.is_empty() {
+        tab.click("Start over")
+        tab.click("Erase")
+        expected.clear()
+      }
+    }
+
+    wait(500ms)
+    for each_tab in tabs {
+      cells = ".log tbody tr:has(button) :is(td:nth-child(1), td:nth-child(4))"
+      expect text_of(each_tab, cells) == expected.join(" | ")
+    }
+  }
+}
