@@ -38,12 +38,12 @@ Every proof is about calls that return. That playing a kick never panics or hang
 **Each kick is recorded as exactly one of goal, save, block or miss.**
 - Proved: a kick that isn't a goal is a save, a block or a miss according to its first touch. That's the first thing in its film that the ball hit while it was in play. At each tick, the film has a hit just when the ball has flown into the keeper, a player or the frame, as they are at that tick, and names one that it flew into.
 - Proved: a kick starts from its own shot's strike. Its film has that spot's defenders in their places, the teammate where he was put, and nobody else. A report's kick is the one that its shot plays, and "With no screen" is the same shot with only the teammate left out.
-- Proved: recording a kick adds one entry, which has its shot and the outcome that this shot plays to. It raises the count for that outcome by one, and leaves the other counts and the earlier entries alone. The four counts add up to the number of kicks.
-- Proved of the page: only the function that takes a kick asks for one to be recorded, and a kick is handed to the record before it's shown as just taken. Nothing else writes to the browser's storage but erasing and the mute button, and erasing comes only after a yes in its dialog.
-- Only tested: the geometry that says whether the ball overlaps a limb or a post, the shapes of the bodies and where each spot's defenders stand, and that the page saves each kick exactly once, through double clicks, repeated keys, reloads in mid-flight, replays and a second tab.
+- Proved: a kick is saved with its shot and the outcome that this shot plays to. Each saved kick makes one entry, and raises the count for its own outcome by one and no other. The four counts add up to the number of kicks.
+- Proved of the page: only the function that takes a kick asks for one to be recorded, and a kick is handed to the record before it's shown as just taken. Only scores.stet can write or remove a saved kick, and its function that erases them is called only after a yes in its dialog.
+- Only tested: the geometry that says whether the ball overlaps a limb or a post, the shapes of the bodies and where each spot's defenders stand, and that the page saves each kick exactly once and keeps it in order until it's erased, through double clicks, repeated keys, reloads in mid-flight, replays and a second tab.
 
 **No star is won without a goal.**
-- Proved: no entry in the record has a star unless it's a goal, and a spot has no stars until it has a goal. An entry has each star just when its kick did what the star asks. A saved record is checked for stars without goals as it's read, and one that has any isn't used.
+- Proved: no entry in the record has a star unless it's a goal, and a spot has no stars until it has a goal. An entry has each star just when its kick did what the star asks. A saved kick is checked for a star without a goal as it's read, and is left out if it has one.
 
 **The teammate can only be where the game allows.**
 - Proved: in the shot that's being set up, and in one that's read from a link, he's onside, two meters ahead of the ball, and 1.5 m from the middle of every defender. Dropped in such a place, he stays there.
@@ -58,7 +58,8 @@ What the page draws and says is only tested, by reading back its text and some o
 - When she or the frame stops the ball, her guess is measured from where it would have met the line.
 - The teammate stays onside, at least a meter from the defenders, and two meters ahead of the ball. He can't be placed anywhere else.
 - A kick is recorded as it's struck, and shown in the tally when it arrives. The coach's kicks, shared kicks and replays don't count.
-- The record is kept in the browser, which has no lock on it, so two tabs that kick within a few milliseconds can lose one. It keeps each shot and not its film, so after a change to the physics an old kick may replay differently.
+- The record is kept in the browser, with each kick saved by itself, so that a second tab or a crash can't undo one. A kick that can't be read is left out. Kicks that earlier versions saved as one list come first, and are all left out if that list can't be read.
+- The record keeps each shot and not its film, so after a change to the physics an old kick may replay differently.
 
 ## The code
 

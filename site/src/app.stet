@@ -20,9 +20,12 @@ import ./views/stars { Challenges, StarCount }
 
 claim before scores.erase() { dialog.confirm returned true }
 
-// Only taking a kick adds to the record, and nothing else writes to it but erasing.
+// Only taking a kick adds to the record.
 claim never uses scores.record_in_secret except [playback.take_kick]
-claim never uses Storage.set except [scores.record_in_secret, scores.erase, sound.toggle]
+
+// The kicks are files, which `storage.records` also writes by itself, so no claim can list the
+// functions that write them. package.stet keeps that to scores.stet.
+claim never uses Storage.set except [Storage.set_file, scores.erase, sound.toggle]
 
 // A kick that's shown as just taken has been handed to the record first.
 claim before playback.show(shown, from) {

@@ -1,16 +1,34 @@
 // The player's record, kept in the browser.
+import page
 import storage
 import ./rules/report { Report }
-import ./rules/scorebook { Scorebook }
+import ./rules/scorebook { SavedKick, Scorebook }
 
-live book = storage.slot("scorebook", Scorebook())
+live kicks = storage.records<SavedKick>("kicks")
+
+// Earlier versions kept their kicks here. They head the record, and nothing is added to them.
+live old_book = storage.slot("scorebook", Scorebook())
 
 // A kick is saved as it's struck, so that leaving can't lose it. But it isn't shown until the ball
 // has arrived, which would spoil it.
-var withheld_number: Int? = none
+var withheld_key: Text? = none
 
-pub live entries = @book.value.entries.filter(entry => entry.number != @withheld_number)
+live shown_kicks = @kicks.all.filter((key, _) => key != @withheld_key).values()
+pub live entries = @old_book.value.followed_by(@shown_kicks).entries
 
-pub fn record_in_secret(report: Report) { @withheld_number = @book.change(it => it.record(report)) }
-pub fn reveal_all() { @withheld_number = none }
-pub fn erase() { @book.set(Scorebook()) }
+pub fn record_in_secret(report: Report) {
+  key = page.uuid()
+  @kicks.set(key, SavedKick(report, Clock.now(), @kicks.all.values()))
+  @withheld_key = key
+}
+
+pub fn reveal_all() {
+  claim never uses Storage.set
+
+  @withheld_key = none
+}
+
+pub fn erase() {
+  @old_book.set(Scorebook())
+  for key in @kicks.all.keys() + @kicks.unreadable { @kicks.remove(key) }
+}

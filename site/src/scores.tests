@@ -1,3 +1,4 @@
+import random
 import test_tabs { BrowserTab, css, wait }
 import ./helpers { kick_and_watch, kick_at, open_game, set_up_curler, text_of }
 
@@ -127,7 +128,8 @@ test "a kick still plays when the browser has no room to keep it" {
   tab = open_game()
   tab.set_storage_full(true)
   kick_and_watch(tab)
-  expect text_of(tab, ".debrief h2 strong") == "Save"
+  expect text_of(tab, ".debrief h2 strong") == "Save" and tally(tab) == "0 1 0 0"
+  expect tab.has_text(css("body"), "couldn't be saved")
 }
 
 test "pressing K again and again during a kick records it once" {
@@ -154,6 +156,26 @@ test "a record that an earlier version saved keeps its kicks and stars" {
   tab.reload()
   expect tally(tab) == "1 0 1 0"
   expect tab.count(css("[role=tab]:nth-child(6) .won")) == 2 and tab.count(css(".stars .won")) == 2
+
+  // New kicks follow those, and starting over erases both kinds.
+  kick_and_watch(tab)
+  expect text_of(tab, ".log tbody td:nth-child(1)") == "3 | 2 | 1"
+  expect text_of(tab, ".log tbody td:nth-child(3)") == "Save | Block | Goal"
+  tab.click("Start over")
+  tab.click("Erase")
+  tab.reload()
+  expect tally(tab) == "0 0 0 0"
+}
+
+test "a damaged kick leaves the others in the record, and is erased with them" {
+  tab = open_game()
+  kick_and_watch(tab)
+  tab.store_file("kicks/damaged", `{"outcome":"?"}`.bytes)
+  tab.reload()
+  expect tally(tab) == "0 1 0 0"
+  tab.click("Start over")
+  tab.click("Erase")
+  expect tab.stored_file("kicks/damaged") is none
 }
 
 // A browser's local storage can fall behind. A tab's copy lags another's writes by a few
@@ -187,31 +209,30 @@ test "a kick isn't lost when the browser is killed soon after it" {
   expect tally(tab) == "0 1 0 0"
 }
 
-// The Bool says which of two tabs takes the step.
-type Step = kick(Bool) | kick_unheard(Bool) | reload(Bool) | erase(Bool)
-type Steps = List<Step> where it.size <= 5
+type Step = kick | kick_unheard | reload | erase
 
-test "two tabs both list every kick since the last erasing, once and in order" (steps: Steps) {
+// A run takes seconds, so this draws a few long ones.
+test "two tabs both list every kick since the last erasing, once and in order" {
   set_time_limit(5m)
+  var rng = random.new(u64(each(0..6)))
   tabs = [open_game(), open_game()]
 
   // Each kick has a power of its own, to know it by.
   var expected = List<Text>()
-  for i, step in steps {
-    :kick(is_second) | :kick_unheard(is_second) | :reload(is_second) | :erase(is_second) = step
-    tab = tabs[if is_second { 1 } else { 0 }]
+  for i in 0..10 {
+    (tab, step) = (tabs[rng.below(2)], Step.all[rng.below(Step.all.size)])
     before = local_storage_of(tab)
     match step {
-      :kick(_) | :kick_unheard(_) => {
+      :kick | :kick_unheard => {
         tab.click(css("[role=tab]:nth-child(1)"))
         tab.type(css("#power"), "{100 + i}")
         tab.press("k")
         tab.click(css("[role=tab]:nth-child(2)"))
         expected.insert(0, "{expected.size + 1} | {100 + i} km/h")
-        if step is :kick_unheard(_) { set_back(tab, before) }
+        if step is :kick_unheard { set_back(tab, before) }
       }
-      :reload(_) => tab.reload()
-      :erase(_) => if not expected.is_empty() {
+      :reload => tab.reload()
+      :erase => if not expected.is_empty() {
         tab.click("Start over")
         tab.click("Erase")
         expected.clear()

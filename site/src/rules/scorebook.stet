@@ -1,4 +1,4 @@
-// The record of the player's kicks, which is what the browser keeps.
+// The record of the player's kicks, and the form in which the browser keeps each one.
 import json { Json }
 import ./kick { Shot }
 import ./referee { Outcome }
@@ -12,49 +12,90 @@ pub type Scorebook { pub readonly entries: List<Entry> = [] }
   claim every i, entry in @entries { entry.number == i + 1 }
   // No star is ever won without a goal.
   claim every entry in @entries { entry.outcome == :goal or entry.feats.is_empty() }
-  // No method changes or drops a kick that has been recorded.
-  claim every method {
-    old @entries.size <= @entries.size
-      and identical(@entries[..old @entries.size], old @entries[..])
-  }
 
 pub Scorebook is Json
 
 pub fn Scorebook.new() -> Scorebook { Scorebook {} }
 
-// The entry has the shot, the outcome that this very shot plays to, and just the stars that it won.
-spec fn is_entry_for(entry: Entry, report: Report) -> Bool {
-  entry.shot == report.shot
-    and entry.outcome == report.shot.play().outcome
-    and identical(entry.hidden_seconds, report.hidden_seconds())
-    and every feat: Feat {
-      entry.feats.count_of(feat) == if report.achieves(feat) { 1 } else { 0 }
-    }
+// Each kick is saved by itself, so that saving one can't overwrite another.
+pub type SavedKick {
+  taken_at: Moment,
+  shot: Shot,
+  outcome: Outcome,
+  hidden_seconds: F64,
+  feats: List<Feat>,
 }
+  claim @outcome == :goal or @feats.is_empty()
 
-// Returns the kick's number.
-pub fn Scorebook.record(edit self, report: Report) -> Int {
-  spec before = old @entries
-  claim result == @entries.size == before.size + 1
-    and identical(@entries[..before.size], before[..])
+pub SavedKick is Json
 
-  // The count for the kick's own outcome goes up by one, and the other three stay as they were.
-  claim every outcome: Outcome {
-    count_of(@entries, outcome)
-      == count_of(before, outcome) + (if outcome == report.kick.outcome { 1 } else { 0 })
+// It goes after all the `earlier` kicks, even if the clock has been put back since them.
+pub fn SavedKick.new(report: Report, now: Moment, earlier: [SavedKick]) -> SavedKick {
+  // It has the shot, the outcome that this very shot plays to, and just the stars that it won.
+  claim result.shot == report.shot and result.outcome == report.shot.play().outcome
+  claim identical(result.hidden_seconds, report.hidden_seconds())
+  claim every feat: Feat {
+    result.feats.count_of(feat) == if report.achieves(feat) { 1 } else { 0 }
   }
 
-  claim is_entry_for(@entries[before.size], report)
-
-  @entries.push(Entry {
-    number: @entries.size + 1,
+  latest = earlier.map(kick => kick.taken_at).max() else now
+  SavedKick {
+    taken_at: max(now, latest + 1ms),
     shot: report.shot,
     outcome: report.kick.outcome,
     hidden_seconds: report.hidden_seconds(),
     feats: report.feats(),
-  })
+  }
+}
 
-  @entries.size
+spec fn is_entry_for(entry: Entry, kick: SavedKick) -> Bool {
+  entry.shot == kick.shot
+    and entry.outcome == kick.outcome
+    and identical(entry.hidden_seconds, kick.hidden_seconds)
+    and entry.feats == kick.feats
+}
+
+fn in_order(kicks: [SavedKick]) -> List<SavedKick> {
+  claim is_permutation(result, kicks)
+
+  kicks.sorted_by(kick => kick.taken_at)
+}
+
+// This book with one more entry for each of the kicks, in the order that they were taken.
+pub fn Scorebook.followed_by(self, kicks: [SavedKick]) -> Scorebook {
+  claim result.entries.size == @entries.size + kicks.size
+    and identical(result.entries[..@entries.size], @entries[..])
+  claim every i, kick in in_order(kicks) { is_entry_for(result.entries[@entries.size + i], kick) }
+
+  // Each kick raises the count for its own outcome by one, and leaves the other three alone.
+  claim every outcome: Outcome {
+    count_of(result.entries, outcome)
+      == count_of(@entries, outcome) + kicks.count(kick => kick.outcome == outcome)
+  }
+
+  var entries = @entries
+  ordered = in_order(kicks)
+  for done, kick in ordered {
+    invariant entries.size == @entries.size + done
+      and identical(entries[..@entries.size], @entries[..])
+    invariant every i, entry in entries { entry.number == i + 1 }
+    invariant every entry in entries { entry.outcome == :goal or entry.feats.is_empty() }
+    invariant every i in 0..done { is_entry_for(entries[@entries.size + i], ordered[i]) }
+    invariant every outcome: Outcome {
+      count_of(entries, outcome)
+        == count_of(@entries, outcome) + ordered[..done].count(it => it.outcome == outcome)
+    }
+
+    entries.push(Entry {
+      number: entries.size + 1,
+      shot: kick.shot,
+      outcome: kick.outcome,
+      hidden_seconds: kick.hidden_seconds,
+      feats: kick.feats,
+    })
+  }
+
+  Scorebook { entries }
 }
 
 pub fn count_of(entries: [Entry], outcome: Outcome) -> Int {
