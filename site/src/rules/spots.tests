@@ -29,3 +29,10 @@ test "steps take him through the wall, and stop at the offside line" {
   expect Spot.center.step_from(Place { x: 0, z: 720 }, 0, -20) == Place { x: 0, z: 700 }
   expect Spot.center.step_from(Place { x: 0, z: 700 }, 0, -20) is none
 }
+
+test "a step takes him sideways past the widest wall, and right up to the offside line" {
+  wall = Spot.close.wall()
+  start = Place { x: wall[0].x + 150, z: wall[0].z }
+  expect Spot.close.step_from(start, -5, 0) is some(beyond) and beyond.x < wall[4].x
+  expect Spot.close.step_from(Place { x: 0, z: 710 }, 0, -20) == Place { x: 0, z: 700 }
+}
