@@ -36,3 +36,20 @@ test "a step takes him sideways past the widest wall, and right up to the offsid
   expect Spot.close.step_from(start, -5, 0) is some(beyond) and beyond.x < wall[4].x
   expect Spot.close.step_from(Place { x: 0, z: 710 }, 0, -20) == Place { x: 0, z: 700 }
 }
+
+test "a step goes the way that it's asked, and is refused only if he's allowed nowhere that way" (
+  spot: Spot,
+  wanted: Place,
+) {
+  (right, down) = each((1, 0), (-1, 0), (0, 1), (0, -1))
+  stride = each(5, 20, 100)
+  start = spot.nearest_allowed(wanted) else panic("there was no place for him")
+  ahead = List
+    .filled_by(4000, i => (start.x + right * (i + 1), start.z + down * (i + 1)))
+    .filter_map(((x, z)) => Place { x: try Coordinate.of(x), z: try Coordinate.of(z) })
+    .filter(place => spot.allows(place))
+  match spot.step_from(start, right * stride, down * stride) {
+    some(place) => { expect ahead.has(place) }
+    none => { expect ahead.is_empty() }
+  }
+}
