@@ -101,15 +101,19 @@ pub fn Spot.nearest_allowed(self, wanted: Place) -> Place? {
   none
 }
 
-// Takes a step, and as many more as it needs to get past a defender. It's none at a boundary.
+// Takes a step across the pitch or along it. The step is stretched to get past any defenders, and
+// cut short at a boundary. It's none if he's allowed nowhere further that way.
 pub fn Spot.step_from(self, start: Place, across: Int, along: Int) -> Place? {
   claim if result is some(place) { @allows(place) }
 
-  for count in 1..=60 {
-    x = try Coordinate.of(start.x + across * count)
-    z = try Coordinate.of(start.z + along * count)
-    if @allows(Place { x, z }) { return Place { x, z } }
+  var furthest: Place? = none
+  for distance in 1..=2 * widest_place {
+    x = Coordinate.of(start.x + across.clamp(-1, 1) * distance) else break
+    z = Coordinate.of(start.z + along.clamp(-1, 1) * distance) else break
+    if not @allows(Place { x, z }) { continue }
+    furthest = Place { x, z }
+    if distance >= max(across.abs(), along.abs()) { break }
   }
 
-  none
+  furthest
 }
