@@ -36,3 +36,10 @@ test "the replay says so when she leaves a ball" {
   report = report_of("arc_250_850_100_450_95_0_0")
   expect moment(report, report.flight()[100]) == "She thinks it's going to miss."
 }
+
+test "the replay doesn't say that she sees a slow ball that has gone past her" {
+  report = report_of("far_-313_827_125_321_60_-75_65")
+  frame = report.flight()[report.last_tick - 1]
+  expect not frame.is_seen and frame.guess is none
+  expect moment(report, frame) == "It's past her, and out of her sight."
+}
