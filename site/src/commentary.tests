@@ -1,4 +1,6 @@
+import ./rules/guess { Guess }
 import ./rules/link { shot_from }
+import ./rules/vector { Vector }
 
 fn report_of(code: Str) -> Report { Report(shot_from(code) else panic("the code is damaged")) }
 
@@ -42,4 +44,10 @@ test "the replay doesn't say that she sees a slow ball that has gone past her" {
   frame = report.flight()[report.last_tick - 1]
   expect not frame.is_seen and frame.guess is none
   expect moment(report, frame) == "It's past her, and out of her sight."
+}
+
+test "she's said to be watching only when she sees the ball" (ball: Vector, guess: Guess?) {
+  report = report_of("arc_250_850_100_450_95_0_0")
+  line = moment(report, Frame { ..report.flight()[0], ball, guess, is_seen: false })
+  expect not line.contains("sees it") and not line.contains("reading it")
 }
