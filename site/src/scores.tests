@@ -1,6 +1,7 @@
 import random
-import test_tabs { BrowserTab, css, wait }
+import test_tabs { BrowserTab, becomes_true, css, wait }
 import ./helpers { kick_and_watch, kick_at, open_game, set_up_curler, text_of }
+import ./rules/referee { Outcome }
 
 with test_tabs
 
@@ -176,6 +177,24 @@ test "a damaged kick leaves the others in the record, and is erased with them" {
   tab.click("Start over")
   tab.click("Erase")
   expect tab.stored_file("kicks/damaged") is none
+}
+
+// Watches a kick that an earlier version saved with this outcome, and gives the debrief's words.
+fn debrief_of_old(shot: Str, outcome: Outcome) -> Text {
+  tab = open_game()
+  rest = `"hidden_seconds":0.0,"feats":[]`
+  entry = "\{\"number\":1,\"shot\":{shot},\"outcome\":\"{outcome.name}\",{rest}}"
+  tab.store(:local, "scorebook", "\{\"entries\":[{entry}]}")
+  tab.click("Watch kick 1")
+  expect becomes_true(20s, () => tab.is_visible(css(".debrief")))
+  text_of(tab, ".debrief [role=status]")
+}
+
+test "an old block that now trickles in is replayed as a goal, and says how it was recorded" {
+  set_time_limit(2m)
+  shot = `{"spot":"close","screen":{"x":262,"z":1564},"strike":{"aim":{"x":376,"y":168},"power":63,"contact":{"right":-41,"above":77}}}`
+  words = debrief_of_old(shot, :block)
+  expect words.starts_with("Goal") and words.contains("stays in your record as a block")
 }
 
 // A browser's local storage can fall behind. A tab's copy lags another's writes by a few
