@@ -197,6 +197,16 @@ test "an old block that now trickles in is replayed as a goal, and says how it w
   expect words.starts_with("Goal") and words.contains("stays in your record as a block")
 }
 
+test "a watched kick names its recorded outcome just when that isn't the one that it plays to" {
+  recorded = each(Outcome.all)
+  saved_shot =
+    `{"spot":"arc","screen":{"x":250,"z":850},"strike":{"aim":{"x":250,"y":170},"power":95}}`
+  words = debrief_of_old(saved_shot, recorded)
+  expect words.starts_with("Save")
+  expect words.cut_text("in your record as a ").1
+    == if recorded == :save { none } else { "{recorded.name}." }
+}
+
 // A browser's local storage can fall behind. A tab's copy lags another's writes by a few
 // milliseconds, and a browser that's killed comes back without its last minute of them.
 fn local_storage_of(tab: BrowserTab) -> Map<Text, Text?> {
