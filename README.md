@@ -59,7 +59,7 @@ What the page draws and says is only tested, by reading back its text and some o
 - The teammate stays onside, at least a meter from the defenders, and two meters ahead of the ball. He can't be placed anywhere else.
 - A kick is recorded as it's struck, and shown in the tally when it arrives. The coach's kicks, shared kicks and replays don't count.
 - The record is kept in the browser, with each kick saved by itself, so that a second tab or a crash can't undo one. A kick that can't be read is left out. Kicks that earlier versions saved as one list come first, and are all left out if that list can't be read.
-- The record keeps each shot and not its film, so after a change to the physics an old kick may replay differently.
+- The record keeps each shot and not its film, so after a change to the physics an old kick may replay differently. It keeps the outcome and the stars that it was given, and its replay says so if the outcome differs.
 
 ## The code
 

@@ -281,7 +281,7 @@ figcaption {
 .debrief dt { color: var(--muted-foreground); font-size: 0.72rem }
 .debrief dd { margin: 0; color: var(--tone, inherit); font-weight: 600; font-variant-numeric: tabular-nums }
 #flight { flex: 1; border-radius: 6px }
-#recipe { color: var(--muted-foreground); font-size: 0.75rem }
+#recipe, .changed { color: var(--muted-foreground); font-size: 0.75rem }
 
 /* The record */
 

@@ -107,7 +107,7 @@ view Stage() {
     if playback.phase != :setting_up {
       match playback.source {
         :taken => {}
-        :recorded(number) => <p class="source">"Your kick {number}"</p>
+        :recorded(number, _) => <p class="source">"Your kick {number}"</p>
         :coach => <p class="source">"The coach's kick"</p>
         :shared => <p class="source">"A shared kick"</p>
       }

@@ -3,6 +3,7 @@ import ./draw/kicker { run_up_seconds }
 import ./rules/ball { seconds }
 import ./rules/coach { coach_shot }
 import ./rules/kick { Shot }
+import ./rules/referee { Outcome }
 import ./rules/report { Report }
 import ./scores
 import ./setup
@@ -17,7 +18,7 @@ const replay_lead_seconds = 0.2
 pub type Phase = setting_up | kicking | replaying
 
 // Where the kick that's showing came from.
-pub type Source = taken | recorded(number: Int) | coach | shared
+pub type Source = taken | recorded(number: Int, outcome: Outcome) | coach | shared
 
 pub var phase = Phase.setting_up
 pub var source = Source.taken

@@ -20,6 +20,11 @@ pub view Debrief(report: Frozen<Report>) {
         <strong>{outcome.label}</strong><span>{headline(report.value)}</span>
       </h2>
       <p id="story">{story(report.value)}</p>
+      if playback.source is :recorded(_, recorded) and recorded != outcome {
+        <p class="changed">
+          "The game has changed since this kick, which stays in your record as a {recorded.name}."
+        </p>
+      }
     </div>
     if outcome == :goal and playback.source == :taken {
       <ul class="earned" aria-label="Stars for this kick">

@@ -45,7 +45,7 @@ fn row_for(entry: Entry) -> Row {
 
 fn watch_again(number: Int) {
   entry = scores.entries.first_where(it => it.number == number) else return
-  playback.watch(entry.shot, :recorded(number))
+  playback.watch(entry.shot, :recorded(number, entry.outcome))
 }
 
 action ask_to_erase() {
