@@ -25,15 +25,15 @@ Every proof is about calls that return. That playing a kick never panics or hang
 **The keeper's estimate uses only moments when the ball was in her line of sight.**
 - Proved: at every tick, her guess is a function of the times and places at which she has seen the ball so far, and of nothing else. A moment counts as seen just when the ball is in front of her and no player's body hides it. A hidden moment never changes her guess, and she has no guess before she has seen the ball.
 - Proved: she starts on her mark, and at every tick her steps and her dive are her reaction to her guess, and to nothing else. So two kicks from one spot that have looked the same to her find her in the same place, wherever the ball went while it was hidden. With no guess, she takes no step and begins no dive.
-- Proved: she keeps to any dive that she has begun, and otherwise goes just when her guess is on or near the goal and, by her own reckoning, a tick later would be too late.
+- Proved: she keeps to any dive that she has begun, and otherwise goes just when her guess is on or near the goal and, by her own reckoning, a tick later would be too late. A guess that's half a meter off the goal is never near it.
 - Proved, to a millimeter: she dives with her hands aimed at her guess, or 2.7 m straight toward it if it's further than that. No step takes her above 2.2 m/s, or speeds her up away from a guess that's within 3 m of the middle. These two suppose that she's within 100 m of the goal and her guess within 1 km, and leave out a guess that's within a millimeter of her hands. That real kicks keep to those ranges is only tested.
-- Only tested: the geometry that says where her eye is and whether a body is in the way (against a slow search, on whole kicks too), that she makes guesses and they're good ones, and that her drawn body and gloves get to where she aimed them.
+- Only tested: the geometry that says where her eye is and whether a body is in the way (against a slow search, on whole kicks too), that she makes guesses and they're good ones, that she reckons her time well, and that her drawn body and gloves get to where she aimed them.
 
 **A goal counts only when the whole ball crosses the line inside the frame.**
 - Proved: a kick is a goal just when, at the first tick that all of the ball is behind the line, all of it is between the posts and under the bar. That's claimed of the same frames that get drawn.
 - Proved: a kick isn't stopped, short of its limit of 15 s, until the ball has gone out of play or been dead for a second. It isn't dead while it's coming, rising or falling at over 0.5 m/s, or is between the posts and within two seconds of being over the line. A goal's flight ends, which is when the page calls it, at most a tenth of a second before the ball is in.
 - Proved: the ball is never below the grass, either in a film or where the replay says that it arrived.
-- Only tested: the ball's flight, its bounces and the net, that it can't jump through a post, that kicks end before the limit, and that the ball ends up in the drawn net just when it's given as a goal.
+- Only tested: the ball's flight, its bounces and the net, that it can't jump through a post, that kicks end before the limit, that a film lasts as long as its picture, and that the ball ends up in the drawn net just when it's given as a goal.
 
 **Each kick is recorded as exactly one of goal, save, block or miss.**
 - Proved: a kick that isn't a goal is a save, a block or a miss according to its first touch. That's the first thing in its film that the ball hit while it was in play. At each tick, the film has a hit just when the ball has flown into the keeper, a player or the frame, as they are at that tick, and names one that it flew into.

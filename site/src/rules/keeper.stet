@@ -24,6 +24,11 @@ pub type Keeper { pub readonly x: F64, speed: F64 = 0.0, pub readonly dive: Dive
 pub fn Keeper.new(x: F64) -> Keeper { Keeper { x } }
 
 pub fn is_threat(guess: Guess) -> Bool {
+  // She never leaves a ball that she expects to be on the goal, and always leaves one that she
+  // expects to be half a meter off it.
+  claim if guess.point.x.abs() <= 3.66 and guess.point.y <= 2.44 { result }
+  claim if guess.point.x.abs() >= 4.16 or guess.point.y >= 2.94 { not result }
+
   guess.point.x.abs() < goal_half_width + safety_margin
     and guess.point.y < goal_height + safety_margin
 }
