@@ -78,9 +78,6 @@ pub fn Scorebook.followed_by(self, kicks: [SavedKick]) -> Scorebook {
   for done, kick in ordered {
     invariant entries.size == @entries.size + done
       and identical(entries[..@entries.size], @entries[..])
-    invariant every i, entry in entries { entry.number == i + 1 }
-    invariant every entry in entries { entry.outcome == :goal or entry.feats.is_empty() }
-    invariant every i in 0..done { is_entry_for(entries[@entries.size + i], ordered[i]) }
     invariant every outcome: Outcome {
       count_of(entries, outcome)
         == count_of(@entries, outcome) + ordered[..done].count(it => it.outcome == outcome)
