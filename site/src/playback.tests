@@ -152,3 +152,8 @@ test "a kick's film lasts as long as its live picture, unless the ball lies dyin
   is_dying = last.ball.y == 0.11 and (last.ball - before.ball).length() / seconds(1) < 1.0
   expect is_dying or seconds(last.tick) >= shown.flight_seconds() + aftermath_seconds
 }
+
+test "a goal that rolls into the side netting is filmed until the replay begins" {
+  shown = Report(shot_from("channel_-726_961_92_55_117_61_42") else panic("the code is damaged"))
+  expect seconds(shown.kick.film.frames.size - 1) >= shown.flight_seconds() + aftermath_seconds
+}

@@ -197,10 +197,11 @@ fn play(spot: Spot, screen: Place?, strike: Strike, tick_limit: Int) -> Kick {
   }
 }
 
-// Play runs on for this long once the ball has gone out or died. One that's still on the move has
-// to outlast the live picture, or it would be seen to freeze.
+// Play runs on for this long once the ball has gone out or died, so as to outlast the live picture.
+// Less will do for one that has all but stopped on the pitch, whose verdict may be waiting on it.
 fn settling_ticks_for(ball: Ball) -> Int {
-  if ball.position.y == ball_radius and ball.velocity.length() < 0.5 { 260 } else { 340 }
+  is_on_pitch = ball.position.y == ball_radius and not is_over_line(ball.position)
+  if is_on_pitch and ball.velocity.length() < 0.5 { 260 } else { 340 }
 }
 
 // A slow ball is still coming if it's near the goal and may yet roll over the line. It has little
