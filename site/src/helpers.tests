@@ -68,6 +68,14 @@ pub fn kick_and_watch(tab: BrowserTab) {
   expect becomes_true(8s, () => tab.is_visible(css("#eyes")))
 }
 
+// Opens a link to a kick, and goes to the last moment of its replay.
+pub fn watch_to_end(code: Str) -> BrowserTab {
+  tab = open_game(address: "/?kick={code}")
+  expect becomes_true(20s, () => tab.is_visible(css("#eyes")))
+  tab.press_in("Moment of the flight", "end")
+  tab
+}
+
 // Where a point on the goal line shows in the drawing of her guess.
 pub fn on_goal(tab: BrowserTab, point: Vector) -> Pixel {
   goal_camera(size_of(tab, "#guess")).project(point) else panic("it's out of view")

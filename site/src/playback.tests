@@ -3,7 +3,7 @@ import ./draw/brush { dive_color, hidden_color, keeper_color }
 import ./draw/camera { Pixel }
 import ./helpers {
   in_her_way, kick_and_watch, kick_at, on_goal, on_plan, open_game, press_at, set_up_curler, shows,
-  size_of, text_of,
+  size_of, text_of, watch_to_end,
 }
 import ./rules/link { shot_from }
 import ./rules/spots { Spot }
@@ -156,4 +156,11 @@ test "a kick's film lasts as long as its live picture, unless the ball lies dyin
 test "a goal that rolls into the side netting is filmed until the replay begins" {
   shown = Report(shot_from("channel_-726_961_92_55_117_61_42") else panic("the code is damaged"))
   expect seconds(shown.kick.film.frames.size - 1) >= shown.flight_seconds() + aftermath_seconds
+}
+
+test "a goal off the post isn't put down to her guess" {
+  tab = watch_to_end("arc_-74_741_364_32_103_0_0")
+  expect text_of(tab, ".debrief h2 > *") == "Goal | In off the frame"
+  expect tab.texts(css(".debrief dd"))[2] == "1 cm out"
+  expect not text_of(tab, "#story").contains("read the ball")
 }

@@ -3,6 +3,8 @@ import ./link { shot_from }
 import ./spots { Place, Spot }
 import ./strike { Aim, Strike }
 
+fn report_of(code: Str) -> Report { Report(shot_from(code) else panic("the code is damaged")) }
+
 fn straight(x: Int, y: Int) -> Report {
   Report(Shot { ..opening_shot(:arc), strike: Strike { aim: Aim { x, y }, power: 100 } })
 }
@@ -64,7 +66,7 @@ test "a report's film starts from its own shot, and its comparison leaves only t
 }
 
 test "a goal that dawdles on the line isn't called until it's about to be over" {
-  report = Report(shot_from("close_262_1564_376_168_63_-41_77") else panic("the code is damaged"))
+  report = report_of("close_262_1564_376_168_63_-41_77")
   frames = report.kick.film.frames
   expect report.kick.outcome == :goal and frames[report.last_tick - 240].ball.z < 0.0
   expect frames[report.last_tick + 23].ball.z >= -0.11
@@ -72,14 +74,29 @@ test "a goal that dawdles on the line isn't called until it's about to be over" 
 }
 
 test "her guess is measured from where a slow goal first met the line, and not where it rolled to" {
-  report = Report(shot_from("close_-21_751_-443_112_105_-71_-69") else panic("the code is damaged"))
+  report = report_of("close_-21_751_-443_112_105_-71_-69")
   expect report.feats() == [:score]
 }
 
 test "a ball that she saves just as it's about to bounce was going where she guessed" {
   code = each("channel_-963_1330_302_145_72_-5_50", "right_409_948_-234_298_65_19_19")
-  report = Report(shot_from(code) else panic("the code is damaged"))
+  report = report_of(code)
   expect report.kick.outcome == :save and report.hidden_seconds() == 0.0
   expect report.arrival is some(point) and 0.11 <= point.y < 0.7
   expect report.guess_error() is some(error) and error < 0.2
+}
+
+test "a goal off the frame or the keeper is measured from where it was going untouched" {
+  (code, centimeters, feats) = each(
+    ("arc_-74_741_364_32_103_0_0", 1.0, "score"),
+    ("channel_-486_799_422_35_102_44_-56", 82.0, "score screen fool"),
+    ("center_93_735_394_0_92_8_-65", 58.0, "score screen"),
+    ("arc_250_850_-328_355_110_-68_57", 78.0, "score fool"),
+    ("channel_-446_704_-249_336_73_-76_-21", 3.0, "score screen"),
+  )
+  report = report_of(code)
+  expect report.kick.outcome == :goal
+  expect report.kick.first_touch?.obstacle is some(:woodwork | :keeper)
+  expect report.guess_error() is some(error) and (error * 100.0).round() == centimeters
+  expect report.feats().map(feat => feat.name).join(" ") == feats
 }
