@@ -3,7 +3,7 @@ import ./ball { is_above_grass, seconds, tick_seconds }
 import ./film { Frame }
 import ./keeper { Dive, keeper_z }
 import ./kick { Kick, Shot, most_ticks }
-import ./referee { Outcome, is_over_line, scores_at }
+import ./referee { Outcome, Touch, is_over_line, scores_at }
 import ./vector { Vector }
 
 // An error is shown to the nearest centimeter, so the star goes by that figure.
@@ -142,7 +142,25 @@ pub fn Report.blind_spells(self) -> List<(Int, Int)> {
 }
 
 // How far the guess that she dived on was from the truth.
-pub fn Report.guess_error(self) -> F64? { ((try @dive).guess.point - (try @arrival)).length() }
+pub fn Report.guess_error(self) -> F64? {
+  claim if @kick.first_touch is none { identical(result, error_of(@dive, @arrival)) }
+
+  // Off her or the frame, the truth is where the ball would have met the line untouched, whether or
+  // not it goes in. A dive that she began after the touch was at the rebound, and isn't measured.
+  claim if @kick.first_touch is some(touch) and touch.obstacle is :keeper | :woodwork {
+    if @dive is some(dive) and dive.tick < touch.tick {
+      identical(result, error_of(dive, untouched_arrival(@shot)))
+    } else {
+      result is none
+    }
+  }
+
+  ((try @dive).guess.point - (try @arrival)).length()
+}
+
+spec fn error_of(dive: Dive?, truth: Vector?) -> F64? {
+  ((try dive).guess.point - (try truth)).length()
+}
 
 pub fn Report.achieves(self, feat: Feat) -> Bool {
   claim if result { @kick.outcome == :goal }
@@ -152,9 +170,7 @@ pub fn Report.achieves(self, feat: Feat) -> Bool {
     result == match feat {
       :score => true
       :screen => @shot.play_unscreened().outcome == :save
-      :fool => @kick.film.frames[@last_tick].keeper.dive is some(dive)
-        and @arrival is some(point)
-        and ((dive.guess.point - point).length() * 100.0).round() >= 75.0
+      :fool => @guess_error() is some(error) and (error * 100.0).round() >= 75.0
     }
   }
 
@@ -162,6 +178,18 @@ pub fn Report.achieves(self, feat: Feat) -> Bool {
     :score => true
     :screen => @unscreened_outcome == :save
     :fool => @guess_error() is some(error) and (error * 100.0).round() >= fooling_centimeters
+  }
+}
+
+// "Fool her" is never won by what the ball did after its first touch. She was already that far out
+// before it, about a point that the strike alone decides.
+pub proof fn no_bounce_fools_her(report: Report, touch: Touch) {
+  require report.achieves(:fool) and report.kick.first_touch == touch
+  require touch.obstacle is :keeper | :woodwork
+
+  claim untouched_arrival(report.shot) is some(point) and any tick in 0..touch.tick {
+    report.kick.film.frames[tick].guess is some(guess)
+      and ((guess.point - point).length() * 100.0).round() >= 75.0
   }
 }
 
