@@ -267,7 +267,8 @@ figcaption {
 .legend .blind { color: var(--hidden) }
 .legend .dived { color: var(--dive) }
 .legend .dived::before { content: "✕ " }
-.legend .truth { color: white }
+.legend :is(.truth, .untouched) { color: white }
+.legend .untouched::before { content: "○ " }
 .guess .legend { position: absolute; top: 4px; right: 12px; display: flex; gap: 10px }
 
 /* What happened, and why */
@@ -373,7 +374,7 @@ figcaption {
   .with-ball { grid-area: ball }
   #plan { flex: 1; height: auto }
   #boot { order: 1; align-self: center; width: 124px; height: 124px; margin: auto 0 }
-  .guess .legend { right: 6px; gap: 6px; font-size: 0.6rem }
+  .guess .legend { right: 6px; left: 102px; flex-wrap: wrap; justify-content: end; gap: 0 6px; font-size: 0.6rem }
   .timeline { gap: 10px; padding: 8px }
   #moment { bottom: 4px; font-size: 0.75rem }
   #flight { flex: none; height: 240px }

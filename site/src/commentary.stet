@@ -53,6 +53,8 @@ fn why_it_scored(report: Report) -> Str {
     (true, true) =>
       "Your screen cost her a good look, so she had to dive before she'd read the ball."
     (true, false) => "Your screen made that. With a clear view, she'd have saved it."
+    (false, true) if report.kick.first_touch is not none =>
+      "She had to go before she'd read the ball, and it was heading far from her guess."
     (false, true) => "She had to go before she'd read the ball, and it ended far from her guess."
     (false, false) => "That one owed more to the strike than to what she saw."
   }

@@ -1,13 +1,18 @@
 import ./rules/guess { Guess }
-import ./rules/link { shot_from }
+import ./rules/report { report_of }
 import ./rules/vector { Vector }
-
-fn report_of(code: Str) -> Report { Report(shot_from(code) else panic("the code is damaged")) }
 
 test "each kind of kick is told as what it was" {
   (code, expected_headline, story_start) = each(
     ("arc_-40_700_530_200_108_78_61", "Clean in", "Your screen cost her"),
     ("arc_250_850_-335_222_88_0_0", "Clean in", "That one owed more to the strike"),
+    ("arc_-74_741_364_32_103_0_0", "In off the frame", "That one owed more to the strike"),
+    ("center_93_735_394_0_92_8_-65", "In off the frame", "Your screen made that"),
+    (
+      "arc_250_850_-328_355_110_-68_57",
+      "In off the keeper",
+      "She had to go before she'd read the ball, and it was heading far",
+    ),
     ("right_389_700_135_218_117_-84_-48", "In off a deflection", "It changed course"),
     ("arc_250_850_250_170_95_0_0", "She got there", "She watched nearly all"),
     ("arc_250_850_385_120_80_0_0", "She got there", "It was going to miss anyway"),

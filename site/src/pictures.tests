@@ -1,12 +1,14 @@
-// Reads the drawings back for one kick, the coach's curler on the first spot. It's hidden from tick
-// 1 to tick 61, she dives at tick 89, and it crosses the line at tick 236.
+// Reads the drawings back, mostly for the coach's curler on the first spot. It's hidden from tick 1
+// to tick 61, she dives at tick 89, and it crosses the line at tick 236.
 import test_tabs { BrowserTab, css }
 import ./draw/brush { hidden_color, keeper_color }
 import ./draw/plan_view { Plan }
 import ./helpers {
-  kick_and_watch, on_goal, on_pitch, on_plan, open_game, set_up_curler, shows, size_of,
+  kick_and_watch, on_goal, on_pitch, on_plan, open_game, set_up_curler, shows, size_of, text_of,
+  watch_to_end,
 }
 import ./rules/coach { coach_shot }
+import ./rules/report { report_of }
 import ./rules/vector { Vector }
 
 with test_tabs
@@ -19,6 +21,12 @@ fn replay_at(tick: Int) -> BrowserTab {
   kick_and_watch(tab)
   tab.type("Moment of the flight", "{tick}")
   tab
+}
+
+// Whether there's white on the goal's picture, near the middle of the line between two points.
+fn has_dashes(tab: BrowserTab, from: Vector, to: Vector) -> Bool {
+  shares = List.filled_by(20, i => 0.35 + F64(i) / 100.0)
+  shares.any(share => shows(tab, "#guess", on_goal(tab, from.toward(to, share)), "#ffffff"))
 }
 
 test "the guide and the plan are violet where the ball will be hidden, and yellow after that" {
@@ -52,4 +60,29 @@ test "the goal shows the guess that she has at the time, and not the truth" {
   guess = coach_shot(:arc).play().film.frames[125].guess else panic("she had no guess")
   expect shows(tab, "#guess", on_goal(tab, guess.point).moved(0.0, 2.5), keeper_color)
   expect not shows(tab, "#guess", on_goal(tab, ball_at(236)), keeper_color)
+}
+
+test "a goal off the post is marked at the post, and its ball is drawn where it crossed" {
+  code = "arc_-74_741_364_32_103_0_0"
+  (tab, ball) = (watch_to_end(code), Vector { x: 1.88, y: 0.21 })
+  post = report_of(code).destination else panic("it has no destination")
+  expect (post - Vector { x: 3.64, y: 0.32 }).length() < 0.05
+  mark = on_goal(tab, post)
+  expect shows(tab, "#guess", mark.moved(mark.scale * 0.11 + 6.0, 0.0), "#ffffff")
+  expect shows(tab, "#guess", on_goal(tab, ball).moved(-4.5, 0.0), "#ffffff")
+  expect not has_dashes(tab, post, ball)
+  expect text_of(tab, ".guess .legend li").ends_with("the ball | where it was going")
+
+  tab.resize(390, 800)
+  caption = tab.bounding_box(css(".guess figcaption"))
+  expect not tab.bounding_box(css(".guess .legend")).overlaps(caption)
+}
+
+test "the dashed line runs from her guess to where a goal off the frame was going" {
+  code = "center_93_735_394_0_92_8_-65"
+  (tab, report) = (watch_to_end(code), report_of(code))
+  (some(dive), some(destination), some(arrival)) =
+    (report.dive, report.destination, report.arrival) else panic("it has no figure")
+  expect has_dashes(tab, dive.guess.point, destination)
+  expect not has_dashes(tab, dive.guess.point, arrival)
 }

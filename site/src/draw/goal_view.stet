@@ -43,6 +43,10 @@ pub fn draw_guesses(brush: Brush, report: Report, frame: Frame) {
 
   arrival = if frame.tick == report.last_tick { report.arrival } else { none }
   if arrival is none { draw_guess(brush, camera, frame) } else { draw_error(brush, camera, report) }
+  if arrival is not none and report.diverted_from() is some(point) {
+    draw_mark(brush, camera, point)
+  }
+
   if frame.keeper.dive is some(dive) {
     at = pinned(brush, camera, dive.guess.point)
     brush.cross(at, 6.0, "#0a1120", 6.0)
@@ -51,8 +55,17 @@ pub fn draw_guesses(brush: Brush, report: Report, frame: Frame) {
 
   if arrival is some(point) {
     at = pinned(brush, camera, point)
-    draw_ball(brush, at, max(at.scale * ball_radius, 5.0))
+    draw_ball(brush, at, ball_size(at))
   }
+}
+
+fn ball_size(at: Pixel) -> F64 { max(at.scale * ball_radius, 5.0) }
+
+// The ring is wide enough to show around the cross of a guess that was right.
+fn draw_mark(brush: Brush, camera: Camera, point: Vector) {
+  at = pinned(brush, camera, point)
+  brush.ring(at, ball_size(at) + 6.0, "#0a1120", 5.0)
+  brush.ring(at, ball_size(at) + 6.0, "#ffffff", 2.0)
 }
 
 // A point that's outside the picture is drawn at its edge.
@@ -93,11 +106,11 @@ fn draw_guess(brush: Brush, camera: Camera, frame: Frame) {
   brush.label("her guess", at.moved(0.0, -radius - 10.0), color)
 }
 
-// Measures from the guess that she dived on to where the ball really went.
+// Measures from the guess that she dived on to where the ball was going.
 fn draw_error(brush: Brush, camera: Camera, report: Report) {
-  (some(dive), some(arrival), some(error)) =
-    (report.dive, report.arrival, report.guess_error()) else return
-  (guessed, actual) = (pinned(brush, camera, dive.guess.point), pinned(brush, camera, arrival))
+  (some(dive), some(destination), some(error)) =
+    (report.dive, report.destination, report.guess_error()) else return
+  (guessed, actual) = (pinned(brush, camera, dive.guess.point), pinned(brush, camera, destination))
   brush.dashed_line([guessed, actual], "#ffffff", 1.5)
   above_both = Pixel { x: (guessed.x + actual.x) / 2.0, y: min(guessed.y, actual.y) - 22.0 }
   brush.label("{distance(error)} out", above_both, "#ffffff", height: 13.0)

@@ -26,6 +26,8 @@ pub type Report {
   pub readonly last_tick: Size,  // When the ball reached the line, or was stopped on its way.
   // Where it met the line, or would have if she or the frame hadn't stopped it.
   pub readonly arrival: Vector?,
+  // What her guess is measured from. That's its arrival, unless it went in off her or the frame.
+  pub readonly destination: Vector?,
   pub readonly dive: Dive?,
 }
   // The kick is the one that the shot plays, and is compared with the same shot without its screen.
@@ -38,6 +40,11 @@ pub type Report {
   claim if @kick.outcome == :goal {
     is_going_in(@kick.film.frames, @last_tick)
       and identical(@arrival, meeting_with_line(@kick.film.frames[..=@last_tick]))
+  }
+  // A rebound off her or the frame doesn't change where the ball was going.
+  claim match @kick.first_touch?.obstacle {
+    some(:keeper | :woodwork) => identical(@destination, untouched_arrival(@shot))
+    else => identical(@destination, @arrival)
   }
   // However the kick ends, the ball is never shown arriving below the grass.
   claim if @arrival is some(point) { is_above_grass(point) }
@@ -60,11 +67,16 @@ pub fn Report.new(shot: Shot) -> Report {
   kick = shot.play()
   last_tick = last_tick_of(kick)
   frames = kick.film.frames
+  arrival = arrival_of(shot, kick, last_tick)
   Report {
     shot,
     unscreened_outcome: shot.play_unscreened().outcome,
     last_tick,
-    arrival: arrival_of(shot, kick, last_tick),
+    arrival,
+    destination: match kick.first_touch?.obstacle {
+      some(:keeper | :woodwork) => untouched_arrival(shot)
+      else => arrival
+    },
     dive: frames[last_tick].keeper.dive,
     kick,
   }
@@ -107,6 +119,11 @@ fn untouched_arrival(shot: Shot) -> Vector? {
   none
 }
 
+// Where the ball was going, if a rebound took it into the goal somewhere else.
+pub fn Report.diverted_from(self) -> Vector? {
+  if @destination == @arrival { none } else { @destination }
+}
+
 pub fn Report.flight(self) -> [Frame] { @kick.film.frames[..=@last_tick] }
 
 // The frame that shows at a time, which is the first or the last if the film doesn't reach that
@@ -141,7 +158,7 @@ pub fn Report.blind_spells(self) -> List<(Int, Int)> {
   spells
 }
 
-// How far the guess that she dived on was from the truth.
+// How far the guess that she dived on was from where the ball was going.
 pub fn Report.guess_error(self) -> F64? {
   claim if @kick.first_touch is none { identical(result, error_of(@dive, @arrival)) }
 
@@ -155,7 +172,9 @@ pub fn Report.guess_error(self) -> F64? {
     }
   }
 
-  ((try @dive).guess.point - (try @arrival)).length()
+  acted_on = try @dive
+  if @kick.first_touch is some(touch) and acted_on.tick >= touch.tick { return none }
+  (acted_on.guess.point - (try @destination)).length()
 }
 
 spec fn error_of(dive: Dive?, truth: Vector?) -> F64? {

@@ -3,7 +3,7 @@ import ./link { shot_from }
 import ./spots { Place, Spot }
 import ./strike { Aim, Strike }
 
-fn report_of(code: Str) -> Report { Report(shot_from(code) else panic("the code is damaged")) }
+pub fn report_of(code: Str) -> Report { Report(shot_from(code) else panic("the code is damaged")) }
 
 fn straight(x: Int, y: Int) -> Report {
   Report(Shot { ..opening_shot(:arc), strike: Strike { aim: Aim { x, y }, power: 100 } })
@@ -99,4 +99,19 @@ test "a goal off the frame or the keeper is measured from where it was going unt
   expect report.kick.first_touch?.obstacle is some(:woodwork | :keeper)
   expect report.guess_error() is some(error) and (error * 100.0).round() == centimeters
   expect report.feats().map(feat => feat.name).join(" ") == feats
+}
+
+test "the untouched arrival is where a ball that meets nothing does reach the line" (
+  spot: Spot,
+  strike: Strike,
+) {
+  shot = Shot { ..coach_shot(spot), strike }
+  frames = shot.play().film.frames
+  at_line = frames.find_where(frame => frame.ball.z <= 0.0) else return
+  if frames[..=at_line].any(frame => frame.hit is not none) { return }
+
+  // The net begins just before the line, so it may touch a ball that's passing close to the frame.
+  ball = frames[at_line].ball
+  if 3.5 < ball.x.abs() < 3.9 or 2.3 < ball.y < 2.7 { return }
+  expect untouched_arrival(shot) == Vector { ..ball, z: 0.0 }
 }

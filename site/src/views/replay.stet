@@ -35,6 +35,7 @@ pub view Replay(report: Frozen<Report>) {
       <li>"her guesses"</li>
       <li class="dived">"the one she dived on"</li>
       <li class="truth">"the ball"</li>
+      if report.diverted_from() is not none { <li class="untouched">"where it was going"</li> }
     </ul>
     <figcaption>"Behind the net"</figcaption>
   </figure>
