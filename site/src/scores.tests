@@ -1,6 +1,6 @@
 import random
 import test_tabs { BrowserTab, becomes_true, css, wait }
-import ./helpers { kick_and_watch, kick_at, open_game, set_up_curler, text_of }
+import ./helpers { kick_and_watch, kick_at, open_game, set_up_curler, text_of, watch_to_end }
 import ./rules/referee { Outcome }
 
 with test_tabs
@@ -67,6 +67,15 @@ test "a goal lights the stars that it earned, at its own spot" {
   expect tab.count(css("[role=tab]:nth-child(1) .won")) == 3 and tab.count(css(".stars .won")) == 3
   tab.click(css("[role=tab]:nth-child(2)"))
   expect tab.count(css(".challenges .won")) == 0
+}
+
+test "a goal off the teammate lights one star, and its story says why" {
+  tab = watch_to_end("arc_-50_706_31_20_102_0_0")
+  tab.click("Use this setup")
+  kick_and_watch(tab)
+  expect text_of(tab, ".earned li") == "Score" and tab.count(css(".stars .won")) == 1
+  expect tab.texts(css(".debrief dd"))[2..] == ["–", "Save"]
+  expect text_of(tab, "#story").contains(`wins "Score" alone`)
 }
 
 test "a damaged record leaves the game playable" {

@@ -1,5 +1,6 @@
 import ./coach { coach_shot, opening_shot }
 import ./link { shot_from }
+import ./referee { Obstacle }
 import ./spots { Place, Spot }
 import ./strike { Aim, Strike }
 
@@ -114,4 +115,15 @@ test "the untouched arrival is where a ball that meets nothing does reach the li
   ball = frames[at_line].ball
   if 3.5 < ball.x.abs() < 3.9 or 2.3 < ball.y < 2.7 { return }
   expect untouched_arrival(shot) == Vector { ..ball, z: 0.0 }
+}
+
+test "a goal off the teammate or a defender wins only Score, and has no figure for her guess" {
+  (code, obstacle, unscreened) = each(
+    ("arc_-50_706_31_20_102_0_0", Obstacle.teammate, Outcome.save),
+    ("arc_-115_998_-233_351_119_-7_93", Obstacle.defender, Outcome.goal),
+  )
+  report = report_of(code)
+  expect report.kick.outcome == :goal and report.kick.first_touch?.obstacle == obstacle
+  expect report.feats() == [:score]
+  expect report.guess_error() is none and report.unscreened_outcome == unscreened
 }
