@@ -172,6 +172,9 @@ pub fn Report.guess_error(self) -> F64? {
     }
   }
 
+  // Off any other player, there's nothing to measure.
+  claim if @kick.first_touch?.obstacle is some(:defender | :teammate) { result is none }
+
   acted_on = try @dive
   if @kick.first_touch is some(touch) and acted_on.tick >= touch.tick { return none }
   (acted_on.guess.point - (try @destination)).length()
@@ -184,11 +187,12 @@ spec fn error_of(dive: Dive?, truth: Vector?) -> F64? {
 pub fn Report.achieves(self, feat: Feat) -> Bool {
   claim if result { @kick.outcome == :goal }
 
-  // A goal wins each star just as its task says.
+  // A goal wins each star just as its task says, unless it's off a defender or the teammate.
   claim if @kick.outcome == :goal {
     result == match feat {
       :score => true
       :screen => @shot.play_unscreened().outcome == :save
+        and @kick.first_touch?.obstacle is not some(:defender | :teammate)
       :fool => @guess_error() is some(error) and (error * 100.0).round() >= 75.0
     }
   }
@@ -204,7 +208,6 @@ pub fn Report.achieves(self, feat: Feat) -> Bool {
 // before it, about a point that the strike alone decides.
 pub proof fn no_bounce_fools_her(report: Report, touch: Touch) {
   require report.achieves(:fool) and report.kick.first_touch == touch
-  require touch.obstacle is :keeper | :woodwork
 
   claim untouched_arrival(report.shot) is some(point) and any tick in 0..touch.tick {
     report.kick.film.frames[tick].guess is some(guess)
@@ -215,6 +218,11 @@ pub proof fn no_bounce_fools_her(report: Report, touch: Touch) {
 pub fn Report.feats(self) -> List<Feat> {
   claim every feat: Feat {
     result.count_of(feat) == if @achieves(feat) { 1 } else { 0 }
+  }
+
+  // A goal off a defender or the teammate wins "Score" and nothing else.
+  claim if @kick.outcome == :goal and @kick.first_touch?.obstacle is some(:defender | :teammate) {
+    every feat: Feat { result.has(feat) == (feat == :score) }
   }
 
   Feat.all.filter(feat => @achieves(feat))
