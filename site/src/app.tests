@@ -38,6 +38,12 @@ test "the help opens and closes, and K doesn't kick from behind it" {
   expect tab.is_visible(role(:dialog, "How to play"))
 }
 
+test "the help says what a deflected goal wins" {
+  tab = open_game()
+  tab.click("How to play")
+  expect tab.has_text(css(".help"), `is a defender or your teammate wins "Score" alone`)
+}
+
 test "random play never breaks the page" {
   set_time_limit(2m)
   open_game().run_random_steps(60)

@@ -45,8 +45,8 @@ pub fn story(report: Report) -> Str {
 }
 
 fn why_it_scored(report: Report) -> Str {
-  if report.kick.first_touch?.obstacle is some(:defender | :teammate) {
-    return "It changed course off a player, which no keeper can read. They all count."
+  if report.is_deflected() {
+    return `It changed course off a player, which no keeper can read. Such luck wins "Score" alone.`
   }
 
   match (report.achieves(:screen), report.achieves(:fool)) {

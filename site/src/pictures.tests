@@ -86,3 +86,12 @@ test "the dashed line runs from her guess to where a goal off the frame was goin
   expect has_dashes(tab, dive.guess.point, destination)
   expect not has_dashes(tab, dive.guess.point, arrival)
 }
+
+test "a goal off the teammate has its ball where it crossed, with no dashed line or ring" {
+  code = "arc_-50_706_31_20_102_0_0"
+  (tab, report) = (watch_to_end(code), report_of(code))
+  (some(dive), some(arrival)) = (report.dive, report.arrival) else panic("she didn't dive")
+  expect shows(tab, "#guess", on_goal(tab, arrival).moved(-4.5, 0.0), "#ffffff")
+  expect not has_dashes(tab, dive.guess.point, arrival)
+  expect text_of(tab, ".guess .legend li").ends_with("the ball")
+}

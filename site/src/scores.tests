@@ -1,3 +1,4 @@
+import json
 import random
 import test_tabs { BrowserTab, becomes_true, css, wait }
 import ./helpers { kick_and_watch, kick_at, open_game, set_up_curler, text_of, watch_to_end }
@@ -175,6 +176,27 @@ test "a record that an earlier version saved keeps its kicks and stars" {
   tab.click("Erase")
   tab.reload()
   expect tally(tab) == "0 0 0 0"
+}
+
+// A kick as the browser keeps it, taken this many seconds into 2026. It's a goal off the teammate,
+// with the three stars that one used to win.
+fn saved_deflection(second: Int, power: Int = 102) -> Text {
+  taken_at = Moment.from_ms(1_767_225_600_000) + 1s * second
+  place = `"spot":"arc","screen":{"x":-50,"z":706}`
+  shot = "\{{place},\"strike\":\{\"aim\":\{\"x\":31,\"y\":20},\"power\":{power}}}"
+  result = `"outcome":"goal","hidden_seconds":0.25,"feats":["score","screen","fool"]`
+  "\{\"taken_at\":{json.encode(taken_at)},\"shot\":{shot},{result}}"
+}
+
+test "an old goal off the teammate keeps its three stars, even once it has been watched" {
+  tab = open_game()
+  tab.store_file("kicks/old", saved_deflection(0).bytes)
+  tab.reload()
+  tab.click("Watch kick 1")
+  expect becomes_true(20s, () => tab.is_visible(css(".debrief")))
+  tab.click("Your turn")
+  expect text_of(tab, ".log tbody td:nth-child(7)") == "★★★"
+  expect tab.count(css(".challenges .won")) == 3 and tab.count(css(".stars .won")) == 3
 }
 
 test "a damaged kick leaves the others in the record, and is erased with them" {

@@ -26,7 +26,7 @@ pub type Report {
   pub readonly last_tick: Size,  // When the ball reached the line, or was stopped on its way.
   // Where it met the line, or would have if she or the frame hadn't stopped it.
   pub readonly arrival: Vector?,
-  // What her guess is measured from. That's its arrival, unless it went in off her or the frame.
+  // Where the strike itself was taking it, which is what her guess is measured from.
   pub readonly destination: Vector?,
   pub readonly dive: Dive?,
 }
@@ -41,10 +41,12 @@ pub type Report {
     is_going_in(@kick.film.frames, @last_tick)
       and identical(@arrival, meeting_with_line(@kick.film.frames[..=@last_tick]))
   }
-  // A rebound off her or the frame doesn't change where the ball was going.
+  // A rebound off her or the frame doesn't change where the ball was going. One that hit another
+  // player wasn't going anywhere that she could have read.
   claim match @kick.first_touch?.obstacle {
     some(:keeper | :woodwork) => identical(@destination, untouched_arrival(@shot))
-    else => identical(@destination, @arrival)
+    some(:defender | :teammate) => @destination is none
+    none => identical(@destination, @arrival)
   }
   // However the kick ends, the ball is never shown arriving below the grass.
   claim if @arrival is some(point) { is_above_grass(point) }
@@ -75,7 +77,8 @@ pub fn Report.new(shot: Shot) -> Report {
     arrival,
     destination: match kick.first_touch?.obstacle {
       some(:keeper | :woodwork) => untouched_arrival(shot)
-      else => arrival
+      some(:defender | :teammate) => none
+      none => arrival
     },
     dive: frames[last_tick].keeper.dive,
     kick,
@@ -122,6 +125,11 @@ fn untouched_arrival(shot: Shot) -> Vector? {
 // Where the ball was going, if a rebound took it into the goal somewhere else.
 pub fn Report.diverted_from(self) -> Vector? {
   if @destination == @arrival { none } else { @destination }
+}
+
+// Whether the first touch was a defender's or the teammate's.
+pub fn Report.is_deflected(self) -> Bool {
+  @kick.first_touch?.obstacle is some(:defender | :teammate)
 }
 
 pub fn Report.flight(self) -> [Frame] { @kick.film.frames[..=@last_tick] }
@@ -199,7 +207,7 @@ pub fn Report.achieves(self, feat: Feat) -> Bool {
 
   @kick.outcome == :goal and match feat {
     :score => true
-    :screen => @unscreened_outcome == :save
+    :screen => @unscreened_outcome == :save and not @is_deflected()
     :fool => @guess_error() is some(error) and (error * 100.0).round() >= fooling_centimeters
   }
 }

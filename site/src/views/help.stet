@@ -43,6 +43,10 @@ pub view Help(on.close) {
     <ul class="feats" aria-label="Each spot's stars">
       for feat in Feat.all { <li><b>"{feat.title}. "</b>{feat.task}</li> }
     </ul>
+    <p>
+      `A goal whose first touch is a defender or your teammate wins "Score" alone. Off the frame or `
+      "the keeper, her guess is measured from where the ball was going before the touch."
+    </p>
     <shortcuts.Sheet commands={commands}/>
     <p class="muted">
       "Tab to the pitch, the plan or the ball, and the arrow keys make fine changes. Shift makes "
