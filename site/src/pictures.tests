@@ -95,3 +95,16 @@ test "a goal off the teammate has its ball where it crossed, with no dashed line
   expect not has_dashes(tab, dive.guess.point, arrival)
   expect text_of(tab, ".guess .legend li").ends_with("the ball")
 }
+
+test "a ball that's behind her is neither seen nor hidden, on the plan or the timeline" {
+  code = "center_93_735_394_0_92_8_-65"
+  (tab, report) = (watch_to_end(code), report_of(code))
+  expect tab.texts(css(".debrief dd"))[0] == "0.37 s of 2.16 s"
+  at = Plan(:center, size_of(tab, "#flight")).pixel(report.flight()[480].ball)
+  expect not shows(tab, "#flight", at, keeper_color) and not shows(tab, "#flight", at, hidden_color)
+
+  (track, past) = (tab.bounding_box(css(".track")), tab.bounding_box(css(".track .past")))
+  expect ((past.x - track.x) / track.width * 2.16).is_near(1.28, 0.01)
+  expect (past.x + past.width).is_near(track.x + track.width, 1.0)
+  expect text_of(tab, ".timeline .legend li") == "seen | hidden | past her"
+}
