@@ -1,14 +1,14 @@
 // Reads the drawings back, mostly for the coach's curler on the first spot. It's hidden from tick 1
 // to tick 61, she dives at tick 89, and it crosses the line at tick 236.
-import test_tabs { BrowserTab, css }
-import ./draw/brush { hidden_color, keeper_color }
+import test_tabs { BoundingBox, BrowserTab, css }
+import ./draw/brush { hidden_color, keeper_color, past_color }
 import ./draw/plan_view { Plan }
 import ./helpers {
   kick_and_watch, on_goal, on_pitch, on_plan, open_game, set_up_curler, shows, size_of, text_of,
   watch_to_end,
 }
 import ./rules/coach { coach_shot }
-import ./rules/report { report_of }
+import ./rules/report { report_of, sight_of }
 import ./rules/vector { Vector }
 
 with test_tabs
@@ -102,9 +102,43 @@ test "a ball that's behind her is neither seen nor hidden, on the plan or the ti
   expect tab.texts(css(".debrief dd"))[0] == "0.37 s of 2.16 s"
   at = Plan(:center, size_of(tab, "#flight")).pixel(report.flight()[480].ball)
   expect not shows(tab, "#flight", at, keeper_color) and not shows(tab, "#flight", at, hidden_color)
+  expect shows(tab, "#flight", at, past_color)
 
   (track, past) = (tab.bounding_box(css(".track")), tab.bounding_box(css(".track .past")))
   expect ((past.x - track.x) / track.width * 2.16).is_near(1.28, 0.01)
   expect (past.x + past.width).is_near(track.x + track.width, 1.0)
   expect text_of(tab, ".timeline .legend li") == "seen | hidden | past her"
+}
+
+// Whether one of the timeline's marks covers the middle of a tick.
+fn covers(marks: [BoundingBox], track: BoundingBox, tick: Int, last_tick: Int) -> Bool {
+  x = track.x + track.width * (F64(tick) + 0.5) / F64(last_tick)
+  marks.any(mark => mark.x <= x < mark.x + mark.width)
+}
+
+// The track is the color of a seen moment wherever it has no mark.
+test "the timeline and the caption show a moment as seen just when she saw the ball" {
+  set_time_limit(2m)
+  code = each(
+    "arc_-40_700_530_200_108_78_61",
+    "center_93_735_394_0_92_8_-65",
+    "far_-313_827_125_321_60_-75_65",
+    "close_262_1564_376_168_63_-41_77",
+    "arc_250_850_-260_100_110_0_0",
+  )
+  (tab, report) = (watch_to_end(code), report_of(code))
+  track = tab.bounding_box(css(".track"))
+  (hidden, past) = (tab.bounding_boxes(css(".spell")), tab.bounding_boxes(css(".track .past")))
+  frames = report.flight()
+  for tick, frame in frames[..report.last_tick] {
+    (is_lost, is_behind) = (not frame.is_seen, frame.ball.z <= 0.25)
+    expect covers(hidden, track, tick, report.last_tick) == (is_lost and not is_behind)
+    expect covers(past, track, tick, report.last_tick) == (is_lost and is_behind)
+
+    // The caption is read whenever it should change.
+    if tick > 0 and sight_of(frames[tick - 1]) == sight_of(frame) { continue }
+    tab.type("Moment of the flight", "{tick}")
+    expect tab.count(css("#moment.blind")) == if is_lost and not is_behind { 1 } else { 0 }
+    expect tab.count(css("#moment.past")) == if is_lost and is_behind { 1 } else { 0 }
+  }
 }

@@ -1,17 +1,21 @@
 // The few kinds of stroke that every picture is made of, and the colors that mean something.
 import browser
 import math { tau }
+import ../rules/report { Sight }
 import ./camera { Pixel, Size2 }
 
 pub const player_color = "#4fd8ff"  // The kicker's side, and what the player chooses.
 pub const defender_color = "#e5484d"
 pub const keeper_color = "#ffc53d"  // The keeper, what she sees and what she guesses.
 pub const hidden_color = "#b197fc"
+pub const past_color = "#9ca3ab"
 pub const dive_color = "#ff8a5c"
 pub const night_color = "#070d18"
 
-pub fn sight_color(is_seen: Bool) -> Str {
-  if is_seen { keeper_color } else { hidden_color }
+pub table sight_color(sight: Sight) -> Str {
+  :seen   => keeper_color
+  :hidden => hidden_color
+  :past   => past_color
 }
 
 pub data Brush { pen: CanvasRenderingContext2D, size: Size2 }

@@ -142,7 +142,16 @@ pub fn Report.frame_at(self, time: F64) -> Frame {
 }
 
 // A ball that's already past her is out of sight too, but nobody is hiding it.
-pub fn is_hidden(frame: Frame) -> Bool { not frame.is_seen and frame.ball.z > keeper_z }
+pub type Sight = seen | hidden | past
+
+pub fn sight_of(frame: Frame) -> Sight {
+  claim (result == :seen) == frame.is_seen
+  claim (result == :hidden) == (not frame.is_seen and frame.ball.z > 0.25)
+
+  if frame.is_seen { :seen } else if frame.ball.z > keeper_z { :hidden } else { :past }
+}
+
+pub fn is_hidden(frame: Frame) -> Bool { sight_of(frame) == :hidden }
 
 pub fn Report.flight_seconds(self) -> F64 { seconds(@last_tick) }
 
