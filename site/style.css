@@ -2,7 +2,7 @@
 
 @palette { color: #4fd8ff; gray: cool }
 
-/* The last four match the colors in src/draw/brush.stet. */
+/* The last five match the colors in src/draw/brush.stet. */
 :root {
   color-scheme: dark;
   --radius: 10px;
@@ -12,6 +12,7 @@
   --player: #4fd8ff;
   --keeper: #ffc53d;
   --hidden: #b197fc;
+  --past: #9ca3ab;
   --dive: #ff8a5c;
 }
 
@@ -214,11 +215,13 @@ figcaption {
 }
 
 #moment.blind { color: var(--hidden) }
+#moment.past { color: var(--past) }
 #clock { font-size: 0.85rem; font-variant-numeric: tabular-nums; white-space: nowrap }
 
 .timeline { display: flex; align-items: center; gap: 14px; padding: 10px 14px }
 .track { position: relative; flex: 1; height: 10px; border-radius: 2px; background: var(--keeper) }
 .spell { position: absolute; height: 100%; background: var(--hidden) }
+.track .past { position: absolute; height: 100%; background: var(--past) }
 
 .dive {
   position: absolute;
@@ -265,6 +268,8 @@ figcaption {
 .legend li { margin: 0 }
 .legend li::before { content: "● " }
 .legend .blind { color: var(--hidden) }
+.legend .past { color: var(--past) }
+.timeline .legend { line-height: 1.1; white-space: nowrap }
 .legend .dived { color: var(--dive) }
 .legend .dived::before { content: "✕ " }
 .legend :is(.truth, .untouched) { color: white }

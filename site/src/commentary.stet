@@ -2,7 +2,7 @@
 import ./rules/film { Frame }
 import ./rules/keeper { is_threat }
 import ./rules/referee { goal_half_width, goal_height }
-import ./rules/report { Report, is_hidden }
+import ./rules/report { Report, is_hidden, sight_of }
 import ./rules/strike { Contact }
 import ./wording { distance }
 
@@ -76,7 +76,7 @@ fn why_it_was_saved(report: Report) -> Str {
 pub fn moment(report: Report, frame: Frame) -> Text {
   if frame.tick == report.last_tick { return "{report.kick.outcome.label}. {headline(report)}." }
   if frame.keeper.dive is not none { return "She has dived, and can't turn back." }
-  if not frame.is_seen and not is_hidden(frame) { return "It's past her, and out of her sight." }
+  if sight_of(frame) == :past { return "It's past her, and out of her sight." }
   match (is_hidden(frame), frame.guess) {
     (true, none) => "She can't see the ball."
     (true, some(_)) => "She has lost sight of it, so her guess is frozen."

@@ -110,6 +110,10 @@ test "a ball that's behind her is neither seen nor hidden, on the plan or the ti
   expect text_of(tab, ".timeline .legend li") == "seen | hidden | past her"
 }
 
+fn boxes_of(tab: BrowserTab, selector: Str) -> List<BoundingBox> {
+  if tab.count(css(selector)) == 0 { [] } else { tab.bounding_boxes(css(selector)) }
+}
+
 // Whether one of the timeline's marks covers the middle of a tick.
 fn covers(marks: [BoundingBox], track: BoundingBox, tick: Int, last_tick: Int) -> Bool {
   x = track.x + track.width * (F64(tick) + 0.5) / F64(last_tick)
@@ -128,7 +132,7 @@ test "the timeline and the caption show a moment as seen just when she saw the b
   )
   (tab, report) = (watch_to_end(code), report_of(code))
   track = tab.bounding_box(css(".track"))
-  (hidden, past) = (tab.bounding_boxes(css(".spell")), tab.bounding_boxes(css(".track .past")))
+  (hidden, past) = (boxes_of(tab, ".spell"), boxes_of(tab, ".track .past"))
   frames = report.flight()
   for tick, frame in frames[..report.last_tick] {
     (is_lost, is_behind) = (not frame.is_seen, frame.ball.z <= 0.25)
@@ -141,4 +145,14 @@ test "the timeline and the caption show a moment as seen just when she saw the b
     expect tab.count(css("#moment.blind")) == if is_lost and not is_behind { 1 } else { 0 }
     expect tab.count(css("#moment.past")) == if is_lost and is_behind { 1 } else { 0 }
   }
+}
+
+test "her guess is drawn in the color for past her once the ball is behind her" {
+  code = "arc_-74_741_364_32_103_0_0"
+  (tab, report) = (watch_to_end(code), report_of(code))
+  frame = report.flight()[report.last_tick - 1]
+  guess = frame.guess else panic("she had no guess")
+  tab.type("Moment of the flight", "{frame.tick}")
+  at = on_goal(tab, guess.point)
+  expect shows(tab, "#guess", at.moved(guess.doubt * at.scale, 0.0), past_color)
 }

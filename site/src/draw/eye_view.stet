@@ -5,7 +5,7 @@ import ../rules/keeper { Keeper }
 import ../rules/keeper_body { eye_of }
 import ../rules/kick { Shot }
 import ../rules/lineup { Lineup }
-import ../rules/report { Report, is_hidden }
+import ../rules/report { Report, Sight, sight_of }
 import ../rules/vector { Vector }
 import ./brush { Brush, sight_color }
 import ./camera { Camera }
@@ -21,10 +21,10 @@ pub fn draw_outlook(brush: Brush, shot: Shot, preview: [Frame]) {
   bodies = Lineup(shot.spot, shot.screen).at(0) + [kicker_at(shot.spot, -run_up_seconds)]
   draw_figures(brush, camera, bodies, ball, 0.0)
   for tick in 6..preview.size by 6 {
-    draw_dot(brush, camera, preview[tick].ball, preview[tick].is_seen, 1.5)
+    draw_dot(brush, camera, preview[tick].ball, sight_of(preview[tick]), 1.5)
   }
 
-  if preview.first() is some(start) { draw_marker(brush, camera, ball, start.is_seen) }
+  if preview.first() is some(start) { draw_marker(brush, camera, ball, sight_of(start)) }
 }
 
 // `time` is in seconds from the strike. Dots mark where the ball has been.
@@ -36,11 +36,17 @@ pub fn draw_replay(brush: Brush, report: Report, time: F64) {
   bodies = report.kick.film.lineup.at(frame.tick) + [kicker_at(report.shot.spot, time)]
   draw_figures(brush, camera, bodies, frame.ball, F64(frame.tick) * 0.08)
   for tick in 0..frame.tick - 3 by 4 {
-    draw_dot(brush, camera, so_far[tick].ball, so_far[tick].is_seen, 2.0)
+    draw_dot(brush, camera, so_far[tick].ball, sight_of(so_far[tick]), 2.0)
   }
 
-  draw_marker(brush, camera, frame.ball, frame.is_seen)
-  brush.vignette(if is_hidden(frame) { "rgb(60 25 150 / 0.75)" } else { "rgb(3 8 18 / 0.6)" })
+  draw_marker(brush, camera, frame.ball, sight_of(frame))
+  brush.vignette(edge_tint(sight_of(frame)))
+}
+
+table edge_tint(sight: Sight) -> Str {
+  :seen   => "rgb(3 8 18 / 0.6)"
+  :hidden => "rgb(60 25 150 / 0.75)"
+  :past   => "rgb(110 116 124 / 0.75)"
 }
 
 // Her head follows the ball with a little lag, and stays put while it's hidden.
@@ -53,16 +59,16 @@ fn gaze_after(frames: [Frame]) -> Vector {
   gaze
 }
 
-fn draw_dot(brush: Brush, camera: Camera, ball: Vector, is_seen: Bool, radius: F64) {
+fn draw_dot(brush: Brush, camera: Camera, ball: Vector, sight: Sight, radius: F64) {
   at = camera.project(ball) else return
   brush.disc(at, radius + 0.8, "rgb(7 13 24 / 0.6)")
-  brush.disc(at, radius, sight_color(is_seen))
+  brush.disc(at, radius, sight_color(sight))
 }
 
 // Rings the ball, so that it can be found even behind a player.
-fn draw_marker(brush: Brush, camera: Camera, ball: Vector, is_seen: Bool) {
+fn draw_marker(brush: Brush, camera: Camera, ball: Vector, sight: Sight) {
   at = camera.project(ball) else return
   radius = at.scale * ball_radius + 5.0
   brush.ring(at, radius, "rgb(7 13 24 / 0.6)", 4.5)
-  brush.ring(at, radius, sight_color(is_seen), 2.0)
+  brush.ring(at, radius, sight_color(sight), 2.0)
 }

@@ -5,7 +5,7 @@ import ../rules/ball { ball_radius }
 import ../rules/film { Frame }
 import ../rules/keeper_body { body_of }
 import ../rules/referee { goal_half_width, goal_height }
-import ../rules/report { Report, is_hidden }
+import ../rules/report { Report, sight_of }
 import ../rules/vector { Vector }
 import ../wording { distance }
 import ./brush { Brush, dive_color, keeper_color, sight_color }
@@ -90,7 +90,7 @@ fn draw_backdrop(brush: Brush, camera: Camera) {
 
 // The circle is as wide as her doubt.
 fn draw_guess(brush: Brush, camera: Camera, frame: Frame) {
-  color = sight_color(not is_hidden(frame))
+  color = sight_color(sight_of(frame))
   guess = frame.guess else return brush.label(
     "no guess",
     pinned(brush, camera, Vector { y: 2.85 }),

@@ -5,7 +5,7 @@ import ../rules/keeper { Keeper }
 import ../rules/keeper_body { body_of }
 import ../rules/kick { Shot }
 import ../rules/lineup { Lineup }
-import ../rules/report { Report }
+import ../rules/report { Report, sight_of }
 import ../rules/vector { Vector }
 import ./brush { Brush, player_color, sight_color }
 import ./camera { Camera, Pixel }
@@ -76,7 +76,7 @@ fn draw_guide(brush: Brush, camera: Camera, path: [Frame]) {
     brush.pen.global_alpha = min(2.5 * (1.0 - F64(tick) / F64(path.size)), 1.0)
     brush.oval(below, at.scale * 0.04, at.scale * 0.015, "rgb(3 24 14 / 0.4)")
     brush.disc(at, at.scale * 0.025 + 2.5, "rgb(7 13 24 / 0.5)")
-    brush.disc(at, at.scale * 0.025 + 1.5, sight_color(path[tick].is_seen))
+    brush.disc(at, at.scale * 0.025 + 1.5, sight_color(sight_of(path[tick])))
   }
 
   brush.pen.global_alpha = 1.0

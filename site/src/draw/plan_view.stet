@@ -4,6 +4,7 @@ import ../rules/goal { net_depth }
 import ../rules/keeper { keeper_z }
 import ../rules/kick { Shot }
 import ../rules/referee { goal_half_width }
+import ../rules/report { sight_of }
 import ../rules/spots { Place, Spot, offside_line }
 import ../rules/vector { Vector }
 import ./brush { Brush, defender_color, keeper_color, night_color, player_color, sight_color }
@@ -48,7 +49,7 @@ pub fn draw_plan(brush: Brush, shot: Shot, eye: Vector, path: [Frame]) {
   draw_counter(brush, plan.pixel(shot.screen.point()), 5.0, player_color)
   for tick in 1..path.size {
     ends = [plan.pixel(path[tick - 1].ball), plan.pixel(path[tick].ball)]
-    brush.line(ends, sight_color(path[tick].is_seen), 2.5)
+    brush.line(ends, sight_color(sight_of(path[tick])), 2.5)
   }
 
   draw_counter(brush, plan.pixel(shot.spot.ball()), 3.0, "#ffffff")

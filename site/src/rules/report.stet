@@ -159,12 +159,24 @@ pub fn Report.hidden_seconds(self) -> F64 {
   seconds(@kick.film.frames[..@last_tick].count(is_hidden))
 }
 
-// The runs of ticks in which the ball was hidden, each from its first tick to the one after its
-// last.
-pub fn Report.blind_spells(self) -> List<(Int, Int)> {
+pub fn Report.blind_spells(self) -> List<(Int, Int)> { @spells_of(:hidden) }
+
+pub fn Report.past_spells(self) -> List<(Int, Int)> { @spells_of(:past) }
+
+// The runs of ticks that have this sight, each from its first tick to the one after its last.
+fn Report.spells_of(self, sight: Sight) -> List<(Int, Int)> {
+  claim every tick in 0..@last_tick {
+    (sight_of(@kick.film.frames[tick]) == sight) == is_covered(tick, result)
+  }
+
   var spells = List<(Int, Int)>()
-  for frame in @kick.film.frames[..@last_tick] {
-    if not is_hidden(frame) { continue }
+  for done, frame in @kick.film.frames[..@last_tick] {
+    invariant every spell in spells { spell.0 < spell.1 <= done }
+    invariant every tick in 0..done {
+      (sight_of(@kick.film.frames[tick]) == sight) == is_covered(tick, spells)
+    }
+
+    if sight_of(frame) != sight { continue }
     if spells.last()?.1 == frame.tick {
       spells[spells.size - 1].1 += 1
     } else {
@@ -173,6 +185,10 @@ pub fn Report.blind_spells(self) -> List<(Int, Int)> {
   }
 
   spells
+}
+
+spec fn is_covered(tick: Int, spells: [(Int, Int)]) -> Bool {
+  any spell in spells { spell.0 <= tick < spell.1 }
 }
 
 // How far the guess that she dived on was from where the ball was going.

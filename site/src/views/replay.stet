@@ -5,7 +5,7 @@ import ../draw/eye_view { draw_replay }
 import ../draw/goal_view { draw_guesses }
 import ../playback
 import ../rules/ball { seconds }
-import ../rules/report { Report, is_hidden }
+import ../rules/report { Report, is_hidden, sight_of }
 import ../wording { duration }
 import ./canvases
 
@@ -27,7 +27,9 @@ pub view Replay(report: Frozen<Report>) {
   <figure class="eyes">
     <canvas id="eyes" role="img" aria-label="The kick, through the keeper's eyes"></canvas>
     <figcaption>"Through her eyes"</figcaption>
-    <p id="moment" class.blind={is_hidden(@frame)}>{moment(report.value, @frame)}</p>
+    <p id="moment" class.blind={is_hidden(@frame)} class.past={sight_of(@frame) == :past}>
+      {moment(report.value, @frame)}
+    </p>
   </figure>
   <figure class="guess">
     <canvas id="guess" role="img" aria-label="Her guess, drawn on the goal"></canvas>
@@ -43,7 +45,8 @@ pub view Replay(report: Frozen<Report>) {
 }
 
 view Timeline(report: Frozen<Report>, tick: Int) {
-  live spells = report.blind_spells()
+  live blind_spells = report.blind_spells()
+  live past_spells = report.past_spells()
 
   fn percent(ticks: Int) -> F64 { 100.0 * F64(ticks) / F64(max(report.last_tick, 1)) }
 
@@ -56,9 +59,16 @@ view Timeline(report: Frozen<Report>, tick: Int) {
       <Icon name={if playback.is_running { icons.pause } else { icons.play }}/>
     </button>
     <div class="track">
-      for i, spell in @spells key i {
+      for i, spell in @blind_spells key i {
         <span
           class="spell"
+          style.left="{percent(spell.0)}%"
+          style.width="{percent(spell.1 - spell.0)}%"
+        ></span>
+      }
+      for i, spell in @past_spells key i {
+        <span
+          class="past"
           style.left="{percent(spell.0)}%"
           style.width="{percent(spell.1 - spell.0)}%"
         ></span>
@@ -77,6 +87,8 @@ view Timeline(report: Frozen<Report>, tick: Int) {
       />
     </div>
     <span id="clock">{duration(seconds(tick))}</span>
-    <ul class="legend"><li>"seen"</li><li class="blind">"hidden"</li></ul>
+    <ul class="legend">
+      <li>"seen"</li><li class="blind">"hidden"</li><li class="past">"past her"</li>
+    </ul>
   </div>
 }
