@@ -210,6 +210,41 @@ test "a damaged kick leaves the others in the record, and is erased with them" {
   expect tab.stored_file("kicks/damaged") is none
 }
 
+const apology = "Some saved kicks couldn't be read, and aren't counted."
+
+test "the log owns up to a damaged kick, through another kick and a reload" {
+  tab = open_game()
+  kick_and_watch(tab)
+  expect not tab.is_visible(apology)
+  tab.store_file("kicks/damaged", `{"outcome":"?"}`.bytes)
+  tab.reload()
+  expect tally(tab) == "0 1 0 0" and tab.has_text(css(".log"), apology)
+  kick_and_watch(tab)
+  expect tally(tab) == "0 2 0 0" and tab.is_visible(apology)
+  tab.reload()
+  expect tally(tab) == "0 2 0 0" and tab.is_visible(apology)
+}
+
+test "a record with only a damaged kick, or only a damaged old list, can be erased" {
+  tab = open_game()
+  if each(true, false) {
+    tab.store_file("kicks/damaged", `{"outcome":"?"}`.bytes)
+  } else {
+    tab.store(:local, "scorebook", `{"entries":[{"number":"?"}]}`)
+  }
+
+  tab.reload()
+  expect tally(tab) == "0 0 0 0" and tab.is_enabled("Start over") and tab.is_visible(apology)
+  tab.click("Start over")
+  tab.click("Cancel")
+  expect tab.is_enabled("Start over") and tab.is_visible(apology)
+  tab.click("Start over")
+  tab.click("Erase")
+  expect not tab.is_visible(apology)
+  tab.reload()
+  expect not tab.is_visible(apology) and tab.is_disabled("Start over")
+}
+
 // Watches a kick that an earlier version saved with this outcome, and gives the debrief's words.
 fn debrief_of_old(shot: Str, outcome: Outcome) -> Text {
   tab = open_game()
