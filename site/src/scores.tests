@@ -178,19 +178,23 @@ test "a record that an earlier version saved keeps its kicks and stars" {
   expect tally(tab) == "0 0 0 0"
 }
 
-// A kick as the browser keeps it, taken this many seconds into 2026. It's a goal off the teammate,
-// with the three stars that one used to win.
-fn saved_deflection(second: Int, power: Int = 102) -> Text {
-  taken_at = Moment.from_ms(1_767_225_600_000) + 1s * second
+// The saved fields of a goal off the teammate, with the three stars that one used to win.
+fn deflection(power: Int = 102) -> Text {
   place = `"spot":"arc","screen":{"x":-50,"z":706}`
   shot = "\{{place},\"strike\":\{\"aim\":\{\"x\":31,\"y\":20},\"power\":{power}}}"
   result = `"outcome":"goal","hidden_seconds":0.25,"feats":["score","screen","fool"]`
-  "\{\"taken_at\":{json.encode(taken_at)},\"shot\":{shot},{result}}"
+  "\"shot\":{shot},{result}"
+}
+
+// A kick as the browser keeps it, taken this many seconds into 2026.
+fn saved_kick(second: Int, fields: Str) -> Text {
+  taken_at = Moment.from_ms(1_767_225_600_000) + 1s * second
+  "\{\"taken_at\":{json.encode(taken_at)},{fields}}"
 }
 
 test "an old goal off the teammate keeps its three stars, even once it has been watched" {
   tab = open_game()
-  tab.store_file("kicks/old", saved_deflection(0).bytes)
+  tab.store_file("kicks/old", saved_kick(0, deflection()).bytes)
   tab.reload()
   tab.click("Watch kick 1")
   expect becomes_true(20s, () => tab.is_visible(css(".debrief")))
@@ -243,6 +247,47 @@ test "a record with only a damaged kick, or only a damaged old list, can be eras
   expect not tab.is_visible(apology)
   tab.reload()
   expect not tab.is_visible(apology) and tab.is_disabled("Start over")
+}
+
+type Saved = nothing | sound | garbled | cut_short | forged
+
+// What's stored in each state, given the text of one sound goal.
+fn text_for(saved: Saved, sound: Str) -> Text? {
+  match saved {
+    :nothing => none
+    :sound => "{sound}"
+    :garbled => "?"
+    :cut_short => sound.first_bytes(sound.size / 2)
+    :forged => sound.replace(`"goal"`, `"save"`)
+  }
+}
+
+test "whatever is saved is either counted or owned up to, and stays until it's all erased" {
+  set_time_limit(5m)
+  (kick, list) = (each(Saved.all), each(Saved.all))
+  kick_text = text_for(kick, saved_kick(0, deflection()))
+  list_text = text_for(list, "\{\"entries\":[\{\"number\":1,{deflection()}}]}")
+  is_damaged = [kick, list].any(saved => saved is not (:nothing | :sound))
+
+  tab = open_game()
+  if kick_text is some(text) { tab.store_file("kicks/one", text.bytes) }
+  tab.store(:local, "scorebook", list_text)
+  always(() => is_damaged or not tab.is_visible(apology), () => tab.reload())
+  expect tally(tab) == "{[kick, list].count(saved => saved == :sound)} 0 0 0"
+  expect tab.is_visible(apology) == is_damaged
+  expect tab.is_disabled("Start over") == (kick == :nothing and list == :nothing)
+
+  tab.press("k")
+  tab.click(css("[role=tab]:nth-child(2)"))
+  expect tab.stored_file("kicks/one")?.text() == kick_text
+  expect tab.stored(:local, "scorebook") == list_text
+
+  // No copy is left behind, under any key.
+  tab.click("Start over")
+  tab.click("Erase")
+  expect tally(tab) == "0 0 0 0" and not tab.is_visible(apology)
+  expect tab.stored_file("kicks/one") is none
+  for key in tab.stored_keys(:local) { expect tab.stored(:local, key) == `{"entries":[]}` }
 }
 
 // Watches a kick that an earlier version saved with this outcome, and gives the debrief's words.
