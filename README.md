@@ -60,7 +60,8 @@ What the page draws and says is only tested, by reading back its text and some o
 - A goal whose first touch is a defender or the teammate wins "Score" alone. Like a block, it has no figure for her guess and no dashed line.
 - The teammate stays onside, at least a meter from the defenders, and two meters ahead of the ball. He can't be placed anywhere else.
 - A kick is recorded as it's struck, and shown in the tally when it arrives. The coach's kicks, shared kicks and replays don't count.
-- The record is kept in the browser, with each kick saved by itself, so that a second tab or a crash can't undo one. A kick that can't be read is left out. Kicks that earlier versions saved as one list come first, and are all left out if that list can't be read.
+- The record is kept in the browser, with each kick saved by itself, so that a second tab or a crash can't undo one. Kicks that earlier versions saved as one list come first.
+- A kick that can't be read is left out, and so is all of an old list that can't. The log then says so, as it does when the browser refuses to read the kicks. They stay where they are until "Start over", which erases them too. If the browser still refuses then, it can't, and either way a refusal is reported until the kicks are next read, as on a reload.
 - The record keeps each shot and not its film, so after a change to the physics an old kick may replay differently. It keeps the outcome and the stars that it was given, and its replay says so if the outcome differs.
 
 ## The code

@@ -335,6 +335,7 @@ figcaption {
 .log { display: grid; grid-template-columns: minmax(0, 1fr); gap: 8px; margin-top: 20px }
 .log > header { display: flex; align-items: center; justify-content: space-between }
 .log h2 { margin: 0 }
+.log .unreadable { margin: 0; color: var(--dive) }
 .log b { color: var(--tone) }
 
 /* At the bottom, a toast would cover the main button. */

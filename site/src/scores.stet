@@ -16,6 +16,10 @@ var withheld_key: Text? = none
 live shown_kicks = @kicks.all.filter((key, _) => key != @withheld_key).values()
 pub live entries = @old_book.value.followed_by(@shown_kicks).entries
 
+pub live has_unreadable = @old_book.is_unreadable
+  or @kicks.is_unavailable
+  or (not @kicks.is_loading and not @kicks.unreadable.is_empty())
+
 pub fn record_in_secret(report: Report) {
   key = page.uuid()
   @kicks.set(key, SavedKick(report, Clock.now(), @kicks.all.values()))
@@ -29,6 +33,15 @@ pub fn reveal_all() {
 }
 
 pub fn erase() {
-  @old_book.set(Scorebook())
+  // A slot keeps a copy of text that it has saved over and couldn't wholly read.
+  for key in ["scorebook", "scorebook.unread", "scorebook.replaced"] {
+    _ = Storage.set(:local, key, none)
+  }
+
   for key in @kicks.all.keys() + @kicks.unreadable { @kicks.remove(key) }
+
+  // If the browser refused to read them, their keys aren't known. It may answer this time.
+  if not @kicks.is_unavailable { return }
+  files = await Storage.files("kicks/") else return
+  for (path, _) in files { @kicks.remove(path["kicks/".size..]) }
 }

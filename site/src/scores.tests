@@ -287,7 +287,16 @@ test "whatever is saved is either counted or owned up to, and stays until it's a
   tab.click("Erase")
   expect tally(tab) == "0 0 0 0" and not tab.is_visible(apology)
   expect tab.stored_file("kicks/one") is none
-  for key in tab.stored_keys(:local) { expect tab.stored(:local, key) == `{"entries":[]}` }
+  expect tab.stored_keys(:local).is_empty()
+}
+
+test "erasing takes a damaged old list and its earlier copies, even when the browser is full" {
+  tab = open_game()
+  for key in ["scorebook", "scorebook.unread", "scorebook.replaced"] { tab.store(:local, key, "?") }
+  tab.set_storage_full(true)
+  tab.click("Start over")
+  tab.click("Erase")
+  expect not tab.is_visible(apology) and tab.stored_keys(:local).is_empty()
 }
 
 // Watches a kick that an earlier version saved with this outcome, and gives the debrief's words.

@@ -52,7 +52,7 @@ action ask_to_erase() {
   skip if running
 
   question = "Erase all your kicks and stars?"
-  if await dialog.confirm(question, accept: "Erase", is_destructive: true) { scores.erase() }
+  if await dialog.confirm(question, accept: "Erase", is_destructive: true) { await scores.erase() }
 }
 
 pub view KickLog() {
@@ -73,10 +73,19 @@ pub view KickLog() {
   <section class="log">
     <header>
       <h2>"Your kicks"</h2>
-      <button class="ghost small" disabled={@rows.is_empty()} on.click={ask_to_erase()}>
+      <button
+        class="ghost small"
+        disabled={@rows.is_empty() and not scores.has_unreadable}
+        on.click={ask_to_erase()}
+      >
         "Start over"
       </button>
     </header>
+    if scores.has_unreadable {
+      <p class="unreadable" role="status">
+        "Some saved kicks couldn't be read, and aren't counted."
+      </p>
+    }
     <data_table.Table
       table={@table}
       label="Your kicks"
