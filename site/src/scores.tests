@@ -203,6 +203,20 @@ test "an old goal off the teammate keeps its three stars, even once it has been 
   expect tab.count(css(".challenges .won")) == 3 and tab.count(css(".stars .won")) == 3
 }
 
+test "a long record keeps every kick as it was, through a kick, Try again and a reload" {
+  set_time_limit(2m)
+  tab = open_game()
+  saved = List.filled_by(60, i => saved_kick(i, deflection(power: 60 + i)))
+  for i, text in saved { tab.store_file("kicks/{i}", text.bytes) }
+  tab.reload()
+  kick_and_watch(tab)
+  tab.click("Try again")
+  tab.reload()
+  expect tally(tab) == "60 1 0 0"
+  expect tab.texts(css(".log tbody tr:has(button) td:nth-child(1)"))[0] == "61"
+  for i, text in saved { expect tab.stored_file("kicks/{i}")?.text() == text }
+}
+
 test "a damaged kick leaves the others in the record, and is erased with them" {
   tab = open_game()
   kick_and_watch(tab)
