@@ -6,6 +6,7 @@ It's a web page written in Stet. Stet's pages are experimental, and this one has
 
     stet run --watch    # serves it at http://127.0.0.1:8080 (needs Node 22.15 or later)
     stet test           # runs the tests, some of them in Chromium
+    stet test --scripts # also runs test/, which needs Python 3
     stet prove          # proves the claims
     stet release        # writes the site to site/dist
 
@@ -39,11 +40,24 @@ Every proof is about calls that return. That playing a kick never panics or hang
 - Proved: a kick that isn't a goal is a save, a block or a miss according to its first touch. That's the first thing in its film that the ball hit while it was in play. At each tick, the film has a hit just when the ball has flown into the keeper, a player or the frame, as they are at that tick, and names one that it flew into.
 - Proved: a kick starts from its own shot's strike. Its film has that spot's defenders in their places, the teammate where he was put, and nobody else. A report's kick is the one that its shot plays, and "With no screen" is the same shot with only the teammate left out.
 - Proved: a kick is saved with its shot and the outcome that this shot plays to. Each saved kick makes one entry, and raises the count for its own outcome by one and no other. The four counts add up to the number of kicks.
-- Proved of the page: only the function that takes a kick asks for one to be recorded, and a kick is handed to the record before it's shown as just taken. Only scores.stet can write or remove a saved kick, and its function that erases them is called only after a yes in its dialog.
+- Proved of the page: only the function that takes a kick asks for one to be recorded, and a kick is handed to the record before it's shown as just taken.
 - Only tested: the geometry that says whether the ball overlaps a limb or a post, the shapes of the bodies and where each spot's defenders stand, and that the page saves each kick exactly once and keeps it in order until it's erased, through double clicks, repeated keys, reloads in mid-flight, replays and a second tab.
 
-**No star is won without a goal.**
-- Proved: no entry in the record has a star unless it's a goal, and a spot has no stars until it has a goal. An entry has each star just when its kick did what the star asks. A saved kick is checked for a star without a goal as it's read, and is left out if it has one.
+**A saved kick goes only when the player says yes to erasing it.**
+- Checked by the compiler: only scores.stet can write or remove a saved kick, and other modules can call just three of its functions. One writes nothing, one writes only through `save_under_new_key`, and the third is `erase`. So an edit that removes or overwrites a kick by any other call is refused, however long a record it waits for.
+- Proved of the page: `erase` is called only after a yes in its dialog, and `save_under_new_key` answers with a newly drawn key.
+- Only tested, with up to 60 kicks: that the three lines of `save_under_new_key` write under that key and do nothing else, and that scores.stet runs nothing by itself, such as a task. Stet's claims can't name the `remove` of `storage.records`, or tell its own saving from ours.
+- Only tested: that kicks which can't be read are reported, kept, and erased with the rest.
+
+**No star is won without a goal, or by a lucky bounce.**
+- Proved: no entry in the record has a star unless it's a goal, and a spot has no stars until it has a goal. A kick is saved with each star just when it did what the star asks, within the next two rules. A saved kick is checked for a star without a goal as it's read, and is left out if it has one.
+- Proved: a goal whose first touch is a defender or the teammate wins "Score" and nothing else, and has no figure for her guess.
+- Proved: off her or the frame, her guess is measured from the strike's untouched arrival. A ball that's touched wins "Fool her" only if a guess that she had before the touch was 75 cm from that point.
+- Only tested: that the untouched arrival is where the ball would really have met the line.
+
+**The replay shows a moment as seen only if she saw the ball then.**
+- Proved: a moment is classed as seen just when she saw the ball, and otherwise as hidden or past her. The timeline's spells of each of those two cover just the ticks of that class.
+- Only tested: that the page paints each class in its own color. That's read back for the timeline, the caption, the plan and her guess, and not for the dots, the ring or the tint in her view.
 
 **The teammate can only be where the game allows.**
 - Proved: in the shot that's being set up, and in one that's read from a link, he's onside, two meters ahead of the ball, and 1.5 m from the middle of every defender. Dropped in such a place, he stays there.
@@ -55,14 +69,14 @@ What the page draws and says is only tested, by reading back its text and some o
 
 - The ball is seen when its middle is. She can glimpse it between two heads or through a bent arm.
 - The replay colors a moment yellow if she sees the ball, violet if a player hides it, and gray once it's past her. Only the violet counts toward "Hidden for".
-- A ball that goes in is a goal, whoever touched it. Otherwise the first touch decides: the keeper's is a save, even if it was going wide, and any other player's is a block, even your teammate's. The frame, or no touch at all, is a miss. A slow or bouncing ball is played out for as long as it may go in.
+- A ball that goes in is a goal, whoever touched it. Otherwise the first touch decides between save, block and miss: the keeper's is a save, even if it was going wide, and any other player's is a block, even your teammate's. The frame, or no touch at all, is a miss. A slow or bouncing ball is played out for as long as it may go in.
 - When the first touch is hers or the frame's, her guess is measured from where the ball would have met the line untouched, whether or not it goes in. "Behind the net" rings that point for a goal, and draws the ball where it crossed. There's no figure, and no "Fool her", if the ball would never have got there, or if she began her dive only after the touch.
 - A goal whose first touch is a defender or the teammate wins "Score" alone. Like a block, it has no figure for her guess and no dashed line.
 - The teammate stays onside, at least a meter from the defenders, and two meters ahead of the ball. He can't be placed anywhere else.
 - A kick is recorded as it's struck, and shown in the tally when it arrives. The coach's kicks, shared kicks and replays don't count.
 - The record is kept in the browser, with each kick saved by itself, so that a second tab or a crash can't undo one. Kicks that earlier versions saved as one list come first.
 - A kick that can't be read is left out, and so is all of an old list that can't. The log then says so, as it does when the browser refuses to read the kicks. They stay where they are until "Start over", which erases them too. If the browser still refuses then, it can't, and either way a refusal is reported until the kicks are next read, as on a reload.
-- The record keeps each shot and not its film, so after a change to the physics an old kick may replay differently. It keeps the outcome and the stars that it was given, and its replay says so if the outcome differs.
+- The record keeps each shot and not its film, so after a change to the physics an old kick may replay differently. It's never regraded: it keeps the outcome and the stars that it was given, even stars that it wouldn't win today. Its replay goes by today's rules, and says so if the outcome differs.
 
 ## The code
 

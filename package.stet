@@ -7,4 +7,8 @@ limits site
   // The player's kicks are kept as files, and no other module may write or remove one.
   only site/src/scores may use Storage.set_file
 
+  // These are the only ways into that module. Before you add a function, have it claim that it never
+  // uses Storage.set, as reveal_all does, so that it can't remove or overwrite a kick.
+  only site/src/scores may use site/src/scores.stet except site/src/scores.entries, site/src/scores.has_unreadable, site/src/scores.record_in_secret, site/src/scores.reveal_all, site/src/scores.erase
+
 ui site/

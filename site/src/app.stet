@@ -24,7 +24,7 @@ claim before scores.erase() { dialog.confirm returned true }
 claim never uses scores.record_in_secret except [playback.take_kick]
 
 // The kicks are files, which `storage.records` also writes by itself, so no claim can list the
-// functions that write them. package.stet keeps that to scores.stet.
+// functions that write them. package.stet keeps that to scores.stet, and lists the ways into it.
 claim never uses Storage.set except [Storage.set_file, scores.erase, sound.toggle]
 
 // A kick that's shown as just taken has been handed to the record first.

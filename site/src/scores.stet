@@ -1,4 +1,6 @@
-// The player's record, kept in the browser.
+// The player's record, kept in the browser. A saved kick stays as it is until the player erases it.
+// To keep that so, package.stet lists what other modules may call here, and each of those functions
+// but `erase` claims what it writes. Nothing would check a task, so don't add one.
 import page
 import storage
 import ./rules/report { Report }
@@ -21,9 +23,17 @@ pub live has_unreadable = @old_book.is_unreadable
   or (not @kicks.is_loading and not @kicks.unreadable.is_empty())
 
 pub fn record_in_secret(report: Report) {
+  claim never uses Storage.set except [save_under_new_key]
+
+  @withheld_key = save_under_new_key(SavedKick(report, Clock.now(), @kicks.all.values()))
+}
+
+fn save_under_new_key(kick: SavedKick) -> Text {
+  claim any page.uuid() returned key { key == result }
+
   key = page.uuid()
-  @kicks.set(key, SavedKick(report, Clock.now(), @kicks.all.values()))
-  @withheld_key = key
+  @kicks.set(key, kick)
+  key
 }
 
 pub fn reveal_all() {
