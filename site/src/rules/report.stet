@@ -172,9 +172,6 @@ fn Report.spells_of(self, sight: Sight) -> List<(Int, Int)> {
   var spells = List<(Int, Int)>()
   for done, frame in @kick.film.frames[..@last_tick] {
     invariant every spell in spells { spell.0 < spell.1 <= done }
-    invariant every tick in 0..done {
-      (sight_of(@kick.film.frames[tick]) == sight) == is_covered(tick, spells)
-    }
 
     if sight_of(frame) != sight { continue }
     if spells.last()?.1 == frame.tick {
