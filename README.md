@@ -19,6 +19,17 @@ It's a web page written in Stet. Stet's pages are experimental, and this one has
 
 There are six spots, with three stars at each, and the coach has a kick that wins all three. Nothing is left to chance, so a kick can be watched again from the log, or sent as a link. Press `?` for the keys.
 
+## Matches
+
+The page opens in **Practice**. In a **Match** she remembers, so a kick that has scored once may not score again.
+
+- Each spot has its own match. A goal is your point, any other outcome is hers, and the first to three wins. Each spot shows its matches won and lost, once it has any.
+- She starts on the spot's usual mark. After each kick she moves 1 m along the line toward the guess that she dived on, or to that guess if it's nearer, rounded to a centimeter. She never stands over 2.5 m from the middle. If the replay shows no dive, she stays. The outcome makes no difference, and the defenders don't move.
+- The line under the score says where she'll stand and why, once the ball has arrived. Her usual mark is drawn faintly on the pitch and the plan.
+- A match kick counts in the tally and the log, which names its match. It wins no stars.
+- An unfinished match waits through practice, other spots, replays and reloads, and a second tab has the same one. It can't be restarted, and leaving in mid-flight doesn't take a kick back. "Start over" erases matches too. Kicks that were saved before there were matches are practice.
+- A match kick replays from the mark that she had then, and so does its "With no screen". Its link ends with that mark, in centimeters with right positive, and can't be read if that's beyond 250 either way. The coach always faces her on her usual mark, and "Use this setup" never copies her mark. Watching a kick never touches a match.
+
 ## The rules that it keeps
 
 Every proof is about calls that return. That playing a kick never panics or hangs is only tested.
@@ -76,7 +87,12 @@ What the page draws and says is only tested, by reading back its text and some o
 - A kick is recorded as it's struck, and shown in the tally when it arrives. The coach's kicks, shared kicks and replays don't count.
 - The record is kept in the browser, with each kick saved by itself, so that a second tab or a crash can't undo one. Kicks that earlier versions saved as one list come first.
 - A kick that can't be read is left out, and so is all of an old list that can't. The log then says so, as it does when the browser refuses to read the kicks. They stay where they are until "Start over", which erases them too. If the browser still refuses then, it can't, and either way a refusal is reported until the kicks are next read, as on a reload.
-- The record keeps each shot and not its film, so after a change to the physics an old kick may replay differently. It's never regraded: it keeps the outcome and the stars that it was given, even stars that it wouldn't win today. Its replay goes by today's rules, and says so if the outcome differs.
+- The record keeps each shot and not its film, so after a change to the physics an old kick may replay differently. It's never regraded: it keeps the outcome and the stars that it was given, even stars that it wouldn't win today. Its replay goes by today's rules, and says so if the outcome or the stars differ.
+- A finished match stays on show, in every tab and through reloads, until "New match". No match kick can be taken until then.
+- A match kick is saved with its match's number, so one that can't be read is left out of its own match and changes no other.
+- If two tabs kick before either has heard of the other, both kicks count, each from the mark that its tab showed. If the first ended the match, the second is in the tally and the log, marked "too late", and is in no match's score.
+- A match can't be played until the saved kicks have been read, or while the browser refuses to read them, since that would restart it. Practice goes on.
+- A kick is kept secret only in the tab that's showing it. Another tab has it as soon as it's struck.
 
 ## The code
 
