@@ -46,6 +46,10 @@ pub fn story(report: Report) -> Str {
 
 fn why_it_scored(report: Report) -> Str {
   if report.is_deflected() {
+    if report.shot.is_in_match() {
+      return "It changed course off a player, which no keeper can read."
+    }
+
     return `It changed course off a player, which no keeper can read. Such luck wins "Score" alone.`
   }
 

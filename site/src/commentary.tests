@@ -56,3 +56,8 @@ test "she's said to be watching only when she sees the ball" (ball: Vector, gues
   line = moment(report, Frame { ..report.flight()[0], ball, guess, is_seen: false })
   expect not line.contains("sees it") and not line.contains("reading it")
 }
+
+test "the story of a deflected goal in a match promises no star" {
+  report = report_of("arc_-50_706_31_20_102_0_0_50")
+  expect story(report) == "It changed course off a player, which no keeper can read."
+}

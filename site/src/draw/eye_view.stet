@@ -6,6 +6,7 @@ import ../rules/keeper_body { eye_of }
 import ../rules/kick { Shot }
 import ../rules/lineup { Lineup }
 import ../rules/report { Report, Sight, sight_of }
+import ../rules/spots { x_of }
 import ../rules/vector { Vector }
 import ./brush { Brush, sight_color }
 import ./camera { Camera }
@@ -16,7 +17,7 @@ import ./stadium { draw_stadium }
 // Her view while the shot is being set up.
 pub fn draw_outlook(brush: Brush, shot: Shot, preview: [Frame]) {
   ball = shot.spot.ball()
-  camera = Camera.through_eye(eye_of(Keeper(shot.spot.keeper_x), 0), ball, brush.size)
+  camera = Camera.through_eye(eye_of(Keeper(x_of(shot.mark())), 0), ball, brush.size)
   draw_stadium(brush, camera)
   bodies = Lineup(shot.spot, shot.screen).at(0) + [kicker_at(shot.spot, -run_up_seconds)]
   draw_figures(brush, camera, bodies, ball, 0.0)

@@ -6,6 +6,7 @@ import ../rules/keeper_body { body_of }
 import ../rules/kick { Shot }
 import ../rules/lineup { Lineup }
 import ../rules/report { Report, sight_of }
+import ../rules/spots { x_of }
 import ../rules/vector { Vector }
 import ./brush { Brush, player_color, sight_color }
 import ./camera { Camera, Pixel }
@@ -22,7 +23,7 @@ pub fn draw_setup(brush: Brush, shot: Shot, preview: [Frame]) {
   draw_ground(brush, camera, ball, 0.0)
   if camera.project(shot.screen.point()) is some(at) { draw_handle(brush, at) }
   bodies = Lineup(shot.spot, shot.screen).at(0)
-    + [kicker_at(shot.spot, -run_up_seconds), body_of(Keeper(shot.spot.keeper_x), 0)]
+    + [kicker_at(shot.spot, -run_up_seconds), body_of(Keeper(x_of(shot.mark())), 0)]
   draw_figures(brush, camera, bodies, ball, 0.0)
   brush.vignette(edge_shade)
   draw_guide(brush, camera, preview)

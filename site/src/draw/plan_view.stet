@@ -5,7 +5,7 @@ import ../rules/keeper { keeper_z }
 import ../rules/kick { Shot }
 import ../rules/referee { goal_half_width }
 import ../rules/report { sight_of }
-import ../rules/spots { Place, Spot, offside_line }
+import ../rules/spots { Place, Spot, offside_line, x_of }
 import ../rules/vector { Vector }
 import ./brush { Brush, defender_color, keeper_color, night_color, player_color, sight_color }
 import ./camera { Pixel, Size2 }
@@ -57,7 +57,7 @@ pub fn draw_plan(brush: Brush, shot: Shot, eye: Vector, path: [Frame]) {
 
 // The plan on which the teammate is placed.
 pub fn draw_placing(brush: Brush, shot: Shot, preview: [Frame]) {
-  draw_plan(brush, shot, Vector { x: shot.spot.keeper_x, z: keeper_z }, preview)
+  draw_plan(brush, shot, Vector { x: x_of(shot.mark()), z: keeper_z }, preview)
   plan = Plan(shot.spot, brush.size)
   line = plan.pixel(Place { x: 0, z: offside_line }.point())
   brush.dashed_line(

@@ -9,15 +9,23 @@ import ./lineup { Lineup }
 import ./referee {
   Obstacle, Outcome, Touch, find_first_touch, is_first_touch, is_over_line, judge, scores_at,
 }
-import ./spots { Place, Spot }
+import ./spots { Mark, Place, Spot, x_of }
 import ./strike { Strike }
 import ./vector { Vector }
 
 const woodwork_bounce = 0.6
 pub const most_ticks = 3600
 
-// All that the player chooses.
-pub data Shot { spot: Spot, screen: Place, strike: Strike }
+// All that decides a kick: what the player chooses and, only in a match, where the keeper stands.
+pub data Shot { spot: Spot, screen: Place, strike: Strike, match_mark: Mark? = none }
+
+pub fn Shot.is_in_match(self) -> Bool { @match_mark is not none }
+
+pub fn Shot.mark(self) -> Mark {
+  claim if @match_mark is some(mark) { result == mark } else { result == @spot.usual_mark }
+
+  @match_mark else @spot.usual_mark
+}
 
 pub type Kick {
   pub readonly film: Film,
@@ -80,13 +88,13 @@ spec fn follows_guesses(keeper: Keeper, frames: [Frame], now: Int) -> Bool {
   dive.tick < now <= frames.size and identical(frames[dive.tick].guess, some(dive.guess))
 }
 
-// The kick has the players of this spot and this screen, and starts with the keeper on her mark and
-// the ball leaving the boot.
-pub spec fn Kick.starts_from(self, spot: Spot, screen: Place?, strike: Strike) -> Bool {
+// The kick has the players of this spot and this screen, and starts with the keeper on this mark
+// and the ball leaving the boot.
+pub spec fn Kick.starts_from(self, spot: Spot, screen: Place?, strike: Strike, mark: Mark) -> Bool {
   identical(@film.lineup, Lineup(spot, screen))
     and if @film.frames.first() is some(start) {
       identical(@flight[0], strike.launch(spot.ball()))
-        and identical(start.keeper, Keeper(spot.keeper_x))
+        and identical(start.keeper, Keeper(F64(mark) / 100.0))
         and start.hit is none
     }
 }
@@ -113,30 +121,30 @@ spec fn has_died(ball: Ball) -> Bool {
 }
 
 pub fn Shot.play(self) -> Kick {
-  claim result.starts_from(@spot, @screen, @strike) and result.is_played_out(3600)
+  claim result.starts_from(@spot, @screen, @strike, @mark()) and result.is_played_out(3600)
 
-  play(@spot, @screen, @strike, most_ticks)
+  play(@spot, @screen, @strike, @mark(), most_ticks)
 }
 
 pub fn Shot.play_first(self, ticks: Int) -> Kick {
-  claim result.starts_from(@spot, @screen, @strike)
+  claim result.starts_from(@spot, @screen, @strike, @mark())
 
-  play(@spot, @screen, @strike, ticks)
+  play(@spot, @screen, @strike, @mark(), ticks)
 }
 
 // What the same strike would have done with the teammate off the pitch.
 pub fn Shot.play_unscreened(self) -> Kick {
-  claim result.starts_from(@spot, none, @strike) and result.is_played_out(3600)
+  claim result.starts_from(@spot, none, @strike, @mark()) and result.is_played_out(3600)
 
-  play(@spot, none, @strike, most_ticks)
+  play(@spot, none, @strike, @mark(), most_ticks)
 }
 
-fn play(spot: Spot, screen: Place?, strike: Strike, tick_limit: Int) -> Kick {
-  claim result.starts_from(spot, screen, strike) and result.is_played_out(tick_limit)
+fn play(spot: Spot, screen: Place?, strike: Strike, mark: Mark, tick_limit: Int) -> Kick {
+  claim result.starts_from(spot, screen, strike, mark) and result.is_played_out(tick_limit)
 
   var film = Film(Lineup(spot, screen))
   var ball = strike.launch(spot.ball())
-  var keeper = Keeper(spot.keeper_x)
+  var keeper = Keeper(x_of(mark))
   var hit: Obstacle? = none
   var is_in_play = true, quiet_ticks = 0, settling_ticks = settling_ticks_for(ball)
   spec var flight: [Ball] = []
@@ -144,7 +152,7 @@ fn play(spot: Spot, screen: Place?, strike: Strike, tick_limit: Int) -> Kick {
     // It began as the shot says.
     invariant identical(film.lineup, Lineup(spot, screen))
     invariant identical(flight.first() else ball, strike.launch(spot.ball()))
-    invariant identical(film.frames.first()?.keeper else keeper, Keeper(spot.keeper_x))
+    invariant identical(film.frames.first()?.keeper else keeper, Keeper(x_of(mark)))
     invariant if film.frames.first() is some(start) { start.hit is none } else { hit is none }
 
     // She has acted only on her guesses.

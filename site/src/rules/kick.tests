@@ -77,13 +77,14 @@ test "two different strikes find her in the same place, until she has seen one o
 
 // The teammate stands `aside` centimeters from the line between the ball and the middle of the
 // goal, where he's likely to hide the ball or be hit by it.
-fn screened_shot(spot: Spot, depth: u8, aside: i8, strike: Strike) -> Shot {
+fn screened_shot(spot: Spot, depth: u8, aside: i8, strike: Strike, match_mark: Mark?) -> Shot {
   z = 700 + (spot.z - 900) * depth / 255
   wanted = Place { x: spot.x * z / spot.z + aside, z }
   Shot {
     spot,
     screen: spot.nearest_allowed(wanted) else panic("there was no place for him"),
     strike,
+    match_mark,
   }
 }
 
@@ -108,8 +109,9 @@ test "in any kick, she stays in her goal and never jumps from one place to anoth
   depth: u8,
   aside: i8,
   strike: Strike,
+  mark: Mark?,
 ) {
-  frames = screened_shot(spot, depth, aside, strike).play().film.frames
+  frames = screened_shot(spot, depth, aside, strike, mark).play().film.frames
   for tick in 1..frames.size {
     (before, now) = (frames[tick - 1], frames[tick])
     expect now.keeper.x.abs() < 3.66 and (now.keeper.x - before.keeper.x).abs() <= 0.01
@@ -148,8 +150,9 @@ test "the ball flies freely until its first touch, and is knocked aside just the
   depth: u8,
   aside: i8,
   strike: Strike,
+  mark: Mark?,
 ) {
-  kick = screened_shot(spot, depth, aside, strike).play()
+  kick = screened_shot(spot, depth, aside, strike, mark).play()
   var free = strike.launch(spot.ball())
   for frame in kick.film.frames {
     // From here on, the net can turn it too.
@@ -203,8 +206,9 @@ test "in any kick, she sees the ball just when a line from her head to it misses
   depth: u8,
   aside: i8,
   strike: Strike,
+  mark: Mark?,
 ) {
-  film = screened_shot(spot, depth, aside, strike).play_first(300).film
+  film = screened_shot(spot, depth, aside, strike, mark).play_first(300).film
   for tick in 0..film.frames.size by 23 {
     frame = film.frames[tick]
     head = body_of(frame.keeper, tick).limbs.first_where(limb => limb.part == :head)
@@ -225,8 +229,9 @@ test "a screened or deflected ball is in the net just when it's a goal" (
   depth: u8,
   aside: i8,
   strike: Strike,
+  mark: Mark?,
 ) {
-  kick = screened_shot(spot, depth, aside, strike).play()
+  kick = screened_shot(spot, depth, aside, strike, mark).play()
   frames = kick.film.frames
   end = frames[frames.size - 1].ball
   expect frames.size < most_ticks

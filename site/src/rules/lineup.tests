@@ -1,4 +1,6 @@
-fn eye_at(spot: Spot) -> Vector { Vector { x: spot.keeper_x, y: 1.5, z: 0.3 } }
+import ./spots { x_of }
+
+fn eye_at(spot: Spot) -> Vector { Vector { x: x_of(spot.usual_mark), y: 1.5, z: 0.3 } }
 
 test "the keeper stands where she can see the ball, until the teammate steps in the way" (
   spot: Spot,

@@ -1,12 +1,12 @@
 // A shot as a short code for a link. The same shot always gives the same kick, so that's all it
-// takes.
+// takes. That of a match kick ends with her mark.
 import ./kick { Shot }
-import ./spots { Coordinate, Place, Spot }
+import ./spots { Coordinate, Mark, Place, Spot }
 import ./strike { Aim, Contact, Power, Strike }
 
 pub fn code_for(shot: Shot) -> Text {
   Strike { aim, power, contact } = shot.strike
-  numbers: List<Int> = [
+  var numbers: List<Int> = [
     shot.screen.x,
     shot.screen.z,
     aim.x,
@@ -15,6 +15,7 @@ pub fn code_for(shot: Shot) -> Text {
     contact.right,
     contact.above,
   ]
+  if shot.match_mark is some(mark) { numbers.push(mark) }
   "{shot.spot.name}_{numbers.map(n => "{n}").join("_")}"
 }
 
@@ -25,6 +26,8 @@ pub fn shot_from(code: Str) -> Shot? {
   (name, some(rest)) = code.cut('_') else return none
   var numbers = List<Int>()
   for part in rest.split('_') { numbers.push(Int(try i16.of(try part.to_int()))) }
+  var match_mark: Mark? = none
+  if numbers.size == 8 { match_mark = try Mark.of(try numbers.pop()) }
   [x, z, aim_x, aim_y, power, right, above] = numbers else return none
 
   spot = try Spot.from_name(name)
@@ -33,5 +36,5 @@ pub fn shot_from(code: Str) -> Shot? {
   if not spot.allows(screen) or (aim.x, aim.y) != (aim_x, aim_y) { return none }
   if right * right + above * above > 10_000 { return none }
   contact = Contact { right, above }
-  Shot { spot, screen, strike: Strike { aim, power: try Power.of(power), contact } }
+  Shot { spot, screen, strike: Strike { aim, power: try Power.of(power), contact }, match_mark }
 }

@@ -1,6 +1,12 @@
-test "any shot comes back from its code" (spot: Spot, wanted: Place, strike: Strike) {
+test "any shot comes back from its code" (
+  spot: Spot,
+  wanted: Place,
+  strike: Strike,
+  match_mark: Mark?,
+) {
   screen = spot.nearest_allowed(wanted) else panic("there was no place for him")
-  expect shot_from(code_for(Shot { spot, screen, strike })) == Shot { spot, screen, strike }
+  shot = Shot { spot, screen, strike, match_mark }
+  expect shot_from(code_for(shot)) == shot
 }
 
 test "a code that's damaged, or that cheats, is refused" {
@@ -10,7 +16,10 @@ test "a code that's damaged, or that cheats, is refused" {
     "arc",
     "moon_0_700_530_200_108_78_61",
     "arc_0_700_530_200_108_78",
-    "arc_0_700_530_200_108_78_61_5",
+    "arc_0_700_530_200_108_78_61_5_5",
+    "arc_0_700_530_200_108_78_61_251",
+    "arc_0_700_530_200_108_78_61_-251",
+    "arc_0_700_530_200_108_78_61_",
     "arc_0_700_530_200_108_78_x",
     "arc_0_100_530_200_108_78_61",
     "arc_0_700_900_200_108_78_61",
@@ -19,4 +28,11 @@ test "a code that's damaged, or that cheats, is refused" {
     "arc_0_700_530_200_108_9223372036854775807_61",
   )
   expect shot_from(code) is none
+}
+
+test "a code ends with her mark just when it's for a match kick" {
+  (ending, mark) = each(("", none), ("_50", some(50)), ("_0", 0), ("_250", 250), ("_-250", -250))
+  code = "arc_-40_700_530_200_108_78_61{ending}"
+  shot = shot_from(code) else panic("it was refused")
+  expect shot.match_mark == mark and code_for(shot) == code
 }

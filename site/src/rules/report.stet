@@ -245,15 +245,19 @@ pub proof fn no_bounce_fools_her(report: Report, touch: Touch) {
   }
 }
 
+// The stars that it wins. A match kick wins none, whatever it achieves.
 pub fn Report.feats(self) -> List<Feat> {
   claim every feat: Feat {
-    result.count_of(feat) == if @achieves(feat) { 1 } else { 0 }
+    result.count_of(feat) == if @shot.match_mark is none and @achieves(feat) { 1 } else { 0 }
   }
 
-  // A goal off a defender or the teammate wins "Score" and nothing else.
+  // In practice, a goal off a defender or the teammate wins "Score" and nothing else.
   claim if @kick.outcome == :goal and @kick.first_touch?.obstacle is some(:defender | :teammate) {
-    every feat: Feat { result.has(feat) == (feat == :score) }
+    every feat: Feat {
+      result.has(feat) == (feat == :score and @shot.match_mark is none)
+    }
   }
 
+  if @shot.is_in_match() { return [] }
   Feat.all.filter(feat => @achieves(feat))
 }

@@ -58,7 +58,7 @@ test "a report's film starts from its own shot, and its comparison leaves only t
   report = Report(shot)
   start = report.kick.film.frames[0]
   expect start.ball == Vector { x: F64(shot.spot.x) / 100.0, y: 0.11, z: F64(shot.spot.z) / 100.0 }
-  expect start.keeper.x == shot.spot.keeper_x
+  expect start.keeper.x == [0.5, -1.0, 0.7, 0.4, -1.3, 0.1][Int(shot.spot)]
 
   players = report.kick.film.lineup.at(50)
   teammates = players.filter(body => body.role == :teammate)
@@ -126,4 +126,20 @@ test "a goal off the teammate or a defender wins only Score, and has no figure f
   expect report.kick.outcome == :goal and report.kick.first_touch?.obstacle == obstacle
   expect report.feats() == [:score]
   expect report.guess_error() is none and report.unscreened_outcome == unscreened
+}
+
+test "a match kick is played from its mark, with the screen and without it" {
+  report = report_of("arc_-40_700_530_200_108_78_61_150")
+  for kick in [report.kick, report.shot.play_unscreened(), report.shot.play_first(1)] {
+    expect kick.film.frames[0].keeper.x == 1.5
+  }
+
+  expect report.kick.outcome == :save and report.hidden_seconds() == 0.0
+}
+
+test "a match goal wins no stars" {
+  shot = coach_shot(each(Spot.all))
+  report = Report(Shot { ..shot, match_mark: shot.spot.usual_mark })
+  expect report.kick.film.frames == shot.play().film.frames
+  expect report.kick.outcome == :goal and report.feats() == []
 }

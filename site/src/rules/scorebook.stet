@@ -35,7 +35,8 @@ pub fn SavedKick.new(report: Report, now: Moment, earlier: [SavedKick]) -> Saved
   claim result.shot == report.shot and result.outcome == report.shot.play().outcome
   claim identical(result.hidden_seconds, report.hidden_seconds())
   claim every feat: Feat {
-    result.feats.count_of(feat) == if report.achieves(feat) { 1 } else { 0 }
+    result.feats.count_of(feat)
+      == if report.shot.match_mark is none and report.achieves(feat) { 1 } else { 0 }
   }
 
   latest = earlier.map(kick => kick.taken_at).max() else now

@@ -20,16 +20,22 @@ const least_gap = 150
 pub type Coordinate = Int where -5000 <= it <= 5000
 pub data Place { x: Coordinate, z: Coordinate }
 
-pub table Spot | title: Str      | x: Coordinate | z: Coordinate | wall_size: Int | keeper_x: F64 {
-  arc          | "Edge of the D" | -300          | 2100          | 3              | 0.5
-  right        | "Inside right"  | 700           | 2200          | 4              | -1.0
-  center       | "Dead center"   | 0             | 2500          | 3              | 0.7
-  channel      | "Left channel"  | -1300         | 1900          | 3              | 0.4
-  close        | "Too close"     | 200           | 1800          | 5              | -1.3
-  far          | "Thirty meters" | -500          | 2960          | 2              | 0.1
+// Where on her line the keeper waits, in centimeters from the middle, with right positive.
+pub const widest_mark = 250
+pub type Mark = Int where -widest_mark <= it <= widest_mark
+
+pub table Spot | title: Str      | x: Coordinate | z: Coordinate | wall_size: Int | usual_mark: Mark {
+  arc          | "Edge of the D" | -300          | 2100          | 3              | 50
+  right        | "Inside right"  | 700           | 2200          | 4              | -100
+  center       | "Dead center"   | 0             | 2500          | 3              | 70
+  channel      | "Left channel"  | -1300         | 1900          | 3              | 40
+  close        | "Too close"     | 200           | 1800          | 5              | -130
+  far          | "Thirty meters" | -500          | 2960          | 2              | 10
 }
 
 pub fn Place.point(self) -> Vector { Vector { x: F64(@x) / 100.0, z: F64(@z) / 100.0 } }
+
+pub fn x_of(mark: Mark) -> F64 { F64(mark) / 100.0 }
 
 pub fn Place.under(point: Vector) -> Place {
   Place {
