@@ -25,7 +25,7 @@ pub live has_unreadable = @old_book.is_unreadable
 pub fn record_in_secret(report: Report) {
   claim never uses Storage.set except [save_under_new_key]
 
-  @withheld_key = save_under_new_key(SavedKick(report, Clock.now(), @kicks.all.values()))
+  @withheld_key = save_under_new_key(SavedKick(report, 1, Clock.now(), @kicks.all.values()))
 }
 
 fn save_under_new_key(kick: SavedKick) -> Text {

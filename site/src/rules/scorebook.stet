@@ -3,15 +3,28 @@ import json { Json }
 import ./kick { Shot }
 import ./referee { Outcome }
 import ./report { Feat, Report }
-import ./spots { Spot }
+import ./spots { Coordinate, Place, Spot }
+
+// A kick's part in a match. `guess` is where along the line she dived for, in centimeters, and is
+// none if the replay shows no dive.
+pub data Turn { match_number: Int, guess: Coordinate? }
 
 // Kicks are numbered from 1.
-pub data Entry { number: Int, shot: Shot, outcome: Outcome, hidden_seconds: F64, feats: List<Feat> }
+pub data Entry {
+  number: Int,
+  shot: Shot,
+  outcome: Outcome,
+  hidden_seconds: F64,
+  feats: List<Feat>,
+  turn: Turn? = none,
+}
 
 pub type Scorebook { pub readonly entries: List<Entry> = [] }
   claim every i, entry in @entries { entry.number == i + 1 }
   // No star is ever won without a goal.
   claim every entry in @entries { entry.outcome == :goal or entry.feats.is_empty() }
+  // Nor is one won in a match.
+  claim every entry in @entries { entry.turn is none or entry.feats.is_empty() }
 
 pub Scorebook is Json
 
@@ -24,13 +37,22 @@ pub type SavedKick {
   outcome: Outcome,
   hidden_seconds: F64,
   feats: List<Feat>,
+  turn: Turn? = none,
 }
   claim @outcome == :goal or @feats.is_empty()
+  claim @turn is none or @feats.is_empty()
+  claim (@turn is none) == (@shot.match_mark is none)
 
 pub SavedKick is Json
 
-// It goes after all the `earlier` kicks, even if the clock has been put back since them.
-pub fn SavedKick.new(report: Report, now: Moment, earlier: [SavedKick]) -> SavedKick {
+// It goes after all the `earlier` kicks, even if the clock has been put back since them. Only a
+// match kick keeps `match_number`.
+pub fn SavedKick.new(
+  report: Report,
+  match_number: Int,
+  now: Moment,
+  earlier: [SavedKick],
+) -> SavedKick {
   // It has the shot, the outcome that this very shot plays to, and just the stars that it won.
   claim result.shot == report.shot and result.outcome == report.shot.play().outcome
   claim identical(result.hidden_seconds, report.hidden_seconds())
@@ -39,6 +61,13 @@ pub fn SavedKick.new(report: Report, now: Moment, earlier: [SavedKick]) -> Saved
       == if report.shot.match_mark is none and report.achieves(feat) { 1 } else { 0 }
   }
 
+  // A match kick has the guess of the dive that its replay shows, to the nearest centimeter.
+  claim if result.turn is some(turn) {
+    turn.match_number == match_number
+      and turn.guess == report.dive.map(dive => Place.under(dive.guess.point).x)
+  }
+
+  guess = report.dive.map(dive => Place.under(dive.guess.point).x)
   latest = earlier.map(kick => kick.taken_at).max() else now
   SavedKick {
     taken_at: max(now, latest + 1ms),
@@ -46,6 +75,7 @@ pub fn SavedKick.new(report: Report, now: Moment, earlier: [SavedKick]) -> Saved
     outcome: report.kick.outcome,
     hidden_seconds: report.hidden_seconds(),
     feats: report.feats(),
+    turn: if report.shot.is_in_match() { Turn { match_number, guess } } else { none },
   }
 }
 
@@ -54,6 +84,7 @@ spec fn is_entry_for(entry: Entry, kick: SavedKick) -> Bool {
     and entry.outcome == kick.outcome
     and identical(entry.hidden_seconds, kick.hidden_seconds)
     and entry.feats == kick.feats
+    and entry.turn == kick.turn
 }
 
 fn in_order(kicks: [SavedKick]) -> List<SavedKick> {
@@ -90,6 +121,7 @@ pub fn Scorebook.followed_by(self, kicks: [SavedKick]) -> Scorebook {
       outcome: kick.outcome,
       hidden_seconds: kick.hidden_seconds,
       feats: kick.feats,
+      turn: kick.turn,
     })
   }
 
