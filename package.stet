@@ -9,6 +9,6 @@ limits site
 
   // These are the only ways into that module. Before you add a function, have it claim that it never
   // uses Storage.set, as reveal_all does, so that it can't remove or overwrite a kick.
-  only site/src/scores may use site/src/scores.stet except site/src/scores.entries, site/src/scores.has_unreadable, site/src/scores.record_in_secret, site/src/scores.reveal_all, site/src/scores.erase
+  only site/src/scores may use site/src/scores.stet except site/src/scores.entries, site/src/scores.has_unreadable, site/src/scores.is_read, site/src/scores.record_in_secret, site/src/scores.reveal_all, site/src/scores.erase
 
 ui site/

@@ -50,7 +50,12 @@ hgroup p { margin: 0; color: var(--muted-foreground) }
 h1 { font-size: 1.6rem; font-style: italic; font-weight: 800; letter-spacing: -0.02em }
 h1 em { color: var(--keeper) }
 
-[role=tablist] { display: flex; gap: 6px; overflow-x: auto; border: 0; box-shadow: none }
+.choices { display: flex; gap: 10px }
+.choices .segmented { flex: none; align-items: stretch }
+.choices .segmented button { height: auto }
+.choices [aria-pressed=true] { background: var(--player); color: var(--night) }
+
+[role=tablist] { display: flex; flex: 1; min-width: 0; gap: 6px; overflow-x: auto; border: 0; box-shadow: none }
 
 [role=tab] {
   flex: 1 0 auto;
@@ -99,6 +104,29 @@ canvas { display: block; width: 100%; min-height: 0; contain: size }
 .pad { cursor: crosshair; touch-action: none; user-select: none }
 .pad:focus:not(:focus-visible) { outline: none }
 #pitch.on-teammate { cursor: ew-resize }
+
+/* The score of a match. Its height is fixed, so that the canvas below keeps its size. */
+
+.scoreboard {
+  display: grid;
+  flex: none;
+  grid-template-columns: auto minmax(0, 1fr);
+  align-content: center;
+  align-items: center;
+  gap: 0 14px;
+  height: var(--scoreboard-height);
+  padding: 0 12px;
+  line-height: 1.2;
+}
+
+.stage:has(.scoreboard) { --scoreboard-height: 3.6rem }
+.scoreboard :is(p, ol, li) { margin: 0 }
+.scoreboard ol { display: flex; gap: 4px; padding: 0; list-style: none }
+.scoreboard li { padding: 1px 7px; border-radius: 12px; background: var(--tone); color: var(--night); font-size: 0.75rem; font-weight: 700 }
+#score { color: var(--muted-foreground); font-size: 0.85rem; white-space: nowrap }
+#score b { color: white; font-size: 1.4rem; font-variant-numeric: tabular-nums; font-weight: 800 }
+#match-note { grid-column: 1 / -1; color: var(--keeper); font-size: 0.85rem }
+#match-note.result { color: white; font-size: 1rem; font-weight: 800 }
 
 /* Setting up */
 
@@ -321,7 +349,7 @@ figcaption {
 
 .source {
   position: absolute;
-  top: 8px;
+  top: calc(var(--scoreboard-height, 0px) + 8px);
   right: 8px;
   margin: 0;
   padding: 2px 10px;
@@ -353,6 +381,9 @@ figcaption {
   hgroup p { display: none }
   .challenges { display: flex; gap: 12px; padding: 3px 10px; font-size: 0.75rem }
   .challenges small { display: none }
+  .scoreboard { gap: 0 8px; padding: 0 8px }
+  .scoreboard li { padding: 1px 5px; font-size: 0.68rem }
+  #match-note { font-size: 0.75rem }
 }
 
 @media (max-width: 720px) {
@@ -360,6 +391,8 @@ figcaption {
   main > header { flex-wrap: wrap; gap: 0 2px }
   h1 { font-size: 1.3rem }
   .tally { order: 1; justify-content: space-between; width: 100%; margin: 0; padding: 0 2px }
+  .choices { gap: 6px }
+  .choices .segmented button { padding: 0 8px; font-size: 0.8rem }
   .match { display: flex; flex-direction: column; gap: 8px; height: auto }
   .stage { height: min(84vw, 80dvh) }
   .stage.replaying { height: min(118vw, 96dvh) }

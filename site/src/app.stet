@@ -4,6 +4,7 @@ import widgets/shortcuts
 import widgets/tabs
 import widgets/toasts
 import widgets/tooltips
+import ./matches
 import ./playback
 import ./rules/spots { Spot }
 import ./scores
@@ -16,20 +17,29 @@ import ./views/help { Help, commands }
 import ./views/pitch { AimingPitch, LivePitch }
 import ./views/record { KickLog, Tally }
 import ./views/replay { Replay }
+import ./views/scoreboard { ModeSwitch, Scoreboard }
 import ./views/stars { Challenges, StarCount }
 
 claim before scores.erase() { dialog.confirm returned true }
+claim before matches.forget() { dialog.confirm returned true }
 
 // Only taking a kick adds to the record.
 claim never uses scores.record_in_secret except [playback.take_kick]
 
 // The kicks are files, which `storage.records` also writes by itself, so no claim can list the
 // functions that write them. package.stet keeps that to scores.stet, and lists the ways into it.
-claim never uses Storage.set except [Storage.set_file, scores.erase, sound.toggle]
+claim never uses Storage.set except [
+  Storage.set_file,
+  scores.erase,
+  sound.toggle,
+  matches.begin_next,
+  matches.forget,
+]
 
 // A kick that's shown as just taken has been handed to the record first.
 claim before playback.show(shown, from) {
-  from != :taken or any scores.record_in_secret(recorded) returned _ { identical(recorded, shown) }
+  from != :taken
+    or any scores.record_in_secret(recorded, _) returned _ { identical(recorded, shown) }
 }
 
 live replayed = if playback.phase == :replaying { playback.report } else { none }
@@ -79,7 +89,7 @@ view Page() {
         <Icon name={icons.circle_question_mark}/>
       </button>
     </header>
-    <SpotTabs/>
+    <div class="choices"><ModeSwitch/><SpotTabs/></div>
     <tabs.Panel id="spots" class="match">
       <Stage/>
       <aside tabindex="-1">
@@ -96,13 +106,14 @@ view Page() {
 
 view Stage() {
   <div id="stage" class="stage {playback.phase.name}">
+    if setup.is_in_match { <Scoreboard current={setup.current_match}/> }
     if @replayed is some(report) {
       <Replay report={report}/>
     } else if playback.phase == :kicking {
       <LivePitch/>
     } else {
       <AimingPitch/>
-      <Challenges spot={setup.shot.spot}/>
+      if not setup.is_in_match { <Challenges spot={setup.shot.spot}/> }
     }
     if playback.phase != :setting_up {
       match playback.source {

@@ -1,10 +1,12 @@
-// A kick, in words.
+// A kick or a match, in words.
 import ./rules/film { Frame }
 import ./rules/keeper { is_threat }
+import ./rules/match_play { Match }
 import ./rules/referee { goal_half_width, goal_height }
 import ./rules/report { Report, is_hidden, sight_of }
+import ./rules/spots { widest_mark }
 import ./rules/strike { Contact }
-import ./wording { distance }
+import ./wording { distance, on_the_line }
 
 // What happened to the ball, in a few words.
 pub fn headline(report: Report) -> Text {
@@ -88,5 +90,26 @@ pub fn moment(report: Report, frame: Frame) -> Text {
     (false, some(guess)) if is_threat(guess) =>
       "She's reading it, and waiting as long as she dares."
     (false, some(_)) => "She thinks it's going to miss."
+  }
+}
+
+// The result, or else where she'll stand for the coming kick and why.
+pub fn match_note(current: Match) -> Text {
+  if current.winner() is some(winner) {
+    verb = if winner == :player { "won" } else { "lost" }
+    return "You {verb} the match {current.points(:player)}–{current.points(:keeper)}."
+  }
+
+  (mark, place) = (current.mark(), on_the_line(current.mark()))
+  guesses = current.guesses()
+  last = guesses.last() else return "First to three. She starts on her usual mark, {place}."
+  guess = last else return "She didn't dive, so she'll stay at {place}."
+  dived = "She dived for {on_the_line(guess)}"
+  if guess == mark {
+    "{dived}, so that's where she'll stand."
+  } else if mark.abs() == widest_mark {
+    "{dived}, so she'll stand at {place}, as wide as she goes."
+  } else {
+    "{dived}, so she'll move 1 m that way, to {place}."
   }
 }

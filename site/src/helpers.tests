@@ -20,6 +20,9 @@ pub fn open_game(address: Str = "/") -> BrowserTab {
 
 pub fn text_of(tab: BrowserTab, selector: Str) -> Text { tab.texts(css(selector)).join(" | ") }
 
+// Goals, saves, blocks and misses.
+pub fn tally(tab: BrowserTab) -> Text { tab.texts(css(".tally dd")).join(" ") }
+
 pub fn size_of(tab: BrowserTab, selector: Str) -> Size2 {
   box = tab.bounding_box(css(selector))
   Size2 { width: box.width, height: box.height }

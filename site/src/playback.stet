@@ -35,11 +35,15 @@ pub var is_running = false
 
 pub live is_settled = @report is some(report) and @time >= report.flight_seconds()
 
+// A match whose kicks haven't been read would look like a new one, and a kick would restart it.
+pub live can_kick =
+  @phase == :setting_up and not setup.is_match_over and (scores.is_read or not setup.is_in_match)
+
 // This is the only way for a kick to get into the record.
 pub fn take_kick() {
-  if @phase != :setting_up { return }
+  if not @can_kick { return }
   taken = Report(setup.shot)
-  scores.record_in_secret(taken)
+  scores.record_in_secret(taken, setup.current_match.id.number)
   show(taken, :taken)
 }
 

@@ -22,10 +22,13 @@ pub live has_unreadable = @old_book.is_unreadable
   or @kicks.is_unavailable
   or (not @kicks.is_loading and not @kicks.unreadable.is_empty())
 
-pub fn record_in_secret(report: Report) {
+pub live is_read = not @kicks.is_loading and not @kicks.is_unavailable
+
+pub fn record_in_secret(report: Report, match_number: Int) {
   claim never uses Storage.set except [save_under_new_key]
 
-  @withheld_key = save_under_new_key(SavedKick(report, 1, Clock.now(), @kicks.all.values()))
+  kick = SavedKick(report, match_number, Clock.now(), @kicks.all.values())
+  @withheld_key = save_under_new_key(kick)
 }
 
 fn save_under_new_key(kick: SavedKick) -> Text {

@@ -1,13 +1,10 @@
 import json
 import random
 import test_tabs { BrowserTab, becomes_true, css, wait }
-import ./helpers { kick_and_watch, kick_at, open_game, set_up_curler, text_of, watch_to_end }
+import ./helpers { kick_and_watch, kick_at, open_game, set_up_curler, tally, text_of, watch_to_end }
 import ./rules/referee { Outcome }
 
 with test_tabs
-
-// Goals, saves, blocks and misses.
-fn tally(tab: BrowserTab) -> Text { tab.texts(css(".tally dd")).join(" ") }
 
 test "each kick adds one to just its own count, and the counts outlast a reload" {
   set_time_limit(2m)

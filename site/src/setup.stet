@@ -1,4 +1,5 @@
 // The shot that the player is setting up.
+import ./matches
 import ./rules/fair_shot { FairShot }
 import ./rules/kick { Shot }
 import ./rules/preview { preview_of }
@@ -6,7 +7,17 @@ import ./rules/spots { Place, Spot }
 import ./rules/strike { Aim, Contact, Power, least_power, most_power }
 
 var fair_shot = FairShot(:arc)
-pub live shot = @fair_shot.shot()
+
+// This spot's match, which goes on waiting during practice.
+pub live current_match = matches.current_at(@fair_shot.spot)
+pub live is_in_match = matches.mode == :match_play
+pub live is_match_over = @is_in_match and @current_match.is_over()
+
+pub live shot = Shot {
+  ..@fair_shot.shot(),
+  match_mark: if @is_in_match { @current_match.mark() } else { none },
+}
+
 pub live preview = preview_of(@shot)
 
 // How each of the other spots was left, so that coming back to one carries on from there.

@@ -10,6 +10,12 @@ fn sideways(centimeters: Int) -> Text {
   "{meters(centimeters.abs())} {if centimeters < 0 { "left" } else { "right" }}"
 }
 
+// A mark or a guess, with left and right as for the aim.
+pub fn on_the_line(centimeters: Int) -> Text {
+  if centimeters == 0 { return "the middle" }
+  "{(F64(centimeters.abs()) / 100.0).to_fixed(2)} m {if centimeters < 0 { "left" } else { "right" }}"
+}
+
 pub fn describe_aim(aim: Aim) -> Text { "{sideways(aim.x)}, {meters(aim.y)} up" }
 
 pub fn describe_spin(contact: Contact) -> Text {

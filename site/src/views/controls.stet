@@ -5,6 +5,7 @@ import ../setup
 import ../wording { describe_aim, describe_cover, describe_spin }
 import ./boot { BootPad }
 import ./plan { ScreenPlan }
+import ./scoreboard { NewMatchButton }
 
 pub view Controls() {
   live is_kicking = playback.phase == :kicking
@@ -42,14 +43,18 @@ pub view Controls() {
     </section>
   </div>
   <footer>
-    <button
-      class="primary"
-      aria-keyshortcuts="K"
-      disabled={@is_kicking}
-      on.click={playback.take_kick()}
-    >
-      "Kick"
-    </button>
+    if setup.is_match_over {
+      <NewMatchButton/>
+    } else {
+      <button
+        class="primary"
+        aria-keyshortcuts="K"
+        disabled={not playback.can_kick}
+        on.click={playback.take_kick()}
+      >
+        "Kick"
+      </button>
+    }
     <button disabled={@is_kicking} on.click={playback.watch_coach()}>"Watch the coach"</button>
   </footer>
 }

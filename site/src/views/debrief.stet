@@ -8,8 +8,9 @@ import ../rules/keeper_body { eye_of }
 import ../rules/report { Report }
 import ../setup
 import ../sharing
-import ../wording { describe_strike, distance, duration }
+import ../wording { describe_strike, distance, duration, on_the_line }
 import ./canvases
+import ./scoreboard { NewMatchButton }
 
 pub view Debrief(report: Frozen<Report>) {
   outcome = report.kick.outcome
@@ -26,19 +27,29 @@ pub view Debrief(report: Frozen<Report>) {
         </p>
       }
     </div>
-    if outcome == :goal and playback.source == :taken {
+    if outcome == :goal and playback.source == :taken and not report.shot.is_in_match() {
       <ul class="earned" aria-label="Stars for this kick">
         for feat in report.feats() { <li>{feat.title}</li> }
       </ul>
     }
     <Figures report={report}/>
     <FlightPlan report={report}/>
-    <p id="recipe">{describe_strike(report.shot.strike)}</p>
+    <p id="recipe">
+      {describe_strike(report.shot.strike)}
+      if report.shot.match_mark is some(mark) { " · her mark was {on_the_line(mark)}" }
+    </p>
   </div>
   <footer>
-    <button class="primary" on.click={playback.back_to_setup()}>
-      if playback.source == :taken { "Try again" } else { "Your turn" }
-    </button>
+    if playback.source == :taken and setup.is_match_over {
+      <NewMatchButton/>
+    } else {
+      <button class="primary" on.click={playback.back_to_setup()}>
+        match playback.source {
+          :taken => if report.shot.is_in_match() { "Next kick" } else { "Try again" }
+          else => "Your turn"
+        }
+      </button>
+    }
     if playback.source is not (:taken | :coach) {
       <button
         on.click={

@@ -2,6 +2,7 @@
 import fields
 import extra/data_table
 import widgets/dialog
+import ../matches
 import ../playback
 import ../rules/referee { Outcome }
 import ../rules/scorebook { Entry, count_of }
@@ -51,8 +52,11 @@ fn watch_again(number: Int) {
 action ask_to_erase() {
   skip if running
 
-  question = "Erase all your kicks and stars?"
-  if await dialog.confirm(question, accept: "Erase", is_destructive: true) { await scores.erase() }
+  question = "Erase all your kicks, stars and matches?"
+  if await dialog.confirm(question, accept: "Erase", is_destructive: true) {
+    matches.forget()
+    await scores.erase()
+  }
 }
 
 pub view KickLog() {
