@@ -70,6 +70,9 @@ h1 em { color: var(--keeper) }
   outline-offset: -2px;
 }
 
+[role=tab]:has(.match-count) { padding-block: 0; line-height: 1.15; text-align: start }
+.match-count { display: block; color: var(--muted-foreground); font-size: 0.68rem }
+
 [role=tab][aria-selected=true] { border-color: var(--player); background: #102a3d }
 
 /* The stage, and the panel beside it */

@@ -29,6 +29,12 @@ RECORD = """[
   !!document.querySelector(".log > header button:enabled"),
 ]"""
 
+# What the scoreboard says, and whether "Kick" is disabled.
+MATCH = """[
+  document.querySelector("#match-note")?.textContent,
+  document.querySelector("aside .primary").disabled,
+]"""
+
 
 class QuietFiles(http.server.SimpleHTTPRequestHandler):
     def log_message(self, *_):
@@ -91,8 +97,14 @@ def play(tab, address):
     tab.wait_for(RECORD, ["0 0 0 0", True, True])
     tab.click("Kick")
     tab.wait_for(RECORD, ["0 1 0 0", True, True])
+
+    # A match waits, since a kick would start it again.
+    tab.click("Match")
+    tab.wait_for(MATCH, ["The match waits until your saved kicks can be read.", True])
     tab.reload(is_refused=False)
     tab.wait_for(RECORD, ["0 2 0 0", False, True])
+    tab.click("Match")
+    tab.wait_for(MATCH, ["First to three. She starts on her usual mark, 0.50 m right.", False])
 
     # Erasing takes kicks that were never read, if the browser answers by then. The last kick shows
     # that the record has been read, and that it has no others.

@@ -17,7 +17,7 @@ import ./views/help { Help, commands }
 import ./views/pitch { AimingPitch, LivePitch }
 import ./views/record { KickLog, Tally }
 import ./views/replay { Replay }
-import ./views/scoreboard { ModeSwitch, Scoreboard }
+import ./views/scoreboard { MatchCount, ModeSwitch, Scoreboard }
 import ./views/stars { Challenges, StarCount }
 
 claim before scores.erase() { dialog.confirm returned true }
@@ -138,7 +138,7 @@ view SpotTabs() {
     }
   >
     view label(spot) {
-      <span>{spot.title}</span>
+      <span>{spot.title}<MatchCount spot={spot}/></span>
       <StarCount spot={spot}/>
     }
   </tabs.Tabs>

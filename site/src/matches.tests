@@ -1,5 +1,10 @@
+import json
 import test_tabs { BrowserTab, css, wait }
 import ./helpers { kick_and_watch, open_game, set_up_curler, tally, text_of }
+import ./rules/coach { coach_shot }
+import ./rules/kick { Shot }
+import ./rules/report { Report }
+import ./rules/scorebook { SavedKick }
 
 with test_tabs
 
@@ -35,6 +40,7 @@ test "the same shot four times loses 1–3, wins no stars, and is followed by a 
   expect board(tab) == fresh and tab.count(css(".challenges")) == 0
   for i, mark in [50, 150, 250, 250] {
     if i > 0 { tab.click("Next kick") }
+    expect tab.count(css(".match-count")) == 0
     kick_and_watch(tab)
     tab.click("Copy a link to this kick")
     expect (tab.copied() else "").ends_with("?kick=arc_-40_700_530_200_108_78_61_{mark}")
@@ -47,8 +53,21 @@ test "the same shot four times loses 1–3, wins no stars, and is followed by a 
 
   expect board(tab) == "1–3 | Goal | Save | Save | Save | You lost the match 1–3."
   expect tally(tab) == "1 3 0 0" and tab.count(css(".won")) == 0
+  expect text_of(tab, "[role=tab]:nth-child(1) .match-count") == "0 won, 1 lost"
+  expect text_of(tab, ".log tbody td:nth-child(7)") == "– | – | – | –"
   tab.click("New match")
   expect board(tab) == fresh and text_of(tab, "#cover") == "hidden for 0.25 s"
+
+  // From the log, the second kick is played from where she stood then.
+  tab.click("Watch kick 2")
+  wait(4s)
+  figures = tab.texts(css(".debrief dd"))
+  expect text_of(tab, ".debrief h2 strong") == "Save" and tab.count(css(".changed")) == 0
+  expect figures[0].starts_with("0.00 s of") and figures[2] == "24 cm out"
+  expect text_of(tab, "#recipe").ends_with("her mark was 1.50 m right")
+  expect board(tab) == fresh and tally(tab) == "1 3 0 0"
+  tab.click("Use this setup")
+  expect text_of(tab, "#cover") == "hidden for 0.25 s"
 }
 
 test "nothing gives away the score or her next mark while the ball is in the air" {
@@ -83,7 +102,7 @@ test "a match waits through a reload, practice, the coach and another spot, unti
   other = open_game()
   other.click("Match")
   expect board(tab) == after_goal and board(other) == after_goal
-  expect tab.count(css(".log tbody tr:has(button)")) == 2
+  expect text_of(tab, ".log tbody td:nth-child(2)") == "Edge of the D | Edge of the D Match 1"
 
   tab.click("Start over")
   tab.click("Erase")
@@ -117,6 +136,44 @@ test "after erasing, the first match again ends on its result, even if the brows
     expect board(tab) == fresh
     tab.click("Start over")
     tab.click("Erase")
-    expect tab.stored_keys(:local).is_empty()
+    expect tab.stored_keys(:local).is_empty() and tab.count(css(".match-count")) == 0
   }
+}
+
+// Saves a goal in this match at the first spot, as another tab would.
+fn store_goal(tab: BrowserTab, second: Int, match_number: Int) {
+  report = Report(Shot { ..coach_shot(:arc), match_mark: 50 })
+  kick = SavedKick(report, match_number, Moment.from_ms(second * 1000), [])
+  tab.store_file("kicks/{second}", json.encode(kick).bytes)
+}
+
+test "kicks that tabs took at the same moment all count, unless the match had ended" {
+  tab = open_game()
+  tab.click("Match")
+  for second in 0..2 { store_goal(tab, second, 1) }
+  expect board(tab).starts_with("2–0 | Goal | Goal | She dived")
+  for second in 2..4 { store_goal(tab, second, 1) }
+  expect board(tab) == "3–0 | Goal | Goal | Goal | You won the match 3–0."
+  expect tally(tab) == "4 0 0 0" and text_of(tab, ".match-count") == "1 won, 0 lost"
+  expect text_of(tab, ".log .badge") == "Match 1, too late | Match 1 | Match 1 | Match 1"
+  tab.click("New match")
+  expect board(tab) == fresh
+}
+
+test "a damaged kick changes no match but its own" {
+  tab = open_game()
+  for second, number in [1, 1, 1, 2, 2, 2, 3] { store_goal(tab, second, number) }
+  tab.store_file("kicks/1", "?".bytes)
+  reload_into_match(tab)
+  expect board(tab) == after_goal and text_of(tab, ".match-count") == "1 won, 0 lost"
+}
+
+test "the spot doesn't count a match until its last ball has arrived" {
+  tab = open_game()
+  tab.click("Match")
+  for _ in 0..2 { kick_and_leave(tab) }
+  tab.click("Kick")
+  always(() => tab.count(css(".match-count, .result")) == 0, () => wait(1300ms))
+  wait(600ms)
+  expect text_of(tab, ".match-count") == "0 won, 1 lost"
 }

@@ -4,6 +4,7 @@ import extra/data_table
 import widgets/dialog
 import ../matches
 import ../playback
+import ../rules/match_play { match_of }
 import ../rules/referee { Outcome }
 import ../rules/scorebook { Entry, count_of }
 import ../scores
@@ -23,6 +24,7 @@ pub view Tally() {
 data Row {
   number: Int,
   spot: Text,
+  match_label: Text?,
   outcome: Outcome,
   power: Int,
   spin: Text,
@@ -32,10 +34,18 @@ data Row {
 
 Row is fields.Fields
 
+// A kick from a tab that hadn't heard of its match's end is in the log, but not in the score.
+fn match_label(entry: Entry) -> Text? {
+  id = try match_of(entry)
+  is_counted = (try matches.all.get(id)).kicks.has(entry)
+  if is_counted { "Match {id.number}" } else { "Match {id.number}, too late" }
+}
+
 fn row_for(entry: Entry) -> Row {
   Row {
     number: entry.number,
     spot: entry.shot.spot.title,
+    match_label: match_label(entry),
     outcome: entry.outcome,
     power: entry.shot.strike.power,
     spin: describe_spin(entry.shot.strike.contact),
@@ -97,7 +107,11 @@ pub view KickLog() {
     >
       view cell(row, field) {
         match field {
-          "number" | "spot" | "spin" => "{@table.cell_text(row, field)}"
+          "number" | "spin" => "{@table.cell_text(row, field)}"
+          "spot" => {
+            {row.spot}
+            if row.match_label is some(label) { " " <span class="badge">{label}</span> }
+          }
           "outcome" => <b class={row.outcome.name}>{row.outcome.label}</b>
           "power" => "{row.power} km/h"
           "hidden_seconds" => "{duration(row.hidden_seconds)}"

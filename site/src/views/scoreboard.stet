@@ -2,7 +2,8 @@
 import ../commentary { match_note }
 import ../matches { Mode }
 import ../playback
-import ../rules/match_play { Match }
+import ../rules/match_play { Match, wins_at }
+import ../rules/spots { Spot }
 import ../scores
 import ../setup
 
@@ -38,6 +39,15 @@ pub view Scoreboard(current: Match) {
       <p id="match-note">"The match waits until your saved kicks can be read."</p>
     }
   </div>
+}
+
+pub view MatchCount(spot: Spot) {
+  live won = wins_at(matches.all, spot, :player)
+  live lost = wins_at(matches.all, spot, :keeper)
+
+  if @won + @lost > 0 {
+    <small class="match-count">"{@won} won, {@lost} lost"</small>
+  }
 }
 
 pub view NewMatchButton() {
