@@ -1,13 +1,16 @@
 // Reads the drawings back, mostly for the coach's curler on the first spot. It's hidden from tick 1
 // to tick 61, she dives at tick 89, and it crosses the line at tick 236.
 import test_tabs { BoundingBox, BrowserTab, css }
-import ./draw/brush { hidden_color, keeper_color, past_color }
+import ./draw/brush { hidden_color, keeper_color, past_color, player_color }
+import ./draw/camera { Camera }
 import ./draw/plan_view { Plan }
 import ./helpers {
   kick_and_watch, on_goal, on_pitch, on_plan, open_game, set_up_curler, shows, size_of, text_of,
   watch_to_end,
 }
 import ./rules/coach { coach_shot }
+import ./rules/keeper { Keeper }
+import ./rules/keeper_body { eye_of }
 import ./rules/report { report_of, sight_of }
 import ./rules/vector { Vector }
 
@@ -155,4 +158,40 @@ test "her guess is drawn in the color for past her once the ball is behind her" 
   tab.type("Moment of the flight", "{frame.tick}")
   at = on_goal(tab, guess.point)
   expect shows(tab, "#guess", at.moved(guess.doubt * at.scale, 0.0), past_color)
+}
+
+// How red the pitch is at her chest and the plan at her feet, if she stands `x` meters along.
+fn redness_at(tab: BrowserTab, x: F64) -> List<Int> {
+  chest = on_pitch(tab, :arc, Vector { x, y: 1.15, z: 0.25 })
+  feet = on_plan(tab, :arc, Vector { x, z: 0.25 })
+  [tab.color_at(css("#pitch"), chest.x, chest.y).r, tab.color_at(css("#plan"), feet.x, feet.y).r]
+}
+
+// Whether her view has the teammate's shirt where it would be if she stood `x` meters along.
+fn sees_teammate_from(tab: BrowserTab, x: F64) -> Bool {
+  camera = Camera.through_eye(eye_of(Keeper(x), 0), ball_at(0), size_of(tab, "#peek"))
+  shirt = camera.project(Vector { x: -0.4, y: 1.22, z: 7.0 }) else panic("he's behind her")
+  shows(tab, "#peek", shirt, player_color)
+}
+
+test "every picture has her on the coming kick's mark, and her usual one is faint" {
+  set_time_limit(2m)
+  tab = open_game()
+  tab.click("Match")
+  set_up_curler(tab)
+  expect redness_at(tab, 0.5).all(red => red > 230) and redness_at(tab, 1.5).all(red => red < 90)
+  expect sees_teammate_from(tab, 0.5) and not sees_teammate_from(tab, 1.5)
+  expect shows(tab, "#pitch", on_pitch(tab, :arc, ball_at(30)), hidden_color)
+
+  kick_and_watch(tab)
+  tab.click("Next kick")
+  expect redness_at(tab, 1.5).all(red => red > 230)
+  expect redness_at(tab, 0.5).all(red => 90 < red < 190)
+  expect sees_teammate_from(tab, 1.5) and not sees_teammate_from(tab, 0.5)
+
+  // The last kick's dashes run through the middle of each dot.
+  expect shows(tab, "#pitch", on_pitch(tab, :arc, ball_at(30)).moved(2.0, 0.5), keeper_color)
+
+  tab.click("Practice")
+  expect redness_at(tab, 0.5).all(red => red > 230) and redness_at(tab, 1.5).all(red => red < 90)
 }

@@ -6,11 +6,11 @@ import ../rules/keeper_body { body_of }
 import ../rules/kick { Shot }
 import ../rules/lineup { Lineup }
 import ../rules/report { Report, sight_of }
-import ../rules/spots { x_of }
+import ../rules/spots { Spot, x_of }
 import ../rules/vector { Vector }
 import ./brush { Brush, player_color, sight_color }
 import ./camera { Camera, Pixel }
-import ./figures { draw_figures }
+import ./figures { draw_body, draw_figures }
 import ./kicker { kicker_at, run_up_seconds }
 import ./net { draw_net, draw_woodwork }
 import ./stadium { draw_stadium }
@@ -21,6 +21,7 @@ pub fn draw_setup(brush: Brush, shot: Shot, preview: [Frame]) {
   camera = Camera.behind_ball(shot.spot, brush.size)
   ball = shot.spot.ball()
   draw_ground(brush, camera, ball, 0.0)
+  if shot.mark() != shot.spot.usual_mark { draw_usual_mark(brush, camera, shot.spot) }
   if camera.project(shot.screen.point()) is some(at) { draw_handle(brush, at) }
   bodies = Lineup(shot.spot, shot.screen).at(0)
     + [kicker_at(shot.spot, -run_up_seconds), body_of(Keeper(x_of(shot.mark())), 0)]
@@ -28,6 +29,13 @@ pub fn draw_setup(brush: Brush, shot: Shot, preview: [Frame]) {
   brush.vignette(edge_shade)
   draw_guide(brush, camera, preview)
   if camera.project(shot.strike.aim.point()) is some(at) { draw_crosshair(brush, at) }
+}
+
+// She's drawn faintly where she would usually stand, to show how far she has moved.
+fn draw_usual_mark(brush: Brush, camera: Camera, spot: Spot) {
+  brush.pen.global_alpha = 0.22
+  draw_body(brush, camera, body_of(Keeper(x_of(spot.usual_mark)), 0), 0)
+  brush.pen.global_alpha = 1.0
 }
 
 // `time` is in seconds from the strike.

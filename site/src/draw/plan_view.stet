@@ -45,6 +45,11 @@ pub fn draw_plan(brush: Brush, shot: Shot, eye: Vector, path: [Frame]) {
     draw_counter(brush, plan.pixel(place.point()), 3.2, defender_color)
   }
 
+  if shot.mark() != shot.spot.usual_mark {
+    usual = Vector { x: x_of(shot.spot.usual_mark), z: keeper_z }
+    brush.disc(plan.pixel(usual), 4.5, "{keeper_color}66")
+  }
+
   draw_counter(brush, plan.pixel(eye), 4.5, keeper_color)
   draw_counter(brush, plan.pixel(shot.screen.point()), 5.0, player_color)
   for tick in 1..path.size {
