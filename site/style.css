@@ -368,6 +368,7 @@ figcaption {
 .log h2 { margin: 0 }
 .log .unreadable { margin: 0; color: var(--dive) }
 .log b { color: var(--tone) }
+.log td .badge { margin-inline: 4px 0 }
 
 /* At the bottom, a toast would cover the main button. */
 .toasts { --toasts-inset: 1rem 1rem auto auto }
@@ -398,6 +399,8 @@ figcaption {
   .choices .segmented button { padding: 0 8px; font-size: 0.8rem }
   .match { display: flex; flex-direction: column; gap: 8px; height: auto }
   .stage { height: min(84vw, 80dvh) }
+  .stage:has(.scoreboard) { --scoreboard-height: 4rem }
+  #match-note { text-wrap: balance }
   .stage.replaying { height: min(118vw, 96dvh) }
   aside > footer { position: sticky; bottom: 0; margin: -8px 0; padding: 8px 0; background: var(--panel) }
   .peek { right: 6px; bottom: 6px; width: 36% }
