@@ -118,7 +118,7 @@ view Stage() {
     if playback.phase != :setting_up {
       match playback.source {
         :taken => {}
-        :recorded(number, _) => <p class="source">"Your kick {number}"</p>
+        :recorded(entry) => <p class="source">"Your kick {entry.number}"</p>
         :coach => <p class="source">"The coach's kick"</p>
         :shared => <p class="source">"A shared kick"</p>
       }

@@ -4,6 +4,7 @@ import ./rules/keeper { is_threat }
 import ./rules/match_play { Match }
 import ./rules/referee { goal_half_width, goal_height }
 import ./rules/report { Report, is_hidden, sight_of }
+import ./rules/scorebook { Entry }
 import ./rules/spots { widest_mark }
 import ./rules/strike { Contact }
 import ./wording { distance, on_the_line }
@@ -76,6 +77,17 @@ fn why_it_was_saved(report: Report) -> Str {
   } else {
     "She was guessing, but it came within her reach. Go closer to a corner."
   }
+}
+
+// Owns up to a saved kick that wouldn't be recorded today as it was then.
+pub fn change_since(entry: Entry, today: Report) -> Text? {
+  start = "The game has changed since this kick, which stays in your record"
+  if entry.outcome != today.kick.outcome { return "{start} as a {entry.outcome.name}." }
+  if Set.of(entry.feats) != Set.of(today.feats()) {
+    return "{start} with the stars that it won then."
+  }
+
+  none
 }
 
 // What the keeper is going through at one moment of the replay.

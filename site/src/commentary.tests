@@ -1,5 +1,5 @@
 import ./rules/guess { Guess }
-import ./rules/report { report_of }
+import ./rules/report { Feat, report_of }
 import ./rules/vector { Vector }
 
 test "each kind of kick is told as what it was" {
@@ -60,4 +60,13 @@ test "she's said to be watching only when she sees the ball" (ball: Vector, gues
 test "the story of a deflected goal in a match promises no star" {
   report = report_of("arc_-50_706_31_20_102_0_0_50")
   expect story(report) == "It changed course off a player, which no keeper can read."
+}
+
+test "the game is said to have changed just when a saved goal has other stars than today's" (
+  feats: List<Feat>,
+) {
+  today = report_of("center_93_735_394_0_92_8_-65")
+  entry = Entry { number: 1, shot: today.shot, outcome: :goal, hidden_seconds: 0.0, feats }
+  is_same = feats.has(:score) and feats.has(:screen) and not feats.has(:fool)
+  expect (change_since(entry, today) is none) == is_same
 }

@@ -58,6 +58,11 @@ test "the same shot four times loses 1–3, wins no stars, and is followed by a 
   tab.click("New match")
   expect board(tab) == fresh and text_of(tab, "#cover") == "hidden for 0.25 s"
 
+  // The first kick has no stars, and would win none today.
+  tab.click("Watch kick 1")
+  wait(4s)
+  expect text_of(tab, ".debrief h2 strong") == "Goal" and tab.count(css(".changed")) == 0
+
   // From the log, the second kick is played from where she stood then.
   tab.click("Watch kick 2")
   wait(4s)

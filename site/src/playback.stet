@@ -3,8 +3,8 @@ import ./draw/kicker { run_up_seconds }
 import ./rules/ball { seconds }
 import ./rules/coach { coach_shot }
 import ./rules/kick { Shot }
-import ./rules/referee { Outcome }
 import ./rules/report { Report }
+import ./rules/scorebook { Entry }
 import ./scores
 import ./setup
 import ./sound
@@ -18,7 +18,7 @@ const replay_lead_seconds = 0.2
 pub type Phase = setting_up | kicking | replaying
 
 // Where the kick that's showing came from.
-pub type Source = taken | recorded(number: Int, outcome: Outcome) | coach | shared
+pub type Source = taken | recorded(Entry) | coach | shared
 
 pub var phase = Phase.setting_up
 pub var source = Source.taken

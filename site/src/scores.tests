@@ -102,6 +102,7 @@ test "the log lists each kick, newest first, and one can be watched and set up a
   tab.click("Watch kick 1")
   wait(4s)
   expect text_of(tab, ".source") == "Your kick 1" and text_of(tab, ".debrief h2 strong") == "Goal"
+  expect tab.count(css(".changed")) == 0
   tab.click("Use this setup")
   expect text_of(tab, "output")
     == "hidden for 0.25 s | 5.3 m right, 2.0 m up | 108 km/h | curls left 78%, dips 61%"
@@ -195,9 +196,18 @@ test "an old goal off the teammate keeps its three stars, even once it has been 
   tab.reload()
   tab.click("Watch kick 1")
   expect becomes_true(20s, () => tab.is_visible(css(".debrief")))
+  expect text_of(tab, ".changed")
+    == "The game has changed since this kick, which stays in your record with the stars that it won then."
   tab.click("Your turn")
   expect text_of(tab, ".log tbody td:nth-child(7)") == "★★★"
   expect tab.count(css(".challenges .won")) == 3 and tab.count(css(".stars .won")) == 3
+
+  // It was practice, so no match has begun.
+  tab.click("Match")
+  for spot in 1..=6 {
+    tab.click(css("[role=tab]:nth-child({spot})"))
+    expect text_of(tab, "#score b") == "0–0"
+  }
 }
 
 test "a long record keeps every kick as it was, through a kick, Try again and a reload" {

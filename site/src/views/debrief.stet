@@ -1,6 +1,6 @@
 // The panel beside the replay, which says what happened and why.
 import icons { Icon }
-import ../commentary { headline, story }
+import ../commentary { change_since, headline, story }
 import ../draw/plan_view { draw_plan }
 import ../playback
 import ../rules/ball { seconds }
@@ -21,10 +21,8 @@ pub view Debrief(report: Frozen<Report>) {
         <strong>{outcome.label}</strong><span>{headline(report.value)}</span>
       </h2>
       <p id="story">{story(report.value)}</p>
-      if playback.source is :recorded(_, recorded) and recorded != outcome {
-        <p class="changed">
-          "The game has changed since this kick, which stays in your record as a {recorded.name}."
-        </p>
+      if playback.source is :recorded(entry) and change_since(entry, report.value) is some(change) {
+        <p class="changed">{change}</p>
       }
     </div>
     if outcome == :goal and playback.source == :taken and not report.shot.is_in_match() {

@@ -56,7 +56,7 @@ fn row_for(entry: Entry) -> Row {
 
 fn watch_again(number: Int) {
   entry = scores.entries.first_where(it => it.number == number) else return
-  playback.watch(entry.shot, :recorded(number, entry.outcome))
+  playback.watch(entry.shot, :recorded(entry))
 }
 
 action ask_to_erase() {
