@@ -195,3 +195,18 @@ test "every picture has her on the coming kick's mark, and her usual one is fain
   tab.click("Practice")
   expect redness_at(tab, 0.5).all(red => red > 230) and redness_at(tab, 1.5).all(red => red < 90)
 }
+
+test "after a high ball, at least a third of her last view is grass" {
+  set_time_limit(2m)
+  tab = watch_to_end(each("center_93_735_394_0_92_8_-65", "arc_250_850_100_450_95_0_0"))
+  for (width, height) in [(1280, 760), (844, 390), (390, 800)] {
+    tab.resize(width, height)
+    size = size_of(tab, "#eyes")
+    colors = List.filled_by(60, i => {
+      (across, down) = ((F64(i % 6) + 0.5) / 6.0, (F64(i / 6) + 0.5) / 10.0)
+      tab.color_at(css("#eyes"), size.width * across, size.height * down)
+    })
+
+    expect colors.count(color => color.g > color.r + 20 and color.g > color.b + 20) >= 20
+  }
+}

@@ -9,10 +9,12 @@ import ../rules/report { Report, Sight, sight_of }
 import ../rules/spots { x_of }
 import ../rules/vector { Vector }
 import ./brush { Brush, sight_color }
-import ./camera { Camera }
+import ./camera { Camera, Size2 }
 import ./figures { draw_figures }
 import ./kicker { kicker_at, run_up_seconds }
 import ./stadium { draw_stadium }
+
+const lowering_ticks = 36
 
 // Her view while the shot is being set up.
 pub fn draw_outlook(brush: Brush, shot: Shot, preview: [Frame]) {
@@ -32,7 +34,7 @@ pub fn draw_outlook(brush: Brush, shot: Shot, preview: [Frame]) {
 pub fn draw_replay(brush: Brush, report: Report, time: F64) {
   frame = report.frame_at(time)
   so_far = report.flight()[..=frame.tick]
-  camera = Camera.through_eye(eye_of(frame.keeper, frame.tick), gaze_after(so_far), brush.size)
+  camera = replay_camera(report, frame, brush.size)
   draw_stadium(brush, camera)
   bodies = report.kick.film.lineup.at(frame.tick) + [kicker_at(report.shot.spot, time)]
   draw_figures(brush, camera, bodies, frame.ball, F64(frame.tick) * 0.08)
@@ -48,6 +50,17 @@ table edge_tint(sight: Sight) -> Str {
   :seen   => "rgb(3 8 18 / 0.6)"
   :hidden => "rgb(60 25 150 / 0.75)"
   :past   => "rgb(110 116 124 / 0.75)"
+}
+
+// After a high ball she looks down again, so that the replay ends on the pitch and not the sky. She
+// begins once she has seen the last of the ball, or else just in time for the end.
+fn replay_camera(report: Report, frame: Frame, size: Size2) -> Camera {
+  (eye, gaze) = (eye_of(frame.keeper, frame.tick), gaze_after(report.flight()[..=frame.tick]))
+  last_seen = report.flight().find_last_where(it => it.is_seen) else 0
+  start = min(last_seen, report.last_tick - lowering_ticks)
+  progress = (F64(frame.tick - start) / F64(lowering_ticks)).clamp(0.0, 1.0)
+  level = gaze.at_height(min(gaze.y, eye.y))
+  Camera.through_eye(eye, gaze.toward(level, progress * progress * (3.0 - 2.0 * progress)), size)
 }
 
 // Her head follows the ball with a little lag, and stays put while it's hidden.
