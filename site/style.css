@@ -379,9 +379,9 @@ figcaption {
 .help .feats { list-style: "★  " }
 .help .feats ::marker { color: var(--keeper) }
 
-/* Narrow windows */
+/* Narrow windows, and phones either way up */
 
-@media (max-width: 1000px) {
+@media (max-width: 1000px), (max-height: 500px) and (orientation: landscape) {
   hgroup p { display: none }
   .challenges { display: flex; gap: 12px; padding: 3px 10px; font-size: 0.75rem }
   .challenges small { display: none }
@@ -390,7 +390,7 @@ figcaption {
   #match-note { font-size: 0.75rem }
 }
 
-@media (max-width: 720px) {
+@media (max-width: 720px), (max-height: 500px) and (orientation: landscape) {
   main { gap: 8px; padding: 8px 8px 32px }
   main > header { flex-wrap: wrap; gap: 0 2px }
   h1 { font-size: 1.3rem }
@@ -423,4 +423,37 @@ figcaption {
   .timeline { gap: 10px; padding: 8px }
   #moment { bottom: 4px; font-size: 0.75rem }
   #flight { flex: none; height: 240px }
+}
+
+/* On a phone that's held sideways, the stage and the panel fill what's left under two slim rows. */
+
+@media (max-height: 500px) and (orientation: landscape) {
+  main { grid-template-rows: 32px 32px; gap: 4px; padding-top: 2px }
+  main > header { flex-wrap: nowrap }
+  main > header button, [role=tab] { height: 32px; min-height: 0 }
+  h1 { font-size: 1.1rem; white-space: nowrap }
+  .tally { order: 0; gap: 10px; width: auto }
+  .choices .segmented button { min-height: 0 }
+  [role=tab] { gap: 6px; padding: 0 8px; font-size: 0.78rem }
+
+  .match { display: grid; grid-template-columns: minmax(0, 1fr) min(330px, 42%); gap: 6px; height: calc(100dvh - 80px) }
+  .stage, .stage.replaying { height: auto }
+  .stage:has(.scoreboard) { --scoreboard-height: 3.2rem }
+  #score b { font-size: 1.1rem }
+  #match-note { line-height: 1.1 }
+  .challenges { top: 4px; left: 4px }
+  .peek { width: 29% }
+  .banner strong { font-size: 2.4rem }
+  .guess .legend { left: auto; flex-direction: column }
+  .timeline { padding: 4px 8px }
+
+  aside { gap: 6px; padding: 6px 8px }
+  aside > footer { position: static; margin: 0; padding: 0 }
+  aside > footer button { flex-shrink: 1; min-height: 40px; padding: 0 10px; line-height: 1.1; white-space: normal }
+  aside > footer .primary { white-space: nowrap }
+  .steps { grid-template-rows: minmax(0, 1fr) auto; gap: 4px 10px }
+  .step :is(p, output) { line-height: 1.15 }
+  #boot { --size: min(116px, 100dvh - 262px, 14vw); flex: none; width: var(--size); height: var(--size) }
+  .debrief { gap: 6px; overflow-y: auto; font-size: 0.85rem }
+  .debrief h2 strong { font-size: 1.3rem }
 }

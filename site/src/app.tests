@@ -1,5 +1,6 @@
-import test_tabs { css, role, wait }
-import ./helpers { kick_and_watch, open_game, text_of }
+import test_tabs { BoundingBox, css, role, wait }
+import ./helpers { kick_and_watch, on_pitch, open_game, text_of }
+import ./rules/vector { Vector }
 
 with test_tabs
 
@@ -69,5 +70,51 @@ test "on a phone, nothing runs off the side, and all the controls are in view wi
   expect not tab.overflows_horizontally(css("html"))
   kick_and_watch(tab)
   expect tab.bounding_box(css("#eyes")).y >= 0.0
+  expect not tab.overflows_horizontally(css("html"))
+}
+
+fn holds(outer: BoundingBox, inner: BoundingBox) -> Bool {
+  outer.x <= inner.x
+    and inner.x + inner.width <= outer.x + outer.width
+    and outer.y <= inner.y
+    and inner.y + inner.height <= outer.y + outer.height
+}
+
+test "on a phone held sideways, the goal, the ball, the score and the controls show together" {
+  set_time_limit(2m)
+  ((width, height), mode) = (each((844, 390), (568, 320)), each("Practice", "Match"))
+  tab = open_game()
+  tab.resize(width, height)
+  tab.click(mode)
+  window = BoundingBox { x: 0.0, y: 0.0, width: F64(width), height: F64(height) }
+  overlay = if mode == "Match" { ".scoreboard" } else { ".challenges" }
+  for i, spot in Spot.all {
+    tab.click(css("[role=tab]:nth-child({i + 1})"))
+    for target in [css("h1"), css("#pitch"), css("#plan"), css("#boot"), css("#power"), "Kick"] {
+      expect holds(window, tab.bounding_box(target))
+    }
+
+    if mode == "Match" { expect holds(window, tab.bounding_box(css("#score"))) }
+    pitch = tab.bounding_box(css("#pitch"))
+    covers = [overlay, ".peek"].map(selector => tab.bounding_box(css(selector)))
+    (post, bar) = (Vector { x: 3.78 }, Vector { y: 2.56 })
+    for point in [spot.ball(), post, -post, bar + post, bar - post] {
+      at = on_pitch(tab, spot, point)
+      around = BoundingBox {
+        x: pitch.x + at.x - 8.0,
+        y: pitch.y + at.y - 8.0,
+        width: 16.0,
+        height: 16.0,
+      }
+
+      expect holds(pitch, around) and not covers.any(cover => cover.overlaps(around))
+    }
+  }
+
+  kick_and_watch(tab)
+  for target in [css("#eyes"), css("#guess"), css(".timeline"), css("aside .primary")] {
+    expect holds(window, tab.bounding_box(target))
+  }
+
   expect not tab.overflows_horizontally(css("html"))
 }
