@@ -45,6 +45,13 @@ test "the help says what a deflected goal wins" {
   expect tab.has_text(css(".help"), `is a defender or your teammate wins "Score" alone`)
 }
 
+test "the help explains matches" {
+  tab = open_game()
+  tab.click("How to play")
+  expect tab.has_text(css(".help"), "the first to three wins")
+  expect tab.has_text(css(".help"), "toward the guess that she dived on")
+}
+
 test "random play never breaks the page" {
   set_time_limit(2m)
   open_game().run_random_steps(60)

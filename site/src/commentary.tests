@@ -1,4 +1,5 @@
 import ./rules/guess { Guess }
+import ./rules/match_play { play_match }
 import ./rules/report { Feat, report_of }
 import ./rules/vector { Vector }
 
@@ -69,4 +70,21 @@ test "the game is said to have changed just when a saved goal has other stars th
   entry = Entry { number: 1, shot: today.shot, outcome: :goal, hidden_seconds: 0.0, feats }
   is_same = feats.has(:score) and feats.has(:screen) and not feats.has(:fool)
   expect (change_since(entry, today) is none) == is_same
+}
+
+test "the note on a match says where she'll stand and why" {
+  right = "right_183_705_380_290_108_90_20"
+  (codes, note) = each(
+    (List.filled(1, right), "she'll move 1 m that way, to the middle."),
+    (List.filled(3, right), "She dived for 1.89 m right, so that's where she'll stand."),
+    (
+      List.filled(1, "arc_-46_701_-239_41_91_-74_-28"),
+      "She didn't dive, so she'll stay at 0.50 m right.",
+    ),
+    (
+      List.filled(1, "arc_-30_798_-464_141_98_-70_-12"),
+      "she'll move 1 m that way, to 0.50 m left.",
+    ),
+  )
+  expect match_note(play_match(codes).1).ends_with(note)
 }

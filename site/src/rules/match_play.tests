@@ -5,10 +5,10 @@ import ./referee { Outcome }
 import ./report { Report }
 import ./scorebook { SavedKick, Scorebook, Turn }
 
-pub const shot_a = "arc_-40_700_530_200_108_78_61"
+const shot_a = "arc_-40_700_530_200_108_78_61"
 
 // Takes these shots in a match, and tells each one's mark and outcome.
-fn play_match(codes: [Str]) -> (Text, Match) {
+pub fn play_match(codes: [Str]) -> (Text, Match) {
   shots = codes.map(code => shot_from(code) else panic("the code is damaged"))
   var played = current_match(Map(), shots[0].spot, none), saved = List<SavedKick>()
   for shot in shots {

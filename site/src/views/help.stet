@@ -47,6 +47,16 @@ pub view Help(on.close) {
       `A goal whose first touch is a defender or your teammate wins "Score" alone. Off the frame or `
       "the keeper, her guess is measured from where the ball was going before the touch."
     </p>
+    <h3>"Play a match"</h3>
+    <p>
+      "Each spot has its own match. A goal is your point, anything else is hers, and the first to "
+      "three wins. It waits if you leave, but can't be restarted, and its kicks win no stars."
+    </p>
+    <p>
+      "In a match she remembers. After each kick she moves up to 1 m toward the guess that she dived "
+      "on, but never over 2.5 m from the middle. If she didn't dive, she stays. So draw her to one "
+      "side, and then use the other. Her usual mark is shown faintly."
+    </p>
     <shortcuts.Sheet commands={commands}/>
     <p class="muted">
       "Tab to the pitch, the plan or the ball, and the arrow keys make fine changes. Shift makes "
