@@ -25,6 +25,7 @@ spec fn is_decided(kicks: [Entry]) -> Bool { goals_in(kicks) >= 3 or stops_in(ki
 pub type Match { pub readonly id: MatchId, pub readonly kicks: List<Entry> = [] }
   // It was still open before its last kick.
   claim @kicks.is_empty() or not is_decided(@kicks[..@kicks.size - 1])
+  claim goals_in(@kicks) <= 3 and stops_in(@kicks) <= 3 and @kicks.size <= 5
 
 pub fn Match.points(self, side: Side) -> Int {
   claim result == if side == :player { goals_in(@kicks) } else { stops_in(@kicks) }
@@ -35,7 +36,6 @@ pub fn Match.points(self, side: Side) -> Int {
 pub fn Match.winner(self) -> Side? {
   claim (result == :player) == (goals_in(@kicks) == 3)
   claim (result == :keeper) == (stops_in(@kicks) == 3)
-  claim goals_in(@kicks) <= 3 and stops_in(@kicks) <= 3
 
   Side.all.first_where(side => @points(side) == winning_points)
 }
@@ -74,7 +74,15 @@ pub fn matches_in(entries: [Entry]) -> Map<MatchId, Match> {
   claim every id, played in result { played.id == id and is_read_from(played, entries) }
 
   var matches = Map<MatchId, Match>()
-  for entry in entries {
+  for done, entry in entries {
+    invariant every id: MatchId {
+      matches.has(id) == not kicks_of(id, entries[..done]).is_empty()
+    }
+
+    invariant every id, played in matches {
+      played.id == id and is_read_from(played, entries[..done])
+    }
+
     id = match_of(entry) else continue
     edit played = matches.get_or_insert(id, Match { id })
 
@@ -85,9 +93,22 @@ pub fn matches_in(entries: [Entry]) -> Map<MatchId, Match> {
   matches
 }
 
+spec fn is_latest(id: MatchId, spot: Spot, matches: Map<MatchId, Match>) -> Bool {
+  id.spot == spot and every other, _ in matches { other.spot != spot or other.number <= id.number }
+}
+
 // The spot's latest match, or the next if that's over and the player has asked for another. `begun`
 // is the number of the last match that they asked for.
 pub fn current_match(matches: Map<MatchId, Match>, spot: Spot, begun: Int?) -> Match {
+  // An unfinished match can't be restarted, whatever has been asked for.
+  claim every id, played in matches {
+    if is_latest(id, spot, matches) and not is_decided(played.kicks) { identical(result, played) }
+  }
+
+  // A match that isn't the latest in the log is one that has had no kicks.
+  claim (any id, played in matches { is_latest(id, spot, matches) and identical(result, played) })
+    or (result.id.spot == spot and result.kicks.is_empty() and not matches.has(result.id))
+
   number = matches.keys().filter(id => id.spot == spot).map(id => id.number).max() else 1
   id = MatchId { spot, number }
   latest = matches.get(id) else return Match { id }
