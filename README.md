@@ -25,7 +25,7 @@ The page opens in **Practice**. In a **Match** she remembers, so a kick that has
 
 - Each spot has its own match. A goal is your point, any other outcome is hers, and the first to three wins. Each spot shows its matches won and lost, once it has any.
 - She starts on the spot's usual mark. After each kick she moves 1 m along the line toward the guess that she dived on, or to that guess if it's nearer, rounded to a centimeter. She never stands over 2.5 m from the middle. If the replay shows no dive, she stays. The outcome makes no difference, and the defenders don't move.
-- The line under the score says where she'll stand and why, once the ball has arrived. Her usual mark is drawn faintly on the pitch and the plan.
+- The line under the score says where she'll stand and why, once the ball has arrived. Once she has left her usual mark, it's drawn faintly on the pitch and the plan.
 - A match kick counts in the tally and the log, which names its match. It wins no stars.
 - An unfinished match waits through practice, other spots, replays and reloads, and a second tab has the same one. It can't be restarted, and leaving in mid-flight doesn't take a kick back. "Start over" erases matches too. Kicks that were saved before there were matches are practice.
 - A match kick replays from the mark that she had then, and so does its "With no screen". Its link ends with that mark, in centimeters with right positive, and can't be read if that's beyond 250 either way. The coach always faces her on her usual mark, and "Use this setup" never copies her mark. Watching a kick never touches a match.
@@ -36,7 +36,7 @@ Every proof is about calls that return. That playing a kick never panics or hang
 
 **The keeper's estimate uses only moments when the ball was in her line of sight.**
 - Proved: at every tick, her guess is a function of the times and places at which she has seen the ball so far, and of nothing else. A moment counts as seen just when the ball is in front of her and no player's body hides it. A hidden moment never changes her guess, and she has no guess before she has seen the ball.
-- Proved: she starts on her mark, and at every tick her steps and her dive are her reaction to her guess, and to nothing else. So two kicks from one spot that have looked the same to her find her in the same place, wherever the ball went while it was hidden. With no guess, she takes no step and begins no dive.
+- Proved: she starts on her mark, and at every tick her steps and her dive are her reaction to her guess, and to nothing else. So two kicks from one mark that have looked the same to her find her in the same place, wherever the ball went while it was hidden. With no guess, she takes no step and begins no dive.
 - Proved: she keeps to any dive that she has begun, and otherwise goes just when her guess is on or near the goal and, by her own reckoning, a tick later would be too late. A guess that's half a meter off the goal is never near it.
 - Proved, to a millimeter: she dives with her hands aimed at her guess, or 2.7 m straight toward it if it's further than that. No step takes her above 2.2 m/s, or speeds her up away from a guess that's within 3 m of the middle. These two suppose that she's within 100 m of the goal and her guess within 1 km, and leave out a guess that's within a millimeter of her hands. That real kicks keep to those ranges is only tested.
 - Only tested: the geometry that says where her eye is and whether a body is in the way (against a slow search, on whole kicks too), that she makes guesses and they're good ones, that she reckons her time well, and that her drawn body and gloves get to where she aimed them.
@@ -49,10 +49,24 @@ Every proof is about calls that return. That playing a kick never panics or hang
 
 **Each kick is recorded as exactly one of goal, save, block or miss.**
 - Proved: a kick that isn't a goal is a save, a block or a miss according to its first touch. That's the first thing in its film that the ball hit while it was in play. At each tick, the film has a hit just when the ball has flown into the keeper, a player or the frame, as they are at that tick, and names one that it flew into.
-- Proved: a kick starts from its own shot's strike. Its film has that spot's defenders in their places, the teammate where he was put, and nobody else. A report's kick is the one that its shot plays, and "With no screen" is the same shot with only the teammate left out.
+- Proved: a kick starts from its own shot's strike and mark. Its film has that spot's defenders in their places, the teammate where he was put, and nobody else. A report's kick is the one that its shot plays, and "With no screen" is the same shot with only the teammate left out.
 - Proved: a kick is saved with its shot and the outcome that this shot plays to. Each saved kick makes one entry, and raises the count for its own outcome by one and no other. The four counts add up to the number of kicks.
 - Proved of the page: only the function that takes a kick asks for one to be recorded, and a kick is handed to the record before it's shown as just taken.
 - Only tested: the geometry that says whether the ball overlaps a limb or a post, the shapes of the bodies and where each spot's defenders stand, and that the page saves each kick exactly once and keeps it in order until it's erased, through double clicks, repeated keys, reloads in mid-flight, replays and a second tab.
+
+**Her mark depends only on the spot and the guesses that she dived on earlier in that match.**
+- Proved: a match starts on the spot's usual mark, and her mark is worked out from the spot and the guesses saved with that match's kicks, and from nothing else. A match kick is saved with the guess of the dive that its replay shows, or with none if it shows none.
+- Proved of each move: with no dive she stays. Otherwise she goes toward her guess, never past it or more than 1 m, and stops short only after the whole meter or at 2.5 m from the middle.
+- Only tested: that the moves are made in turn, the rounding of a guess to a centimeter, and that the page plays the coming kick from that mark, draws her there, and keeps it and the score secret until the ball arrives.
+
+**A match's score is exactly its kicks in the log, and it ends at the first three points.**
+- Proved: a match has the log's kicks for its spot and number, once each and in order, up to the one that gives a side three points. Goals are the player's points and the rest are hers, and the winner is the side with three.
+- Proved: a spot's current match is its latest for as long as that's unfinished. Otherwise it's either that one or one that has had no kicks.
+- Only tested: that the page saves each kick under the current match's number and takes none once it's over, "New match", and the counts of matches won and lost.
+
+**A kick replays just as it was played.**
+- Proved: a kick is saved with its whole shot, including her mark. That shot is played from that mark, with the screen and without it, and a shot with no mark is played from the usual one.
+- Only tested: that a link gives back the same shot and mark, and that "Watch" plays the saved one.
 
 **A saved kick goes only when the player says yes to erasing it.**
 - Checked by the compiler: only scores.stet can write or remove a saved kick, and other modules can call just three of its functions. One writes nothing, one writes only through `save_under_new_key`, and the third is `erase`. So an edit that removes or overwrites a kick by any other call is refused, however long a record it waits for.
@@ -61,8 +75,8 @@ Every proof is about calls that return. That playing a kick never panics or hang
 - Only tested: that kicks which can't be read are reported, kept, and erased with the rest.
 
 **No star is won without a goal, or by a lucky bounce.**
-- Proved: no entry in the record has a star unless it's a goal, and a spot has no stars until it has a goal. A kick is saved with each star just when it did what the star asks, within the next two rules. A saved kick is checked for a star without a goal as it's read, and is left out if it has one.
-- Proved: a goal whose first touch is a defender or the teammate wins "Score" and nothing else, and has no figure for her guess.
+- Proved: no entry in the record has a star unless it's a goal, and a spot has no stars until it has a goal. A practice kick is saved with each star just when it did what the star asks, within the next two rules, and a match kick is saved with none. A saved kick is checked for a star without a goal, or in a match, as it's read, and is left out if it has one.
+- Proved: a practice goal whose first touch is a defender or the teammate wins "Score" and nothing else, and has no figure for her guess.
 - Proved: off her or the frame, her guess is measured from the strike's untouched arrival. A ball that's touched wins "Fool her" only if a guess that she had before the touch was 75 cm from that point.
 - Only tested: that the untouched arrival is where the ball would really have met the line.
 
@@ -92,12 +106,13 @@ What the page draws and says is only tested, by reading back its text and some o
 - A match kick is saved with its match's number, so one that can't be read is left out of its own match and changes no other.
 - If two tabs kick before either has heard of the other, both kicks count, each from the mark that its tab showed. If the first ended the match, the second is in the tally and the log, marked "too late", and is in no match's score.
 - A match can't be played until the saved kicks have been read, or while the browser refuses to read them, since that would restart it. Practice goes on.
+- After a high ball, her view comes back down to the pitch once she has seen the last of it, or else in the replay's last 0.15 s.
 - A kick is kept secret only in the tab that's showing it. Another tab has it as soon as it's struck.
 
 ## The code
 
-- site/src/rules has the game, with no vars or views. Start at kick.stet. The three rules are in film.stet, referee.stet and scorebook.stet, and the claims in kick.stet and report.stet tie them to a shot.
+- site/src/rules has the game, with no vars or views. Start at kick.stet. The three rules are in film.stet, referee.stet and scorebook.stet, and the claims in kick.stet and report.stet tie them to a shot. Matches are in match_play.stet and mark.stet.
 - site/src/draw paints the canvases. Players are drawn from the same capsules that hide the ball and stop it.
-- site/src/views has the markup, and setup.stet, playback.stet and scores.stet have the state.
+- site/src/views has the markup, and setup.stet, playback.stet, scores.stet and matches.stet have the state.
 
 It uses Stet's look, icons, tabs, dialog, toasts, tooltips, shortcuts and data_table. It leaves out extra/gestures, which gives motions for panning and zooming, where these controls need the exact point that's pressed.
