@@ -108,6 +108,7 @@ pub fn Scorebook.followed_by(self, kicks: [SavedKick]) -> Scorebook {
   var entries = @entries
   ordered = in_order(kicks)
   for done, kick in ordered {
+    // The book only grows, by one entry for each kick.
     invariant entries.size == @entries.size + done
       and identical(entries[..@entries.size], @entries[..])
     invariant every outcome: Outcome {
