@@ -12,12 +12,20 @@ It's a web page written in Stet. Stet's pages are experimental, and this one has
 
 ## How to play
 
-1. **Screen.** Drag your teammate into her line of sight. The guide's dots turn violet where she can't see the ball.
+1. **Screen.** Drag your teammate into her line of sight, or press "Line him up" (`l`). The guide's dots turn violet where she can't see the ball.
 2. **Aim** by dragging on the pitch. The crosshair is where a firm shot would go with no spin.
 3. Set the **power**, and choose where the boot **strikes** the ball, which sets the spin.
 4. **Kick**, and then scrub through the replay to see what she saw.
 
 There are six spots, with three stars at each, and the coach has a kick that wins all three. Nothing is left to chance, so a kick can be watched again from the log, or sent as a link. Press `?` for the keys.
+
+## Lining him up
+
+"Line him up", or `l`, slides the teammate sideways onto the straight line, seen from above, from the keeper to the ball. She stands 25 cm in front of her goal line, on her mark for the coming kick. He keeps his distance from the goal line, and his place is rounded to a centimeter.
+
+- **Where that would put him too near the wall,** the rule that keeps him a meter from the defenders comes first. He still goes onto the line, but at the nearest distance from the goal line that's allowed, and toward the goal if two are as near. That happens from his opening place at Too close.
+- It moves only him, and a second press changes nothing. He can be adjusted from there, and never follows her by himself.
+- It works in Practice and in a Match, while a kick is being set up, and does nothing in flight or in a replay. The kick is like any other, and wins the same stars.
 
 ## Matches
 
