@@ -184,7 +184,9 @@ figcaption {
   font-size: 0.75rem;
 }
 
-.with-plan { flex: 1; grid-template-rows: auto minmax(0, 1fr) }
+.with-plan { flex: 1; grid-template: auto auto minmax(0, 1fr) / 1fr auto }
+.with-plan output { grid-column: 1; text-align: start; white-space: nowrap }
+.with-plan button { grid-area: 1 / 2 / span 2 }
 #plan { height: 100%; border-radius: 6px }
 .with-ball { grid-template-columns: 1fr 116px; align-items: start }
 .with-ball > :is(p, output) { grid-column: 1; text-align: start }
@@ -415,14 +417,20 @@ figcaption {
   .step h2 b, .with-ball p { display: none }
   .step p { font-size: 0.72rem }
   .log { padding: 0 4px }
-  .with-plan { grid-area: plan }
+  .with-plan { display: grid; grid-area: plan; container-type: inline-size }
+  .with-plan button { height: auto; min-height: 0; margin-bottom: 2px; padding: 0 6px; font-size: 0.75rem }
   .with-ball { grid-area: ball }
-  #plan { flex: 1; height: auto }
   #boot { order: 1; align-self: center; width: 124px; height: 124px; margin: auto 0 }
   .guess .legend { right: 6px; left: 102px; flex-wrap: wrap; justify-content: end; gap: 0 6px; font-size: 0.6rem }
   .timeline { gap: 10px; padding: 8px }
   #moment { bottom: 4px; font-size: 0.75rem }
   #flight { flex: none; height: 240px }
+}
+
+/* Where "Line him up" has no room beside both lines of the Screen step, it's beside its title. */
+@container (max-width: 175px) {
+  .with-plan button { grid-row: 1; height: 24px; margin: 0; padding: 0 4px; font-size: 0.7rem }
+  .with-plan output { grid-column: 1 / -1 }
 }
 
 /* On a phone that's held sideways, the stage and the panel fill what's left under two slim rows. */

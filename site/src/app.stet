@@ -54,6 +54,7 @@ fn hear_key(event: KeyEvent) {
   match (shortcut, playback.phase) {
     (:kick, :setting_up) => playback.take_kick()
     (:kick, :replaying) => playback.back_to_setup()
+    (:line_up, :setting_up) => setup.line_up_screen()
     (:play, :replaying) => playback.toggle_replay()
     (:coach, :setting_up | :replaying) => playback.watch_coach()
     (:help, _) => @is_showing_help = true

@@ -52,6 +52,13 @@ test "the help explains matches" {
   expect tab.has_text(css(".help"), "toward the guess that she dived on")
 }
 
+test "the help mentions Line him up, and lists its key" {
+  tab = open_game()
+  tab.click("How to play")
+  expect tab.has_text(css(".help ol"), `"Line him up", or the L key`)
+  expect text_of(tab, ".help :is(dt, dd)").contains("Line him up | L |")
+}
+
 test "random play never breaks the page" {
   set_time_limit(2m)
   open_game().run_random_steps(60)
@@ -85,6 +92,28 @@ fn holds(outer: BoundingBox, inner: BoundingBox) -> Bool {
     and inner.x + inner.width <= outer.x + outer.width
     and outer.y <= inner.y
     and inner.y + inner.height <= outer.y + outer.height
+}
+
+test "Line him up and Kick are on the screen, and the button covers no picture or text" {
+  set_time_limit(3m)
+  tab = open_game()
+  (width, height) = each((1280, 800), (390, 844), (844, 390), (568, 320), (320, 760))
+  tab.resize(width, height)
+  tab.press("l")
+  window = BoundingBox { x: 0.0, y: 0.0, width: F64(width), height: F64(height) }
+  for mode in ["Practice", "Match"] {
+    tab.click(mode)
+    button = tab.bounding_box(role(:button, "Line him up"))
+    expect holds(window, button) and holds(window, tab.bounding_box("Kick"))
+    expect holds(tab.bounding_box(css(".with-plan")), button) and button.height >= 24.0
+    for other in ["#stage", "#plan", "#cover", ".with-plan h2", ".with-ball"] {
+      expect not button.overlaps(tab.bounding_box(css(other)))
+    }
+
+    for words in ["#cover", ".with-plan h2", ".with-plan button"] {
+      expect not tab.overflows_horizontally(css(words))
+    }
+  }
 }
 
 test "on a phone held sideways, the goal, the ball, the score and the controls show together" {

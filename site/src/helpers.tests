@@ -71,6 +71,20 @@ pub fn kick_and_watch(tab: BrowserTab) {
   expect becomes_true(8s, () => tab.is_visible(css("#eyes")))
 }
 
+// Opens a link to a kick, and sets its shot up.
+pub fn open_setup(code: Str) -> BrowserTab {
+  tab = watch_to_end(code)
+  tab.click("Use this setup")
+  tab
+}
+
+// The outcome of the kick that's being replayed, and the code in its link.
+pub fn replayed_kick(tab: BrowserTab) -> Text {
+  tab.click("Copy a link to this kick")
+  code = (tab.copied() else "").cut_text("?kick=").1 else panic("no link was copied")
+  "{text_of(tab, ".debrief h2 strong")} {code}"
+}
+
 // Opens a link to a kick, and goes to the last moment of its replay.
 pub fn watch_to_end(code: Str) -> BrowserTab {
   tab = open_game(address: "/?kick={code}")

@@ -36,6 +36,12 @@ pub fn adopt(other: Shot) {
 
 pub fn place_screen(wanted: Place) { @fair_shot.place_screen(wanted) }
 
+pub fn line_up_screen() {
+  claim never uses Storage.set
+
+  @fair_shot.line_up(@shot.mark())
+}
+
 pub fn nudge_screen(right: Int, up: Int) { @fair_shot.step_screen(right * 5, up * -20) }
 
 pub fn aim_at(x: Int, y: Int) { @fair_shot.strike.aim = Aim.nearest(x, y) }

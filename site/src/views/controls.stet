@@ -16,6 +16,14 @@ pub view Controls() {
     <section class="step with-plan">
       <h2><b>"1"</b>"Screen"</h2>
       <output id="cover">{describe_cover(setup.preview)}</output>
+      <button
+        class="small"
+        aria-keyshortcuts="L"
+        disabled={@is_kicking}
+        on.click={setup.line_up_screen()}
+      >
+        "Line him up"
+      </button>
       <ScreenPlan/>
     </section>
     <section class="step">

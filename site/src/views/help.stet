@@ -3,10 +3,11 @@ import widgets/dialog
 import widgets/shortcuts
 import ../rules/report { Feat }
 
-pub type Shortcut = kick | coach | play | help
+pub type Shortcut = kick | line_up | coach | play | help
 
 pub const commands: List<shortcuts.Command<Shortcut>> = [
   shortcuts.Command { id: :kick, label: "Kick, or go back for another", keys: "k" },
+  shortcuts.Command { id: :line_up, label: "Line him up", keys: "l" },
   shortcuts.Command { id: :play, label: "Pause or play the replay", keys: "p" },
   shortcuts.Command { id: :coach, label: "Watch the coach", keys: "c" },
   shortcuts.Command { id: :help, label: "Show this help", keys: "?" },
@@ -27,7 +28,9 @@ pub view Help(on.close) {
         <span class="seen">"yellow"</span>
         " where she sees the ball, and "
         <span class="blind">"violet"</span>
-        " where she doesn't. He has to stay onside, and a meter from the defenders."
+        " where she doesn't. He has to stay onside, and a meter from the defenders. "
+        `"Line him up", or the L key, slides him onto the line from her to the ball, and along it if `
+        "the wall is in the way."
       </li>
       <li>
         <b>"Bend it."</b>
