@@ -37,6 +37,12 @@ pub fn lined_up(spot: Spot, mark: Mark, start: Place) -> Place {
   }
 
   for distance in 0..spot.z {
+    invariant every other: Place {
+      if spot.allows(other) and is_on_line(spot, mark, other) {
+        (other.z - start.z).abs() >= distance
+      }
+    }
+
     for z in [start.z - distance, start.z + distance] {
       if place_on_line(spot, mark, z) is some(place) and spot.allows(place) { return place }
     }
