@@ -1,4 +1,5 @@
 import icons { Icon }
+import storage
 import widgets/dialog
 import widgets/shortcuts
 import widgets/tabs
@@ -21,6 +22,7 @@ import ./views/scoreboard { MatchCount, ModeSwitch, Scoreboard }
 import ./views/stars { Challenges, StarCount }
 
 claim before scores.erase() { dialog.confirm returned true }
+claim never uses scores.erase except [record.ask_to_erase]
 claim before matches.forget() { dialog.confirm returned true }
 
 // Only taking a kick adds to the record.
@@ -35,6 +37,12 @@ claim never uses Storage.set except [
   matches.begin_next,
   matches.forget,
 ]
+
+// Of those, only `erase` may touch the list that earlier versions saved. The prover can't tell which
+// key a slot saves under, so no slot but the record's own may have this one. Each claim lets that
+// code off by a private function that only it calls.
+claim before Storage.set(_, key, _) { key != "scorebook" or scores.old_keys called }
+claim before storage.slot(key) { key != "scorebook" or scores.no_old_kicks called }
 
 // A kick that's shown as just taken has been handed to the record first.
 claim before playback.show(shown, from) {

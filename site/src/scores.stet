@@ -9,7 +9,10 @@ import ./rules/scorebook { SavedKick, Scorebook }
 live kicks = storage.records<SavedKick>("kicks")
 
 // Earlier versions kept their kicks here. They head the record, and nothing is added to them.
-live old_book = storage.slot("scorebook", Scorebook())
+live old_book = storage.slot("scorebook", no_old_kicks())
+
+// A claim in app.stet knows that slot from any other by this call, so keep it private.
+fn no_old_kicks() -> Scorebook { Scorebook() }
 
 // A kick is saved as it's struck, so that leaving can't lose it. But it isn't shown until the ball
 // has arrived, which would spoil it.
@@ -45,12 +48,12 @@ pub fn reveal_all() {
   @withheld_key = none
 }
 
-pub fn erase() {
-  // A slot keeps a copy of text that it has saved over and couldn't wholly read.
-  for key in ["scorebook", "scorebook.unread", "scorebook.replaced"] {
-    _ = Storage.set(:local, key, none)
-  }
+// A slot keeps a copy of text that it has saved over and couldn't wholly read. A claim in app.stet
+// lets whatever calls this remove the old list, so keep it private.
+fn old_keys() -> List<Text> { ["scorebook", "scorebook.unread", "scorebook.replaced"] }
 
+pub fn erase() {
+  for key in old_keys() { _ = Storage.set(:local, key, none) }
   for key in @kicks.all.keys() + @kicks.unreadable { @kicks.remove(key) }
 
   // If the browser refused to read them, their keys aren't known. It may answer this time.

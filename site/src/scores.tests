@@ -210,6 +210,31 @@ test "an old goal off the teammate keeps its three stars, even once it has been 
   }
 }
 
+test "an old list outlasts a lost match, New match, Mute and a reload" {
+  set_time_limit(2m)
+  tab = open_game()
+  old_kicks = [1, 2].map(number => "\{\"number\":{number},{deflection(power: 100 + number)}}")
+  list = "\{\"entries\":[{old_kicks.join(",")}]}"
+  tab.store(:local, "scorebook", list)
+  tab.reload()
+  tab.click("Match")
+  for _ in 0..3 {
+    tab.press("k")
+    tab.click("Match")
+  }
+
+  expect text_of(tab, "#match-note") == "You lost the match 0–3."
+  for button in ["New match", "Mute", "Line him up"] {
+    tab.click(button)
+    expect tab.stored(:local, "scorebook") == list
+  }
+
+  tab.reload()
+  expect text_of(tab, ".log tbody td:nth-child(1)") == "5 | 4 | 3 | 2 | 1"
+  expect text_of(tab, ".log tbody td:nth-child(4)")
+    == "95 km/h | 95 km/h | 95 km/h | 102 km/h | 101 km/h"
+}
+
 test "a long record keeps every kick as it was, through a kick, Try again and a reload" {
   set_time_limit(2m)
   tab = open_game()
