@@ -78,7 +78,9 @@ Every proof is about calls that return. That playing a kick never panics or hang
 
 **A saved kick goes only when the player says yes to erasing it.**
 - Checked by the compiler: only scores.stet can write or remove a saved kick, and other modules can call just three of its functions. One writes nothing, one writes only through `save_under_new_key`, and the third is `erase`. So an edit that removes or overwrites a kick by any other call is refused, however long a record it waits for.
-- Proved of the page: `erase` is called only after a yes in its dialog, and `save_under_new_key` answers with a newly drawn key.
+- Proved of the page: `erase` is called only by "Start over", after a yes in its dialog, and `save_under_new_key` answers with a newly drawn key.
+- Proved of the page, whichever button it's in: nothing but `erase` passes the key of the list that earlier versions saved to `Storage.set`, and no slot but the record's own has that key.
+- Only tested: that "New match" and "Mute" leave that list alone in other ways. A claim can't tell a direct call of `Storage.set_if_unchanged` from a slot's own. The compiler refuses one anywhere but in those two and "Start over".
 - Only tested, with up to 60 kicks: that the three lines of `save_under_new_key` write under that key and do nothing else, and that scores.stet runs nothing by itself, such as a task. Stet's claims can't name the `remove` of `storage.records`, or tell its own saving from ours.
 - Only tested: that kicks which can't be read are reported, kept, and erased with the rest.
 
@@ -95,6 +97,11 @@ Every proof is about calls that return. That playing a kick never panics or hang
 **The teammate can only be where the game allows.**
 - Proved: in the shot that's being set up, and in one that's read from a link, he's onside, two meters ahead of the ball, and 1.5 m from the middle of every defender. Dropped in such a place, he stays there.
 - Checked at run time: that each spot's opening place is allowed. A test tries all six.
+
+**Lining him up moves only the teammate, and twice is the same as once.**
+- Proved: he ends up in an allowed place that's within half a centimeter, sideways, of the line from the given mark to the ball. No other such place is nearer to the distance from the goal line that he had, so he keeps that whenever he may. If he's on the line already, he doesn't move.
+- Proved: the spot, the aim, the power and the strike stay as they were. The compiler checks that it saves nothing.
+- Only tested: that the line always has room for him (at every spot and mark), and that the button and the key use her mark for the coming kick, leave the score alone, and work only during the setup.
 
 What the page draws and says is only tested, by reading back its text and some of its pixels. So are the times that it gives for how long the ball was hidden. The sound isn't tested, beyond its not breaking the page. The proofs about the page rely on Stet's experimental model of one.
 
@@ -119,7 +126,7 @@ What the page draws and says is only tested, by reading back its text and some o
 
 ## The code
 
-- site/src/rules has the game, with no vars or views. Start at kick.stet. The three rules are in film.stet, referee.stet and scorebook.stet, and the claims in kick.stet and report.stet tie them to a shot. Matches are in match_play.stet and mark.stet.
+- site/src/rules has the game, with no vars or views. Start at kick.stet. The three rules are in film.stet, referee.stet and scorebook.stet, and the claims in kick.stet and report.stet tie them to a shot. Matches are in match_play.stet and mark.stet, and lining him up is in sight_line.stet.
 - site/src/draw paints the canvases. Players are drawn from the same capsules that hide the ball and stop it.
 - site/src/views has the markup, and setup.stet, playback.stet, scores.stet and matches.stet have the state.
 
