@@ -38,9 +38,9 @@ claim never uses Storage.set except [
   matches.forget,
 ]
 
-// Of those, only `erase` may touch the list that earlier versions saved. The prover can't tell which
-// key a slot saves under, so no slot but the record's own may have this one. Each claim lets that
-// code off by a private function that only it calls.
+// Of those, only `erase` may touch the list that earlier versions saved. The prover can't tell
+// which key a slot saves under, so no slot but the record's own may have this one. Each claim lets
+// that code off by a private function that only it calls.
 claim before Storage.set(_, key, _) { key != "scorebook" or scores.old_keys called }
 claim before storage.slot(key) { key != "scorebook" or scores.no_old_kicks called }
 
