@@ -40,24 +40,28 @@ The page opens in **Practice**. In a **Match** she remembers, so a kick that has
 
 ## The rules that it keeps
 
-Every proof is about calls that return. That playing a kick never panics or hangs is only tested.
+A kick is played out in *ticks*, 240 to the second. Its *film* is the record of every tick, which the replay draws. Her *mark* is where she stands before the kick.
+
+Two things are only tested, for all of these rules:
+- That playing a kick never panics or hangs.
+- That the page's buttons and keys hand the right values to the proved code, and do nothing else. The exceptions say "Proved of the page" or "Checked by the compiler".
 
 **The keeper's estimate uses only moments when the ball was in her line of sight.**
 - Proved: at every tick, her guess is a function of the times and places at which she has seen the ball so far, and of nothing else. A moment counts as seen just when the ball is in front of her and no player's body hides it. A hidden moment never changes her guess, and she has no guess before she has seen the ball.
 - Proved: she starts on her mark, and at every tick her steps and her dive are her reaction to her guess, and to nothing else. So two kicks from one mark that have looked the same to her find her in the same place, wherever the ball went while it was hidden. With no guess, she takes no step and begins no dive.
 - Proved: she keeps to any dive that she has begun, and otherwise goes just when her guess is on or near the goal and, by her own reckoning, a tick later would be too late. A guess that's half a meter off the goal is never near it.
-- Proved, to a millimeter: she dives with her hands aimed at her guess, or 2.7 m straight toward it if it's further than that. No step takes her above 2.2 m/s, or speeds her up away from a guess that's within 3 m of the middle. These two suppose that she's within 100 m of the goal and her guess within 1 km, and leave out a guess that's within a millimeter of her hands. That real kicks keep to those ranges is only tested.
-- Only tested: the geometry that says where her eye is and whether a body is in the way (against a slow search, on whole kicks too), that she makes guesses and they're good ones, that she reckons her time well, and that her drawn body and gloves get to where she aimed them.
+- Proved, to a millimeter: she dives with her hands aimed at her guess, or 2.7 m straight toward it if it's further than that. No step takes her above 2.2 m/s, or speeds her up away from a guess that's within 3 m of the middle. The proofs suppose that she's within 100 m of the goal and her guess within 1 km, which is tested of real kicks. A dive at a guess that's right at her hands is only tested.
+- Only tested: the geometry that says where her eye is and whether a body is in the way (against a slow search, on whole kicks too), that she makes guesses and they're good ones, that she does step toward them, that she reckons her time well, and that her drawn body and gloves get to where she aimed them.
 
 **A goal counts only when the whole ball crosses the line inside the frame.**
-- Proved: a kick is a goal just when, at the first tick that all of the ball is behind the line, all of it is between the posts and under the bar. That's claimed of the same frames that get drawn.
-- Proved: a kick isn't stopped, short of its limit of 15 s, until the ball has gone out of play or been dead for a second. It isn't dead while it's coming, rising or falling at over 0.5 m/s, or is between the posts and within two seconds of being over the line. A goal's flight ends, which is when the page calls it, at most a tenth of a second before the ball is in.
+- Proved: a kick is a goal just when, at the first tick that all of the ball is behind the line, all of it is between the posts and under the bar. That's judged on the same film that gets drawn.
+- Proved: a kick isn't stopped, short of its limit of 15 s, until the ball has gone out of play or been dead for a second. It isn't dead while it's coming, rising or falling at over 0.5 m/s, or is between the posts and within two seconds of being over the line. A goal is called at most a tenth of a second before the ball is in.
 - Proved: the ball is never below the grass, either in a film or where the replay says that it arrived.
 - Only tested: the ball's flight, its bounces and the net, that it can't jump through a post, that kicks end before the limit, that a film lasts as long as its picture, and that the ball ends up in the drawn net just when it's given as a goal.
 
 **Each kick is recorded as exactly one of goal, save, block or miss.**
 - Proved: a kick that isn't a goal is a save, a block or a miss according to its first touch. That's the first thing in its film that the ball hit while it was in play. At each tick, the film has a hit just when the ball has flown into the keeper, a player or the frame, as they are at that tick, and names one that it flew into.
-- Proved: a kick starts from its own shot's strike and mark. Its film has that spot's defenders in their places, the teammate where he was put, and nobody else. A report's kick is the one that its shot plays, and "With no screen" is the same shot with only the teammate left out.
+- Proved: a kick starts from its own shot's strike and mark. Its film has that spot's defenders in their places, the teammate where he was put, and nobody else. The replay is of that same kick, and "With no screen" is the same shot with only the teammate left out.
 - Proved: a kick is saved with its shot and the outcome that this shot plays to. Each saved kick makes one entry, and raises the count for its own outcome by one and no other. The four counts add up to the number of kicks.
 - Proved of the page: only the function that takes a kick asks for one to be recorded, and a kick is handed to the record before it's shown as just taken.
 - Only tested: the geometry that says whether the ball overlaps a limb or a post, the shapes of the bodies and where each spot's defenders stand, and that the page saves each kick exactly once and keeps it in order until it's erased, through double clicks, repeated keys, reloads in mid-flight, replays and a second tab.
@@ -72,26 +76,27 @@ Every proof is about calls that return. That playing a kick never panics or hang
 - Proved: a spot's current match is its latest for as long as that's unfinished. Otherwise it's either that one or one that has had no kicks.
 - Only tested: that the page saves each kick under the current match's number and takes none once it's over, "New match", and the counts of matches won and lost.
 
-**A kick replays just as it was played.**
+**A kick replays just as it was played, unless the game's physics has changed since.**
 - Proved: a kick is saved with its whole shot, including her mark. That shot is played from that mark, with the screen and without it, and a shot with no mark is played from the usual one.
 - Only tested: that a link gives back the same shot and mark, and that "Watch" plays the saved one.
 
 **A saved kick goes only when the player says yes to erasing it.**
-- Checked by the compiler: only scores.stet can write or remove a saved kick, and other modules can call just three of its functions. One writes nothing, one writes only through `save_under_new_key`, and the third is `erase`. So an edit that removes or overwrites a kick by any other call is refused, however long a record it waits for.
-- Proved of the page: `erase` is called only by "Start over", after a yes in its dialog, and `save_under_new_key` answers with a newly drawn key.
-- Proved of the page, whichever button it's in: nothing but `erase` passes the key of the list that earlier versions saved to `Storage.set`, and no slot but the record's own has that key.
-- Only tested: that "New match" and "Mute" leave that list alone in other ways. A claim can't tell a direct call of `Storage.set_if_unchanged` from a slot's own. The compiler refuses one anywhere but in those two and "Start over".
-- Only tested, with up to 60 kicks: that the three lines of `save_under_new_key` write under that key and do nothing else, and that scores.stet runs nothing by itself, such as a task. Stet's claims can't name the `remove` of `storage.records`, or tell its own saving from ours.
+- Checked by the compiler: only one file, scores.stet, can write or remove the kicks that this version saves. The rest of the page can change them only by asking it to add a kick or to erase them all.
+- Proved of the page: erasing is asked for only by "Start over", after a yes in its dialog.
+- Proved of the page: no other button can remove the list of kicks that earlier versions saved.
+- Only tested: that "New match" and "Mute" don't write over that list. The proof misses one way to do that, `Storage.set_if_unchanged`, which the compiler refuses everywhere but in those two and "Start over".
+- Only tested, with up to 60 kicks: that adding a kick leaves the others as they were, and that scores.stet changes nothing unasked.
 - Only tested: that kicks which can't be read are reported, kept, and erased with the rest.
 
-**No star is won without a goal, or by a lucky bounce.**
-- Proved: no entry in the record has a star unless it's a goal, and a spot has no stars until it has a goal. A practice kick is saved with each star just when it did what the star asks, within the next two rules, and a match kick is saved with none. A saved kick is checked for a star without a goal, or in a match, as it's read, and is left out if it has one.
+**No star is won without a goal, and a goal off a defender or the teammate wins only "Score".**
+- Proved: no entry in the record has a star unless it's a goal, and a spot has no stars until it has a goal. A practice kick wins each star just when it did what the star asks, with the two exceptions below. A match kick wins none.
+- Checked as each saved kick is read: one that has a star without a goal, or in a match, is left out.
 - Proved: a practice goal whose first touch is a defender or the teammate wins "Score" and nothing else, and has no figure for her guess.
-- Proved: off her or the frame, her guess is measured from the strike's untouched arrival. A ball that's touched wins "Fool her" only if a guess that she had before the touch was 75 cm from that point.
-- Only tested: that the untouched arrival is where the ball would really have met the line.
+- Proved: a goal off her or the frame wins stars like any other, except that "Fool her" ignores the bounce. It takes a guess, from before the touch, that was 75 cm from where the ball was going.
+- Only tested: working out where the ball was going, which is where it would have met the line untouched.
 
 **The replay shows a moment as seen only if she saw the ball then.**
-- Proved: a moment is classed as seen just when she saw the ball, and otherwise as hidden or past her. The timeline's spells of each of those two cover just the ticks of that class.
+- Proved: a moment is classed as seen just when she saw the ball, and otherwise as hidden or past her. The timeline's stretches of "hidden" and "past her" cover just those moments.
 - Only tested: that the page paints each class in its own color. That's read back for the timeline, the caption, the plan and her guess, and not for the dots, the ring or the tint in her view.
 
 **The teammate can only be where the game allows.**
@@ -99,9 +104,9 @@ Every proof is about calls that return. That playing a kick never panics or hang
 - Checked at run time: that each spot's opening place is allowed. A test tries all six.
 
 **Lining him up moves only the teammate, and twice is the same as once.**
-- Proved: he ends up in an allowed place that's within half a centimeter, sideways, of the line from the given mark to the ball. No other such place is nearer to the distance from the goal line that he had, so he keeps that whenever he may. If he's on the line already, he doesn't move.
-- Proved: the spot, the aim, the power and the strike stay as they were. The compiler checks that it saves nothing.
-- Only tested: that the line always has room for him (at every spot and mark), and that the button and the key use her mark for the coming kick, leave the score alone, and work only during the setup.
+- Proved: he ends up in an allowed place that's within half a centimeter, sideways, of the line from her mark to the ball. He keeps his distance from the goal line if that's allowed, and otherwise changes it as little as he can. If he's on the line already, he doesn't move.
+- Proved: the move leaves the spot, the aim, the power and the strike as they were. The compiler checks that it saves nothing.
+- Only tested: that the line always has room for him (at every spot and mark), and that the button and the key use her mark for the coming kick, change nothing else, and work only during the setup.
 
 What the page draws and says is only tested, by reading back its text and some of its pixels. So are the times that it gives for how long the ball was hidden. The sound isn't tested, beyond its not breaking the page. The proofs about the page rely on Stet's experimental model of one.
 
