@@ -1,5 +1,40 @@
 # Reviews
 
+## 2027-01-09, a second look (48b7b4c)
+
+Four more small bugs, all seen in Chromium. Again, nothing was found that loses a kick, or gives a wrong outcome, score or star. The code hasn't changed since the review below, so its two bugs are still open.
+
+### Bugs
+
+1. **A match says "She didn't dive" while she's diving on the screen.** Open `?kick=far_-96_850_-376_1_109_0_0`, and press "Use this setup", "Match" and "Kick".
+   - Right: the line under the score agrees with the pitch below it. README.md allows her to keep her mark, since the replay ends at the block, but the reason that's given should be true.
+   - Seen: the ball hits the wall, and 0.2 s later she dives full length to the left. Above her it says "She didn't dive, so she'll stay at 0.10 m right." The help says that she moves toward the guess that she dived on, so the player has seen that rule broken. In 237 of 4,427 random blocks, she dives after the block while the live picture is still on.
+2. **"Mute" doesn't stop a sound that's playing.** Press "Watch the coach", and then "Mute" as the crowd cheers.
+   - Right: the page goes quiet at once, since that cheer is what the player wants stopped.
+   - Seen: the button shows as muted, and the cheer plays to its end, over two seconds later. The peak level sent to the speakers was 0.32 just before the press, 0.34 just after it, and 0.19 more than a second on.
+3. **On an upright tablet, the caption "Behind the net" covers the key to her guesses.** At 768 by 1024, open `?kick=arc_-89_850_363_185_77_0_0` and wait for the replay.
+   - Right: all four entries can be read, as they can on a phone.
+   - Seen: the first two read "guesses" and "one she dived on", and their dot and cross are hidden. They're under the caption at 744 by 1133 too, and the first is at 820 by 1180. That's for a goal off the frame or the keeper, which has a fourth entry. At 768 by 1024, a clean goal loses only part of the first dot.
+4. **The hint after a save can ask for what the player has already done.** Open `?kick=channel_-559_850_321_62_116_0_0`, read the hint, and press "Use this setup".
+   - Right: a hint that the player can act on, such as to hide the ball for longer.
+   - Seen: "Move your teammate until the guide's first dots turn violet", when the first four are violet already. The first dot was violet in 94 of 2,289 random saves with that hint.
+
+### For the owner to decide
+
+- **Too close gives two stars for two keys.** With the opening shot untouched, `l` and `k` score, and win "Score" and "Unsight her". At the other five spots that's a save. It doesn't win a match, which goes 1–3.
+- **"No keeper can read" a deflection is said even when she read it.** At `?kick=right_203_850_169_175_87_-4_35`, "Behind the net" draws the guess that she dived on right under the ball. She just couldn't reach it.
+- **The arrow keys can walk the teammate out of every picture,** where a drag keeps him in view. Focus the plan and hold Shift and Right. "Line him up" brings him back.
+- **The arrow keys can lose "no spin".** On the ball, press Shift and Right four times, Up, Down, and Shift and Left four times. That ends at "curls right 1%, lifts 1%", and the keys move in fives.
+- **A shared kick is drawn on the pitch as "last kick",** even for a player who has taken none.
+
+### What was tried
+
+- **The words against the film,** in a scratch program: 35,461 random shots with the teammate on or near her sight line. The headlines and hints were checked against the dive, her guess, the touches and the guide.
+- **Real upgrades:** kicks were saved by builds from before 612cee6 (one list) and before 2def75d (no matches), and then read, replayed and erased by this one. With all three versions open and kicking, none was lost.
+- **Random play:** about 3,000 keys, clicks and drags in two tabs, by mouse and by touch. Nothing threw, and both tabs and a fresh one ended with the same tally, log count and matches won and lost.
+- **By hand:** ten matches in a row, erasing from the log's second page in mid-replay and playing a match afterward, keys behind the help and on the sliders, double clicks on "Use this setup" and "Your turn", two fingers at once, and turning the phone in mid-drag and mid-flight.
+- **The layout** of the setup, the replay and a match, at eleven sizes from 568 by 320 to 2560 by 1300, including tablets and short laptop windows.
+
 ## 2027-01-09, after "Line him up" (c348cde)
 
 Two small bugs. Nothing was found that loses a kick, or gives a wrong outcome, score or star.
