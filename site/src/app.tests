@@ -1,5 +1,5 @@
 import test_tabs { BoundingBox, css, role, wait }
-import ./helpers { kick_and_watch, on_pitch, open_game, text_of }
+import ./helpers { holds, kick_and_watch, on_pitch, open_game, text_of }
 import ./rules/vector { Vector }
 
 with test_tabs
@@ -85,13 +85,6 @@ test "on a phone, nothing runs off the side, and all the controls are in view wi
   kick_and_watch(tab)
   expect tab.bounding_box(css("#eyes")).y >= 0.0
   expect not tab.overflows_horizontally(css("html"))
-}
-
-fn holds(outer: BoundingBox, inner: BoundingBox) -> Bool {
-  outer.x <= inner.x
-    and inner.x + inner.width <= outer.x + outer.width
-    and outer.y <= inner.y
-    and inner.y + inner.height <= outer.y + outer.height
 }
 
 test "Line him up and Kick are on the screen, and the button covers no picture or text" {

@@ -1,4 +1,4 @@
-import test_tabs { BrowserTab, becomes_true, css, open_blank_tab, wait }
+import test_tabs { BoundingBox, BrowserTab, becomes_true, css, open_blank_tab, wait }
 import ./draw/camera { Camera, Pixel, Size2 }
 import ./draw/goal_view { goal_camera }
 import ./draw/plan_view { Plan }
@@ -10,8 +10,9 @@ import ./rules/vector { Vector }
 pub const in_her_way = Vector { x: -0.81, z: 8.0 }
 
 // Few frames keep the tests quick, and the page moves by the time that has passed.
-pub fn open_game(address: Str = "/") -> BrowserTab {
+pub fn open_game(address: Str = "/", size: (Int, Int) = (1280, 800)) -> BrowserTab {
   tab = open_blank_tab()
+  tab.resize(size.0, size.1)
   tab.set_frame_rate(10)
   tab.visit(address)
   wait(200ms)
@@ -26,6 +27,17 @@ pub fn tally(tab: BrowserTab) -> Text { tab.texts(css(".tally dd")).join(" ") }
 pub fn size_of(tab: BrowserTab, selector: Str) -> Size2 {
   box = tab.bounding_box(css(selector))
   Size2 { width: box.width, height: box.height }
+}
+
+pub fn holds(outer: BoundingBox, inner: BoundingBox) -> Bool {
+  outer.x <= inner.x
+    and inner.x + inner.width <= outer.x + outer.width
+    and outer.y <= inner.y
+    and inner.y + inner.height <= outer.y + outer.height
+}
+
+pub fn window_of(size: (Int, Int)) -> BoundingBox {
+  BoundingBox { x: 0.0, y: 0.0, width: F64(size.0), height: F64(size.1) }
 }
 
 // Where a point shows in the kicker's picture.

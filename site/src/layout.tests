@@ -1,0 +1,29 @@
+// What can be seen and read, in windows of many sizes.
+import test_tabs { BrowserTab, css, wait }
+import ./helpers { holds, open_game, window_of }
+
+with test_tabs
+
+fn shows_dialog_title(tab: BrowserTab, size: (Int, Int)) -> Bool {
+  wait(500ms)
+  title = tab.bounding_box(css("dialog h2"))
+  holds(window_of(size), title) and holds(tab.bounding_box(css("dialog")), title)
+}
+
+test "the help opens at its title every time, and the keyboard can close it" {
+  set_time_limit(2m)
+  size = each((1280, 800), (390, 844), (844, 390), (320, 568))
+  tab = open_game(size: size)
+  tab.click("How to play")
+  expect shows_dialog_title(tab, size) and tab.texts(css("dialog h2")) == ["How to beat her"]
+  tab.scroll_by(css("dialog"), 0.0, 3000.0)
+  expect not shows_dialog_title(tab, size)
+  tab.click("Got it")
+
+  tab.press("?")
+  expect shows_dialog_title(tab, size)
+  tab.press("tab")
+  expect tab.is_focused("Got it") and holds(window_of(size), tab.bounding_box("Got it"))
+  tab.press("escape")
+  expect tab.count(css("dialog")) == 0
+}
