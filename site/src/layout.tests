@@ -4,6 +4,22 @@ import ./helpers { holds, open_game, window_of }
 
 with test_tabs
 
+// Phones and tablets either way up, the first sizes past each change of layout, and desktops.
+const window_sizes: List<(Int, Int)> = [
+  (320, 568),
+  (390, 844),
+  (568, 320),
+  (667, 375),
+  (844, 390),
+  (721, 501),
+  (744, 1133),
+  (768, 1024),
+  (820, 1180),
+  (1001, 600),
+  (1280, 800),
+  (1920, 1080),
+]
+
 fn shows_dialog_title(tab: BrowserTab, size: (Int, Int)) -> Bool {
   wait(500ms)
   title = tab.bounding_box(css("dialog h2"))
@@ -26,4 +42,19 @@ test "the help opens at its title every time, and the keyboard can close it" {
   expect tab.is_focused("Got it") and holds(window_of(size), tab.bounding_box("Got it"))
   tab.press("escape")
   expect tab.count(css("dialog")) == 0
+}
+
+test "every dialog opens at its title, in every window" {
+  set_time_limit(3m)
+  tab = open_game()
+  tab.press("k")
+  tab.click("Practice")
+  for size in window_sizes {
+    tab.resize(size.0, size.1)
+    for opener in ["How to play", "Start over"] {
+      tab.click(opener)
+      expect shows_dialog_title(tab, size)
+      tab.press("escape")
+    }
+  }
 }
