@@ -126,6 +126,7 @@ What the page draws and says is only tested, by reading back its text and some o
 - A match kick is saved with its match's number, so one that can't be read is left out of its own match and changes no other.
 - If two tabs kick before either has heard of the other, both kicks count, each from the mark that its tab showed. If the first ended the match, the second is in the tally and the log, marked "too late", and is in no match's score.
 - A match can't be played until the saved kicks have been read, or while the browser refuses to read them, since that would restart it. Practice goes on.
+- The help opens at its title, which has the focus. Tab goes on to "Got it".
 - After a high ball, her view comes back down to the pitch once she has seen the last of it, or else in the replay's last 0.15 s.
 - A kick is kept secret only in the tab that's showing it. Another tab has it as soon as it's struck.
 

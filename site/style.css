@@ -376,6 +376,7 @@ figcaption {
 .toasts { --toasts-inset: 1rem 1rem auto auto }
 
 .help { width: min(36rem, 100vw - 2rem); max-width: none }
+.help h2 { outline: none }
 .help .seen { color: var(--keeper) }
 .help .blind { color: var(--hidden) }
 .help .feats { list-style: "★  " }

@@ -15,7 +15,8 @@ pub const commands: List<shortcuts.Command<Shortcut>> = [
 
 pub view Help(on.close) {
   <dialog.Dialog class="help" aria-label="How to play" on.close={on.close()}>
-    <h2>"How to beat her"</h2>
+    // A dialog scrolls to whatever has the focus, which would otherwise be its last button.
+    <h2 tabindex="-1" autofocus>"How to beat her"</h2>
     <p>
       "The keeper knows nothing about your kick but what she sees of the ball. She needs an eighth "
       "of a second of it to guess at all, and about half a second to read half of the curl. She "
