@@ -50,6 +50,7 @@ test "the help explains matches" {
   tab.click("How to play")
   expect tab.has_text(css(".help"), "the first to three wins")
   expect tab.has_text(css(".help"), "toward the guess that she dived on")
+  expect tab.has_text(css(".help"), "If she hadn't dived when the kick was decided, she stays.")
 }
 
 test "the help mentions Line him up, and lists its key" {

@@ -1,6 +1,6 @@
 import json
 import test_tabs { BrowserTab, css, wait }
-import ./helpers { kick_and_watch, open_game, set_up_curler, tally, text_of }
+import ./helpers { kick_and_watch, open_game, open_setup, set_up_curler, tally, text_of }
 import ./rules/coach { coach_shot }
 import ./rules/kick { Shot }
 import ./rules/report { Report }
@@ -181,4 +181,22 @@ test "the spot doesn't count a match until its last ball has arrived" {
   always(() => tab.count(css(".match-count, .result")) == 0, () => wait(1300ms))
   wait(600ms)
   expect text_of(tab, ".match-count") == "0 won, 1 lost"
+}
+
+test "with no dive in the replay, she's said not to have dived when the kick was decided" {
+  set_time_limit(2m)
+
+  // In the first, she dives just after the ball has hit the wall. In the second she never does.
+  (code, outcome, mark) = each(
+    ("far_-96_850_-376_1_109_0_0", "Block", "0.10 m right"),
+    ("arc_-89_850_780_170_95_0_0", "Miss", "0.50 m right"),
+  )
+  tab = open_setup(code)
+  tab.click("Match")
+  kick_and_watch(tab)
+  expected =
+    "0–1 | {outcome} | She hadn't dived when the kick was decided, so she'll stay at {mark}."
+  expect board(tab) == expected
+  reload_into_match(tab)
+  expect board(tab) == expected
 }
