@@ -1,6 +1,11 @@
+import ./rules/coach { opening_shot }
 import ./rules/guess { Guess }
+import ./rules/kick { Shot }
+import ./rules/link { code_for }
 import ./rules/match_play { play_match }
 import ./rules/report { Feat, report_of }
+import ./rules/spots { Spot }
+import ./rules/strike { Strike }
 import ./rules/vector { Vector }
 
 test "each kind of kick is told as what it was" {
@@ -87,4 +92,20 @@ test "the note on a match says where she'll stand and why" {
     ),
   )
   expect match_note(play_match(codes).1).ends_with(note)
+}
+
+// The film runs on past the moment that decides a kick, and the live picture shows that too. So the
+// note may speak only of what she had done by that moment.
+test "the note on any kick says whether she had dived when it was decided" (
+  spot: Spot,
+  strike: Strike,
+) {
+  code = code_for(Shot { ..opening_shot(spot), strike })
+  (report, note) = (report_of(code), match_note(play_match([code]).1))
+  if report.flight().any(frame => frame.keeper.dive is not none) {
+    expect note.starts_with("She dived for ")
+  } else {
+    stays = "so she'll stay at {on_the_line(spot.usual_mark)}."
+    expect note == "She hadn't dived when the kick was decided, {stays}"
+  }
 }

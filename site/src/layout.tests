@@ -1,6 +1,6 @@
 // What can be seen and read, in windows of many sizes.
 import test_tabs { BrowserTab, css, wait }
-import ./helpers { holds, open_game, window_of }
+import ./helpers { holds, kick_and_watch, open_game, open_setup, window_of }
 
 with test_tabs
 
@@ -55,6 +55,21 @@ test "every dialog opens at its title, in every window" {
       tab.click(opener)
       expect shows_dialog_title(tab, size)
       tab.press("escape")
+    }
+  }
+}
+
+test "the whole line on why she stays can be read, in every window" {
+  set_time_limit(2m)
+  tab = open_setup("far_-96_850_-376_1_109_0_0")
+  tab.click("Match")
+  kick_and_watch(tab)
+  expect tab.has_text(css("#match-note"), "she'll stay")
+  for size in window_sizes {
+    tab.resize(size.0, size.1)
+    board = tab.bounding_box(css(".scoreboard"))
+    for part in ["#score", "#match-note"] {
+      expect holds(board, tab.bounding_box(css(part))) and not tab.overflows_horizontally(css(part))
     }
   }
 }
