@@ -32,8 +32,8 @@ There are six spots, with three stars at each, and the coach has a kick that win
 The page opens in **Practice**. In a **Match** she remembers, so a kick that has scored once may not score again.
 
 - Each spot has its own match. A goal is your point, any other outcome is hers, and the first to three wins. Each spot shows its matches won and lost, once it has any.
-- She starts on the spot's usual mark. After each kick she moves 1 m along the line toward the guess that she dived on, or to that guess if it's nearer, rounded to a centimeter. She never stands over 2.5 m from the middle. If the replay shows no dive, she stays. The outcome makes no difference, and the defenders don't move.
-- The line under the score says where she'll stand and why, once the ball has arrived. Once she has left her usual mark, it's drawn faintly on the pitch and the plan.
+- She starts on the spot's usual mark. After each kick she moves 1 m along the line toward the guess that she dived on, or to that guess if it's nearer, rounded to a centimeter. She never stands over 2.5 m from the middle. If she hadn't dived when the kick was decided, which is where its replay ends, she stays, even if she dives a moment later. The outcome makes no difference, and the defenders don't move.
+- The line under the score says where she'll stand and why, once the ball has arrived, and goes on saying so through the next kick's flight and any replay. Once she has left her usual mark, it's drawn faintly on the pitch and the plan.
 - A match kick counts in the tally and the log, which names its match. It wins no stars.
 - An unfinished match waits through practice, other spots, replays and reloads, and a second tab has the same one. It can't be restarted, and leaving in mid-flight doesn't take a kick back. "Start over" erases matches too. Kicks that were saved before there were matches are practice.
 - A match kick replays from the mark that she had then, and so does its "With no screen". Its link ends with that mark, in centimeters with right positive, and can't be read if that's beyond 250 either way. The coach always faces her on her usual mark, and "Use this setup" never copies her mark. Watching a kick never touches a match.

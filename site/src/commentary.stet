@@ -115,7 +115,9 @@ pub fn match_note(current: Match) -> Text {
   (mark, place) = (current.mark(), on_the_line(current.mark()))
   guesses = current.guesses()
   last = guesses.last() else return "First to three. She starts on her usual mark, {place}."
-  guess = last else return "She didn't dive, so she'll stay at {place}."
+
+  // She may have dived since then, in the live picture that follows a block or a rebound.
+  guess = last else return "She hadn't dived when the kick was decided, so she'll stay at {place}."
   dived = "She dived for {on_the_line(guess)}"
   if guess == mark {
     "{dived}, so that's where she'll stand."

@@ -84,7 +84,7 @@ test "the note on a match says where she'll stand and why" {
     (List.filled(3, right), "She dived for 1.89 m right, so that's where she'll stand."),
     (
       List.filled(1, "arc_-46_701_-239_41_91_-74_-28"),
-      "She didn't dive, so she'll stay at 0.50 m right.",
+      "She hadn't dived when the kick was decided, so she'll stay at 0.50 m right.",
     ),
     (
       List.filled(1, "arc_-30_798_-464_141_98_-70_-12"),

@@ -3,7 +3,8 @@ import ./spots { Coordinate, Mark, Spot, widest_mark }
 
 pub const longest_move = 100
 
-// `guess` is where along the line she dived for, in centimeters. It's none if she didn't dive.
+// `guess` is where along the line she dived for, in centimeters. It's none if she hadn't dived when
+// the kick was decided.
 pub fn next_mark(mark: Mark, guess: Coordinate?) -> Mark {
   claim if guess is none { result == mark }
 

@@ -58,8 +58,8 @@ pub view Help(on.close) {
     </p>
     <p>
       "In a match she remembers. After each kick she moves up to 1 m toward the guess that she dived "
-      "on, but never over 2.5 m from the middle. If she didn't dive, she stays. So draw her to one "
-      "side, and then use the other. Her usual mark is shown faintly."
+      "on, but never over 2.5 m from the middle. If she hadn't dived when the kick was decided, "
+      "she stays. So draw her to one side, and then use the other. Her usual mark is shown faintly."
     </p>
     <shortcuts.Sheet commands={commands}/>
     <p class="muted">
