@@ -31,6 +31,29 @@ test "each kind of kick is told as what it was" {
   expect story(report).starts_with(story_start)
 }
 
+const move_him =
+  "She watched nearly all of it. Move your teammate until the guide's first dots turn violet."
+
+const hide_longer =
+  "She lost only the start of it. Aim or curl it so that it stays hidden for longer."
+
+test "the hint after a save says to move the teammate only if he didn't hide the start" {
+  (code, hidden, hint) = each(
+    ("channel_-559_850_321_62_116_0_0", "0.09", hide_longer),
+    ("center_28_1419_323_42_111_0_0", "0.09", hide_longer),
+    ("arc_250_850_250_170_95_0_0", "0.00", move_him),
+    ("far_-169_733_50_38_119_72_-25", "0.08", move_him),
+  )
+  report = report_of(code)
+  expect report.kick.outcome == :save and report.hidden_seconds().to_fixed(2) == hidden
+  expect story(report) == hint
+}
+
+test "a save that was hidden for longer has its own hint, though its start was hidden too" {
+  expect story(report_of("arc_-89_850_250_170_95_0_0"))
+    == "She lost sight of it, but still guessed well. Try more spin, or hide it for longer."
+}
+
 test "the replay says so when she loses a ball that she had been watching" {
   report = report_of("arc_250_850_-335_222_88_0_0")
   lines = report.flight().map(frame => moment(report, frame))
