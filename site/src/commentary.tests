@@ -3,9 +3,11 @@ import ./rules/guess { Guess }
 import ./rules/kick { Shot }
 import ./rules/link { code_for }
 import ./rules/match_play { play_match }
+import ./rules/preview { preview_of }
 import ./rules/report { Feat, report_of }
-import ./rules/spots { Spot }
-import ./rules/strike { Strike }
+import ./rules/sight_line { lined_up }
+import ./rules/spots { Place, Spot }
+import ./rules/strike { Aim, Strike }
 import ./rules/vector { Vector }
 
 test "each kind of kick is told as what it was" {
@@ -52,6 +54,36 @@ test "the hint after a save says to move the teammate only if he didn't hide the
 test "a save that was hidden for longer has its own hint, though its start was hidden too" {
   expect story(report_of("arc_-89_850_250_170_95_0_0"))
     == "She lost sight of it, but still guessed well. Try more spin, or hide it for longer."
+}
+
+// Hard, low shots, with the teammate stepping across her sight line. Few of them stay hidden.
+fn barely_screened(spot: Spot, match_mark: Int?) -> List<Shot> {
+  opening = Shot { ..opening_shot(spot), match_mark }
+  on_line = lined_up(spot, opening.mark(), opening.screen)
+  var shots = List<Shot>()
+  for aside in -30..=30 by 6 {
+    screen = Place { ..on_line, x: on_line.x + aside }
+    if not spot.allows(screen) { continue }
+    for x in [-320, -200, 200, 320] {
+      shots.push(Shot { ..opening, screen, strike: Strike { aim: Aim { x, y: 60 }, power: 112 } })
+    }
+  }
+
+  shots
+}
+
+test "a hint speaks of the start of the flight just as that kick's guide showed it" {
+  set_time_limit(2m)
+  var hints = Set<Text>()
+  for spot in Spot.all {
+    for shot in barely_screened(spot, none) + barely_screened(spot, -150) {
+      (hint, is_violet) = (story(Report(shot)), is_hidden(preview_of(shot)[5]))
+      expect hint != if is_violet { move_him } else { hide_longer }
+      hints.add(hint)
+    }
+  }
+
+  expect hints.has(move_him) and hints.has(hide_longer)
 }
 
 test "the replay says so when she loses a ball that she had been watching" {

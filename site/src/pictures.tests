@@ -5,8 +5,8 @@ import ./draw/brush { hidden_color, keeper_color, past_color, player_color }
 import ./draw/camera { Camera }
 import ./draw/plan_view { Plan }
 import ./helpers {
-  kick_and_watch, on_goal, on_pitch, on_plan, open_game, set_up_curler, shows, size_of, text_of,
-  watch_to_end,
+  kick_and_watch, on_goal, on_pitch, on_plan, open_game, open_setup, set_up_curler, shows, size_of,
+  text_of, watch_to_end,
 }
 import ./rules/coach { coach_shot }
 import ./rules/keeper { Keeper }
@@ -39,6 +39,19 @@ test "the guide and the plan are violet where the ball will be hidden, and yello
     expect shows(tab, "#pitch", on_pitch(tab, :arc, ball_at(tick)), color)
     expect shows(tab, "#plan", on_plan(tab, :arc, ball_at(tick)), color)
   }
+}
+
+test "the guide's first dot, which a hint speaks of, is the ball at tick 5" {
+  set_time_limit(2m)
+  (code, color) = each(
+    ("channel_-559_850_321_62_116_0_0", hidden_color),
+    ("far_-169_733_50_38_119_72_-25", keeper_color),
+  )
+  (tab, report) = (open_setup(code), report_of(code))
+
+  // The last kick's dashes run through the middle of each dot.
+  at = on_pitch(tab, report.shot.spot, report.flight()[5].ball)
+  expect shows(tab, "#pitch", at.moved(1.5, 1.5), color)
 }
 
 test "the replay's plan has the flight so far, in the same colors" {
