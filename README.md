@@ -116,6 +116,7 @@ What the page draws and says is only tested, by reading back its text and some o
 - The replay colors a moment yellow if she sees the ball, violet if a player hides it, and gray once it's past her. Only the violet counts toward "Hidden for".
 - A ball that goes in is a goal, whoever touched it. Otherwise the first touch decides between save, block and miss: the keeper's is a save, even if it was going wide, and any other player's is a block, even your teammate's. The frame, or no touch at all, is a miss. A slow or bouncing ball is played out for as long as it may go in.
 - When the first touch is hers or the frame's, her guess is measured from where the ball would have met the line untouched, whether or not it goes in. "Behind the net" rings that point for a goal, and draws the ball where it crossed. There's no figure, and no "Fool her", if the ball would never have got there, or if she began her dive only after the touch.
+- After a save of a shot on target that was hidden for under 0.1 s, the hint is to move the teammate, unless the first dot of that kick's guide is violet. Then it's to keep the ball hidden for longer.
 - A goal whose first touch is a defender or the teammate wins "Score" alone. Like a block, it has no figure for her guess and no dashed line.
 - The teammate stays onside, at least a meter from the defenders, and two meters ahead of the ball. He can't be placed anywhere else.
 - A kick is recorded as it's struck, and shown in the tally when it arrives. The coach's kicks, shared kicks and replays don't count.

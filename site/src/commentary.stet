@@ -2,6 +2,7 @@
 import ./rules/film { Frame }
 import ./rules/keeper { is_threat }
 import ./rules/match_play { Match }
+import ./rules/preview { preview_of, ticks_per_dot }
 import ./rules/referee { goal_half_width, goal_height }
 import ./rules/report { Report, is_hidden, sight_of }
 import ./rules/scorebook { Entry }
@@ -71,7 +72,11 @@ fn why_it_was_saved(report: Report) -> Str {
   if report.arrival is some(point) and (point.x.abs() > goal_half_width or point.y > goal_height) {
     "It was going to miss anyway, but she wasn't taking the chance."
   } else if report.hidden_seconds() < 0.1 {
-    "She watched nearly all of it. Move your teammate until the guide's first dots turn violet."
+    if preview_of(report.shot).get(ticks_per_dot) is some(first_dot) and is_hidden(first_dot) {
+      "She lost only the start of it. Aim or curl it so that it stays hidden for longer."
+    } else {
+      "She watched nearly all of it. Move your teammate until the guide's first dots turn violet."
+    }
   } else if report.guess_error() is some(error) and error < 0.3 {
     "She lost sight of it, but still guessed well. Try more spin, or hide it for longer."
   } else {

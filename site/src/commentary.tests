@@ -3,7 +3,6 @@ import ./rules/guess { Guess }
 import ./rules/kick { Shot }
 import ./rules/link { code_for }
 import ./rules/match_play { play_match }
-import ./rules/preview { preview_of }
 import ./rules/report { Feat, report_of }
 import ./rules/sight_line { lined_up }
 import ./rules/spots { Place, Spot }

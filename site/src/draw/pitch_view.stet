@@ -5,6 +5,7 @@ import ../rules/keeper { Keeper }
 import ../rules/keeper_body { body_of }
 import ../rules/kick { Shot }
 import ../rules/lineup { Lineup }
+import ../rules/preview { ticks_per_dot }
 import ../rules/report { Report, sight_of }
 import ../rules/spots { Spot, x_of }
 import ../rules/vector { Vector }
@@ -79,7 +80,7 @@ fn draw_ground(brush: Brush, camera: Camera, ball: Vector, cheering: F64) {
 
 // A row of dots that fades out, each with a shadow that shows how far along the ground it is.
 fn draw_guide(brush: Brush, camera: Camera, path: [Frame]) {
-  for tick in 5..path.size by 5 {
+  for tick in ticks_per_dot..path.size by ticks_per_dot {
     at = camera.project(path[tick].ball) else continue
     below = camera.project(path[tick].ball.at_height(0.0)) else continue
     brush.pen.global_alpha = min(2.5 * (1.0 - F64(tick) / F64(path.size)), 1.0)

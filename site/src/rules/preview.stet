@@ -5,6 +5,9 @@ import ./kick { Shot }
 const previewed_share = 0.6
 const most_ticks = 400
 
+// The guide on the pitch has its first dot this long after the strike, and the rest this far apart.
+pub const ticks_per_dot = 5
+
 // The first part of the real kick. It stops short if the ball hits someone.
 pub fn preview_of(shot: Shot) -> List<Frame> {
   opening = shot.play_first(ticks_previewed(shot))
