@@ -11,4 +11,7 @@ limits site
   // uses Storage.set, as reveal_all does, so that it can't remove or overwrite a kick.
   only site/src/scores may use site/src/scores.stet except site/src/scores.entries, site/src/scores.has_unreadable, site/src/scores.is_read, site/src/scores.record_in_secret, site/src/scores.reveal_all, site/src/scores.erase
 
+  // Every sound is made in one module, so that "Mute" can silence them all.
+  only site/src/sound may use Media
+
 ui site/

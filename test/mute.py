@@ -41,6 +41,7 @@ for (const kind of [AudioScheduledSourceNode, AudioBufferSourceNode]) {
 
 const isMute = button => button?.ariaLabel == "Mute";
 addEventListener("click", event => { if (isMute(event.target)) mutedAt = listen() }, true);
+addEventListener("storage", event => { if (event.key?.includes("muted")) mutedAt = listen() });
 """
 
 MUTE = """document.querySelector("[aria-label=Mute]")"""
@@ -79,5 +80,45 @@ def mute_the_cheer(tab):
     tab.wait_for("listen(), heardAt > mutedAt", True)
 
 
+def mute_each_sound(tab, code):
+    """The strike comes first, and then any touch together with the crowd."""
+    tab.visit(f"/?kick={code}")
+    tab.click("Use this setup")
+    for sound_number in [1, 2]:
+        tab.run("soundCount = 0; mutedAt = -1")
+        mute_during(tab, sound_number, 0.02)
+        tab.click("Kick")
+        expect_silence(tab)
+        tab.wait_for(IS_REPLAYING, True)
+        expect_silence(tab)
+        tab.click("Mute")
+        tab.click("Try again")
+    assert tab.run("heardAt > 0"), "Nothing was ever heard"
+
+
+def mute_from_another_tab(tab, other):
+    other.visit("/")
+    tab.call("Page.bringToFront")
+    tab.visit("/")
+    tab.click("Watch the coach")
+    tab.wait_for("listen(), soundCount >= 2", True)
+    other.call("Page.bringToFront")
+    other.click("Mute")
+    expect_silence(tab)
+
+
+def open_muted(tab):
+    tab.call("Page.bringToFront")
+    tab.visit("/")
+    tab.click("Kick")
+    tab.wait_for(IS_REPLAYING, True)
+    assert tab.run("heardAt") == -1, "A page that opened muted was heard"
+
+
 with open_browser() as browser:
-    mute_the_cheer(Tab(browser, LISTEN))
+    tab = Tab(browser, LISTEN)
+    mute_the_cheer(tab)
+    mute_each_sound(tab, "arc_250_850_-300_256_90_0_0")  # The frame rings, and the crowd groans.
+    mute_each_sound(tab, "arc_250_850_-260_100_110_0_0")  # It thuds into the wall.
+    mute_from_another_tab(tab, Tab(browser, LISTEN))
+    open_muted(tab)
