@@ -108,7 +108,11 @@ Two things are only tested, for all of these rules:
 - Proved: the move leaves the spot, the aim, the power and the strike as they were. The compiler checks that it saves nothing.
 - Only tested: that the line always has room for him (at every spot and mark), and that the button and the key use her mark for the coming kick, change nothing else, and work only during the setup.
 
-What the page draws and says is only tested, by reading back its text and some of its pixels. So are the times that it gives for how long the ball was hidden. The sound isn't tested, beyond its not breaking the page. The proofs about the page rely on Stet's experimental model of one.
+**While the page shows as muted, it makes no sound.** "Mute", in this tab or another, also stops any sound that's playing, within a tenth of a second.
+- Checked by the compiler: only one file, sound.stet, can make a sound.
+- Only tested, by listening to what goes to the speakers: that each sound is stopped, that a muted kick is silent, and that the next is heard once the sound is back on.
+
+What the page draws and says is only tested, by reading back its text and some of its pixels. So are the times that it gives for how long the ball was hidden. What the sounds are like isn't tested. The proofs about the page rely on Stet's experimental model of one.
 
 ## Where the brief was silent
 

@@ -10,11 +10,30 @@ const noise_seconds = 3
 live muted = storage.slot("muted", false)
 pub live is_muted = @muted.value
 
-// A browser allows sound only after a click or a key press, so this is made at the first of those.
-var audio: AudioContext? = none
+// Everything reaches the speakers through this. A browser allows sound only after a click or a key
+// press, so it's made at the first of those.
+var master: GainNode? = none
 
 pub fn wake() {
-  if @audio is none and window.supports("AudioContext") { @audio = AudioContext() }
+  if @master is not none or not window.supports("AudioContext") { return }
+  context = AudioContext()
+  volume = GainNode(context)
+  volume.connect(context.destination)
+  @master = volume
+  set_volume()
+}
+
+// Another tab's "Mute" mutes this one too.
+task follow_muting {
+  restart on @is_muted
+
+  set_volume()
+}
+
+fn set_volume() {
+  if @master is some(master) {
+    master.gain.value = if @is_muted { 0.0 } else { 1.0 }
+  }
 }
 
 pub fn toggle() { @muted.set(not @is_muted) }
@@ -37,22 +56,24 @@ pub fn play_result(kick: Kick) {
 
 // A tone that slides from one pitch to another as it dies away.
 fn knock(from_hertz: F64, to_hertz: F64, length: F64, loudness: F64) {
-  context = @audio else return
+  output = @master else return
+  context = output.context
   tone = OscillatorNode(context, type: :sine)
   slide(tone.frequency, context.current_time, from_hertz, to_hertz, length)
-  tone.connect(envelope(context, 0.004, length, loudness))
+  tone.connect(envelope(output, 0.004, length, loudness))
   tone.start()
   tone.stop(context.current_time + length)
 }
 
 // Filtered noise, which rises for a cheer and falls for a groan.
 fn crowd(from_hertz: F64, to_hertz: F64, length: F64, loudness: F64) {
-  context = @audio else return
+  output = @master else return
+  context = output.context
   voices = AudioBufferSourceNode(context, buffer: noise())
   throat = BiquadFilterNode(context, type: :bandpass, q: 1.2)
   slide(throat.frequency, context.current_time, from_hertz, to_hertz, length)
   voices.connect(throat)
-  throat.connect(envelope(context, 0.25, length, loudness))
+  throat.connect(envelope(output, 0.25, length, loudness))
   voices.start()
 }
 
@@ -61,13 +82,14 @@ fn slide(pitch: AudioParam, now: F64, from_hertz: F64, to_hertz: F64, length: F6
   pitch.exponential_ramp_to_value_at_time(to_hertz, now + length)
 }
 
-// Everything reaches the speakers through one of these, so this is where muting happens.
-fn envelope(context: AudioContext, attack: F64, length: F64, loudness: F64) -> GainNode {
+// A sound that begins while the page is muted is never heard, even if it outlasts the muting.
+fn envelope(output: GainNode, attack: F64, length: F64, loudness: F64) -> GainNode {
+  context = output.context
   volume = GainNode(context, gain: 0)
   volume.gain.set_value_at_time(0, context.current_time)
   volume.gain.linear_ramp_to_value_at_time(loudness, context.current_time + attack)
   volume.gain.linear_ramp_to_value_at_time(0, context.current_time + length)
-  if not @is_muted { volume.connect(context.destination) }
+  if not @is_muted { volume.connect(output) }
   volume
 }
 
