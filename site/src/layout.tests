@@ -1,6 +1,7 @@
 // What can be seen and read, in windows of many sizes.
-import test_tabs { BrowserTab, css, wait }
-import ./helpers { holds, kick_and_watch, open_game, open_setup, window_of }
+import test_tabs { BoundingBox, BrowserTab, css, wait }
+import ./helpers { holds, kick_and_watch, on_goal, open_game, open_setup, watch_to_end, window_of }
+import ./rules/vector { Vector }
 
 with test_tabs
 
@@ -71,5 +72,40 @@ test "the whole line on why she stays can be read, in every window" {
     for part in ["#score", "#match-note"] {
       expect holds(board, tab.bounding_box(css(part))) and not tab.overflows_horizontally(css(part))
     }
+  }
+}
+
+// The drawn goal, to the outside of its posts and bar.
+fn goal_box(tab: BrowserTab) -> BoundingBox {
+  canvas = tab.bounding_box(css("#guess"))
+  (top, foot) = (on_goal(tab, Vector { x: 3.78, y: 2.56 }), on_goal(tab, Vector { x: -3.78 }))
+  BoundingBox {
+    x: canvas.x + top.x,
+    y: canvas.y + top.y,
+    width: foot.x - top.x,
+    height: foot.y - top.y,
+  }
+}
+
+// Checks that each entry is whole, and clear of the caption, the goal and the other entries.
+fn check_key(tab: BrowserTab, entry_count: Int) {
+  (figure, goal) = (tab.bounding_box(css(".guess")), goal_box(tab))
+  caption = tab.bounding_box(css(".guess figcaption"))
+  entries = tab.bounding_boxes(css(".guess .legend li"))
+  expect entries.size == entry_count and goal.width > 100.0 and holds(figure, goal)
+  for i, entry in entries {
+    expect holds(figure, entry) and not entry.overlaps(caption) and not entry.overlaps(goal)
+    expect not entries[..i].any(other => other.overlaps(entry))
+  }
+}
+
+test "the key to her guesses is clear of the caption and the goal" {
+  set_time_limit(2m)
+  (code, entry_count) =
+    each(("arc_-89_850_363_185_77_0_0", 4), ("arc_-40_700_530_200_108_78_61", 3))
+  tab = watch_to_end(code)
+  for size in [(768, 1024), (744, 1133), (820, 1180), (667, 375), (390, 844), (1280, 800)] {
+    tab.resize(size.0, size.1)
+    check_key(tab, entry_count)
   }
 }
