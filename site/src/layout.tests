@@ -109,3 +109,18 @@ test "the key to her guesses is clear of the caption and the goal" {
     check_key(tab, entry_count)
   }
 }
+
+test "the key is clear in every window, with a match's score above it or without" {
+  set_time_limit(3m)
+  (code, entry_count) =
+    each(("arc_-89_850_363_185_77_0_0", 4), ("arc_-40_700_530_200_108_78_61", 3))
+  tab = open_setup(code)
+  tab.click(each("Practice", "Match"))
+  kick_and_watch(tab)
+  tab.press_in("Moment of the flight", "end")
+  for size in window_sizes {
+    tab.resize(size.0, size.1)
+    check_key(tab, entry_count)
+    expect holds(tab.bounding_box(css("#stage")), tab.bounding_box(css(".timeline")))
+  }
+}
