@@ -230,7 +230,17 @@ figcaption {
 .replaying figure { position: relative; display: grid; grid-template-rows: minmax(0, 1fr); min-height: 0; margin: 0 }
 .replaying canvas { height: 100% }
 .eyes { flex: 3 }
-.guess { flex: 2 }
+
+/* The caption and the key have room of their own, so that they cover nothing in the picture. */
+.replaying .guess {
+  flex: 2;
+  grid-template: "caption key" auto "picture picture" minmax(0, 1fr) / auto minmax(0, 1fr);
+  min-height: auto;
+  background: #0a1120;
+}
+
+.guess figcaption { position: static; grid-area: caption; place-self: start }
+#guess { position: absolute; grid-area: picture }
 
 #moment {
   position: absolute;
@@ -307,7 +317,7 @@ figcaption {
 .legend .dived::before { content: "✕ " }
 .legend :is(.truth, .untouched) { color: white }
 .legend .untouched::before { content: "○ " }
-.guess .legend { position: absolute; top: 4px; right: 12px; display: flex; gap: 10px }
+.guess .legend { display: flex; flex-wrap: wrap; grid-area: key; justify-content: end; gap: 0 10px; padding: 4px 12px 0; white-space: nowrap }
 
 /* What happened, and why */
 
@@ -422,7 +432,7 @@ figcaption {
   .with-plan button { height: auto; min-height: 0; margin-bottom: 2px; padding: 0 6px; font-size: 0.75rem }
   .with-ball { grid-area: ball }
   #boot { order: 1; align-self: center; width: 124px; height: 124px; margin: auto 0 }
-  .guess .legend { right: 6px; left: 102px; flex-wrap: wrap; justify-content: end; gap: 0 6px; font-size: 0.6rem }
+  .guess .legend { gap: 0 6px; padding-inline: 6px; font-size: 0.6rem }
   .timeline { gap: 10px; padding: 8px }
   #moment { bottom: 4px; font-size: 0.75rem }
   #flight { flex: none; height: 240px }
@@ -453,7 +463,8 @@ figcaption {
   .challenges { top: 4px; left: 4px }
   .peek { width: 29% }
   .banner strong { font-size: 2.4rem }
-  .guess .legend { left: auto; flex-direction: column }
+  .replaying .guess { grid-template: "caption picture" auto "key picture" 1fr / auto minmax(0, 1fr) }
+  .guess .legend { display: block; padding: 2px 6px }
   .timeline { padding: 4px 8px }
 
   aside { gap: 6px; padding: 6px 8px }

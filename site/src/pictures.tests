@@ -223,3 +223,15 @@ test "after a high ball, at least a third of her last view is grass" {
     expect colors.count(color => color.g > color.r + 20 and color.g > color.b + 20) >= 20
   }
 }
+
+test "in a low picture, the figure for a high ball leaves the ball in view" {
+  set_time_limit(2m)
+  code = "arc_-89_850_-304_244_81_29_-15"
+  (tab, arrival) = (watch_to_end(code), report_of(code).arrival else panic("it never arrived"))
+  tab.resize(568, 320)
+
+  // The ball is white but for its dark panels. Under the figure, only the letters would be light.
+  around =
+    List.filled_by(12, i => on_goal(tab, arrival).moved(F64(i).cos() * 3.0, F64(i).sin() * 3.0))
+  expect around.count(at => tab.color_at(css("#guess"), at.x, at.y).b > 128) >= 7
+}

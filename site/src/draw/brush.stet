@@ -85,20 +85,46 @@ pub fn Brush.cross(self, at: Pixel, radius: F64, color: Str, width: F64) {
   @line([at.moved(-radius, radius), at.moved(radius, -radius)], color, width)
 }
 
-// Text on a dark patch, so that it can be read on anything. It's kept inside the canvas.
-pub fn Brush.label(self, text: Str, at: Pixel, color: Str, height: F64 = 12.0) {
+// Where a label's patch goes, which is as near to `at` as keeps it inside the canvas.
+data Patch { x: F64, y: F64, half_width: F64, half_height: F64 }
+
+fn Brush.patch_for(self, text: Str, at: Pixel, height: F64) -> Patch {
   @pen.font = "600 {height}px system-ui, sans-serif"
+  half_width = @pen.measure_text(text).width / 2.0 + 4.0
+  Patch {
+    x: max(min(at.x, @size.width - half_width), half_width),
+    y: max(min(at.y, @size.height - height), height),
+    half_width,
+    half_height: height * 0.7,
+  }
+}
+
+// Text on a dark patch, so that it can be read on anything.
+pub fn Brush.label(self, text: Str, at: Pixel, color: Str, height: F64 = 12.0) {
+  Patch { x, y, half_width, half_height } = @patch_for(text, at, height)
   @pen.text_align = :center
   @pen.text_baseline = :middle
-  margin = @pen.measure_text(text).width / 2.0 + 4.0
-  x = max(min(at.x, @size.width - margin), margin)
-  y = max(min(at.y, @size.height - height), height)
   @pen.begin_path()
-  @pen.round_rect(x - margin, y - height * 0.7, margin * 2.0, height * 1.4, 4.0)
+  @pen.round_rect(x - half_width, y - half_height, half_width * 2.0, half_height * 2.0, 4.0)
   @pen.fill_style = "rgb(7 13 24 / 0.75)"
   @pen.fill()
   @pen.fill_style = color
   @pen.fill_text(text, x, y)
+}
+
+// Something in a picture that a label shouldn't cover.
+pub data Feature { at: Pixel, radius: F64 }
+
+// The first of the places where a label would be whole, and would cover none of the features.
+pub fn Brush.room_for(self, text: Str, height: F64, places: [Pixel], features: [Feature]) -> Pixel? {
+  for place in places {
+    patch = @patch_for(text, place, height)
+    covers_one = features.any(it => (it.at.x - patch.x).abs() < patch.half_width + it.radius
+      and (it.at.y - patch.y).abs() < patch.half_height + it.radius)
+    if patch.half_width * 2.0 <= @size.width and not covers_one { return place }
+  }
+
+  none
 }
 
 // Shades the canvas from top to bottom.

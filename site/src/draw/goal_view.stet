@@ -8,7 +8,7 @@ import ../rules/referee { goal_half_width, goal_height }
 import ../rules/report { Report, sight_of }
 import ../rules/vector { Vector }
 import ../wording { distance }
-import ./brush { Brush, dive_color, keeper_color, sight_color }
+import ./brush { Brush, Feature, dive_color, keeper_color, sight_color }
 import ./camera { Camera, Pixel, Size2 }
 import ./figures { draw_ball, draw_body }
 import ./net { draw_woodwork }
@@ -42,7 +42,12 @@ pub fn draw_guesses(brush: Brush, report: Report, frame: Frame) {
   }
 
   arrival = if frame.tick == report.last_tick { report.arrival } else { none }
-  if arrival is none { draw_guess(brush, camera, frame) } else { draw_error(brush, camera, report) }
+  if arrival is none {
+    draw_guess(brush, camera, frame)
+  } else if error_ends(brush, camera, report) is some(ends) {
+    brush.dashed_line(ends, "#ffffff", 1.5)
+  }
+
   if arrival is not none and report.diverted_from() is some(point) {
     draw_mark(brush, camera, point)
   }
@@ -56,6 +61,7 @@ pub fn draw_guesses(brush: Brush, report: Report, frame: Frame) {
   if arrival is some(point) {
     at = pinned(brush, camera, point)
     draw_ball(brush, at, ball_size(at))
+    draw_figure(brush, camera, report, at)
   }
 }
 
@@ -106,12 +112,21 @@ fn draw_guess(brush: Brush, camera: Camera, frame: Frame) {
   brush.label("her guess", at.moved(0.0, -radius - 10.0), color)
 }
 
-// Measures from the guess that she dived on to where the ball was going.
-fn draw_error(brush: Brush, camera: Camera, report: Report) {
-  (some(dive), some(destination), some(error)) =
-    (report.dive, report.destination, report.guess_error()) else return
-  (guessed, actual) = (pinned(brush, camera, dive.guess.point), pinned(brush, camera, destination))
-  brush.dashed_line([guessed, actual], "#ffffff", 1.5)
-  above_both = Pixel { x: (guessed.x + actual.x) / 2.0, y: min(guessed.y, actual.y) - 22.0 }
-  brush.label("{distance(error)} out", above_both, "#ffffff", height: 13.0)
+// The guess that she dived on and where the ball was going, if her error is measured.
+fn error_ends(brush: Brush, camera: Camera, report: Report) -> List<Pixel>? {
+  _ = try report.guess_error()
+  [(try report.dive).guess.point, try report.destination].map(point => pinned(brush, camera, point))
+}
+
+// The figure is drawn last, so that nothing covers it. It goes above what it measures, unless it
+// would hide that or the ball there.
+fn draw_figure(brush: Brush, camera: Camera, report: Report, ball: Pixel) {
+  (some(error), some([guessed, actual])) =
+    (report.guess_error(), error_ends(brush, camera, report)) else return
+  (text, gap) = ("{distance(error)} out", ball_size(ball) + 17.0)
+  above = Pixel { x: (guessed.x + actual.x) / 2.0, y: min(guessed.y, actual.y) - gap }
+  below = Pixel { ..above, y: max(guessed.y, actual.y) + gap }
+  features = [guessed, actual, ball].map(at => Feature { at, radius: ball_size(at) + 3.0 })
+  places = [above, below, above.moved(80.0, 0.0), above.moved(-80.0, 0.0)]
+  brush.label(text, brush.room_for(text, 13.0, places, features) else above, "#ffffff", height: 13.0)
 }
