@@ -1,5 +1,8 @@
 import test_tabs { BrowserTab, css, wait }
 import ./helpers { holds, kick_and_watch, open_game, text_of, window_of }
+import ./rules/coach { coach_shot }
+import ./rules/link { code_for }
+import ./rules/spots { Spot }
 
 with test_tabs
 
@@ -28,4 +31,70 @@ test "on a phone, a link and Watch each bring their spot's tab into view" {
   tab.click("Watch kick 1")
   expect shows_chosen(tab, "Thirty meters", phone)
   expect holds(window_of(phone), tab.bounding_box(css("#stage")))
+}
+
+const small_windows: List<(Int, Int)> = [(320, 568), (390, 844), (667, 375), (768, 1024)]
+
+fn row_top(tab: BrowserTab) -> F64 { tab.bounding_box(css("[role=tablist]")).y }
+
+test "a link to any spot shows its tab, which stays in view as the window changes" {
+  set_time_limit(2m)
+  spot = each(Spot.all)
+  tab = open_game(address: "/?kick={code_for(coach_shot(spot))}", size: (844, 390))
+  expect shows_chosen(tab, spot.title, (844, 390))
+  for size in small_windows {
+    tab.resize(size.0, size.1)
+    expect shows_chosen(tab, spot.title, size)
+  }
+}
+
+test "a key shows each spot's tab, and never moves the page" {
+  set_time_limit(2m)
+  size = each(small_windows)
+  tab = open_game(size: size)
+  tab.focus(tab_at(0))
+  start = row_top(tab)
+  for spot in Spot.all[1..] + [Spot.arc] {
+    tab.press("right")
+    expect shows_chosen(tab, spot.title, size) and row_top(tab) == start
+  }
+
+  // The row is now partly above the window, and stays there.
+  tab.scroll_by(css("h1"), 0.0, start + 10.0)
+  top = row_top(tab)
+  for key in ["left", "left", "home", "home", "end"] {
+    tab.press(key)
+    wait(300ms)
+    expect row_top(tab) == top and top < 0.0
+    expect holds(tab.bounding_box(css("[role=tablist]")), tab.bounding_box(css("[role=tab]:focus")))
+  }
+}
+
+test "a tap on the edge of a tab shows all of it, even if it was chosen already" {
+  set_time_limit(2m)
+  tab = open_game(size: phone)
+  (row, strip) = (css("[role=tablist]"), tab.bounding_box(css("[role=tablist]")))
+  tab.scroll_by(css("h1"), 0.0, 40.0)
+  top = row_top(tab)
+  for _ in 0..2 {
+    tab.scroll_by(row, -1000.0, 0.0)
+    expect not shows_chosen(tab, "Inside right", phone)
+    tab.point_at(row, strip.width - 10.0, 15.0)
+    tab.pointer_down()
+    tab.pointer_up()
+    expect shows_chosen(tab, "Inside right", phone) and row_top(tab) == top
+  }
+}
+
+test "Watch shows the pitch and the tab of a spot that was chosen already" {
+  set_time_limit(2m)
+  size = each(small_windows)
+  tab = open_game(size: size)
+  tab.press("k")
+  tab.click("Practice")
+  tab.scroll_by(css("[role=tablist]"), 1000.0, 0.0)
+  expect not shows_chosen(tab, "Edge of the D", size)
+  tab.click("Watch kick 1")
+  expect shows_chosen(tab, "Edge of the D", size)
+  expect holds(window_of(size), tab.bounding_box(css("#stage")))
 }
