@@ -55,7 +55,8 @@ h1 em { color: var(--keeper) }
 .choices .segmented button { height: auto }
 .choices [aria-pressed=true] { background: var(--player); color: var(--night) }
 
-[role=tablist] { display: flex; flex: 1; min-width: 0; gap: 6px; overflow-x: auto; border: 0; box-shadow: none }
+/* It scrolls by whole pixels, so without the padding the last tab could stay a little cut off. */
+[role=tablist] { display: flex; flex: 1; min-width: 0; gap: 6px; padding-inline-end: 1px; overflow-x: auto; border: 0; box-shadow: none }
 
 [role=tab] {
   flex: 1 0 auto;

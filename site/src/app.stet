@@ -7,7 +7,6 @@ import widgets/toasts
 import widgets/tooltips
 import ./matches
 import ./playback
-import ./rules/spots { Spot }
 import ./scores
 import ./setup
 import ./sharing
@@ -18,8 +17,9 @@ import ./views/help { Help, commands }
 import ./views/pitch { AimingPitch, LivePitch }
 import ./views/record { KickLog, Tally }
 import ./views/replay { Replay }
-import ./views/scoreboard { MatchCount, ModeSwitch, Scoreboard }
-import ./views/stars { Challenges, StarCount }
+import ./views/scoreboard { ModeSwitch, Scoreboard }
+import ./views/spot_tabs { SpotTabs }
+import ./views/stars { Challenges }
 
 claim before scores.erase() { dialog.confirm returned true }
 claim never uses scores.erase except [record.ask_to_erase]
@@ -133,22 +133,4 @@ view Stage() {
       }
     }
   </div>
-}
-
-view SpotTabs() {
-  <tabs.Tabs
-    id="spots"
-    aria-label="Free kicks"
-    items={Spot.all}
-    selected={setup.shot.spot}
-    on.select={
-      playback.back_to_setup()
-      setup.go_to(value)
-    }
-  >
-    view label(spot) {
-      <span>{spot.title}<MatchCount spot={spot}/></span>
-      <StarCount spot={spot}/>
-    }
-  </tabs.Tabs>
 }

@@ -1,5 +1,6 @@
 import test_tabs { BoundingBox, css, role, wait }
 import ./helpers { holds, kick_and_watch, on_pitch, open_game, text_of }
+import ./rules/spots { Spot }
 import ./rules/vector { Vector }
 
 with test_tabs

@@ -61,8 +61,9 @@ test "a key shows each spot's tab, and never moves the page" {
 
   // The row is now partly above the window, and stays there.
   tab.scroll_by(css("h1"), 0.0, start + 10.0)
-  top = row_top(tab)
   for key in ["left", "left", "home", "home", "end"] {
+    tab.scroll_by(css("[role=tablist]"), 1000.0, 0.0)
+    top = row_top(tab)
     tab.press(key)
     wait(300ms)
     expect row_top(tab) == top and top < 0.0
@@ -97,4 +98,12 @@ test "Watch shows the pitch and the tab of a spot that was chosen already" {
   tab.click("Watch kick 1")
   expect shows_chosen(tab, "Edge of the D", size)
   expect holds(window_of(size), tab.bounding_box(css("#stage")))
+}
+
+test "a tap on a tab that's in view leaves the row where it is" {
+  tab = open_game(size: (667, 375))
+  tab.scroll_by(css("[role=tablist]"), 1000.0, 0.0)
+  before = tab.bounding_box(tab_at(4))
+  tab.click(tab_at(4))
+  expect shows_chosen(tab, "Too close", (667, 375)) and tab.bounding_box(tab_at(4)) == before
 }
