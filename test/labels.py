@@ -96,5 +96,14 @@ def check_figures(tab):
     assert figure_count >= 6, f"Only {figure_count} kicks had a figure"
 
 
+def check_plan(tab):
+    tab.visit("/")
+    tab.wait_for("!!document.querySelector('#plan')", True)
+    labels = whole_labels(tab, "plan", (667, 375), "the first spot")
+    assert " ".join(labels) == "offside drag him into her sight line", labels
+
+
 with open_browser() as browser:
-    check_figures(Tab(browser, WATCH))
+    tab = Tab(browser, WATCH)
+    check_plan(tab)
+    check_figures(tab)

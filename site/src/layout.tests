@@ -1,6 +1,10 @@
 // What can be seen and read, in windows of many sizes.
 import test_tabs { BoundingBox, BrowserTab, css, wait }
-import ./helpers { holds, kick_and_watch, on_goal, open_game, open_setup, watch_to_end, window_of }
+import ./draw/brush { keeper_color }
+import ./helpers {
+  holds, kick_and_watch, on_goal, on_plan, open_game, open_setup, shows, watch_to_end, window_of,
+}
+import ./rules/spots { Spot }
 import ./rules/vector { Vector }
 
 with test_tabs
@@ -123,4 +127,16 @@ test "the key is clear in every window, with a match's score above it or without
     check_key(tab, entry_count)
     expect holds(tab.bounding_box(css("#stage")), tab.bounding_box(css(".timeline")))
   }
+}
+
+// Whether the plan has all of her dot, if she stands `x` meters along.
+fn shows_keeper(tab: BrowserTab, spot: Spot, x: F64) -> Bool {
+  at = on_plan(tab, spot, Vector { x, z: 0.25 })
+  [(-3.0, 0.0), (3.0, 0.0), (0.0, -3.0), (0.0, 3.0)].all(
+    ((right, down)) => shows(tab, "#plan", at.moved(right, down), keeper_color)
+  )
+}
+
+test "on a small phone held sideways, the plan's hint leaves her in view" {
+  expect shows_keeper(open_game(size: (667, 375)), :arc, 0.5)
 }
