@@ -61,6 +61,9 @@ GO_TO_END = """{
 SIZES = [(320, 568), (390, 844), (568, 320), (667, 375), (844, 390)]
 SIZES += [(744, 1133), (768, 1024), (820, 1180), (1280, 800)]
 
+# The second is for a plan that has no room for the first.
+HINTS = ["offside drag him into her sight line", "offside drag him"]
+
 
 def whole_labels(tab, canvas, size, what):
     width, height = size
@@ -100,7 +103,13 @@ def check_plan(tab):
     tab.visit("/")
     tab.wait_for("!!document.querySelector('#plan')", True)
     labels = whole_labels(tab, "plan", (667, 375), "the first spot")
-    assert " ".join(labels) == "offside drag him into her sight line", labels
+    assert " ".join(labels) == HINTS[0], labels
+
+    for spot in range(6):
+        tab.run(f"document.querySelectorAll('[role=tab]')[{spot}].click()")
+        for size in SIZES:
+            labels = whole_labels(tab, "plan", size, f"spot {spot + 1}")
+            assert " ".join(labels) in (HINTS if size[1] < 390 else HINTS[:1]), (size, labels)
 
 
 with open_browser() as browser:

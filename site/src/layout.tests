@@ -4,7 +4,10 @@ import ./draw/brush { keeper_color }
 import ./helpers {
   holds, kick_and_watch, on_goal, on_plan, open_game, open_setup, shows, watch_to_end, window_of,
 }
-import ./rules/spots { Spot }
+import ./rules/coach { opening_shot }
+import ./rules/link { code_for }
+import ./rules/match_play { play_match }
+import ./rules/spots { Spot, x_of }
 import ./rules/vector { Vector }
 
 with test_tabs
@@ -139,4 +142,28 @@ fn shows_keeper(tab: BrowserTab, spot: Spot, x: F64) -> Bool {
 
 test "on a small phone held sideways, the plan's hint leaves her in view" {
   expect shows_keeper(open_game(size: (667, 375)), :arc, 0.5)
+}
+
+test "nothing on the plan covers her, at any spot, in any window, or once she has moved" {
+  set_time_limit(3m)
+  spot = each(Spot.all)
+  tab = open_game()
+  tab.click(css("[role=tab]:nth-child({Int(spot) + 1})"))
+  tab.click("Match")
+  for _ in 0..2 {
+    tab.press("k")
+    tab.click("Match")
+  }
+
+  code = code_for(opening_shot(spot))
+  for (mode, mark) in [
+    ("Practice", spot.usual_mark),
+    ("Match", play_match([code, code]).1.mark()),
+  ] {
+    tab.click(mode)
+    for size in window_sizes {
+      tab.resize(size.0, size.1)
+      expect shows_keeper(tab, spot, x_of(mark))
+    }
+  }
 }
