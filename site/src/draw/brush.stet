@@ -12,6 +12,8 @@ pub const past_color = "#9ca3ab"
 pub const dive_color = "#ff8a5c"
 pub const night_color = "#070d18"
 
+const line_spacing = 1.2
+
 pub table sight_color(sight: Sight) -> Str {
   :seen   => keeper_color
   :hidden => hidden_color
@@ -90,16 +92,20 @@ data Patch { x: F64, y: F64, half_width: F64, half_height: F64 }
 
 fn Brush.patch_for(self, text: Str, at: Pixel, height: F64) -> Patch {
   @pen.font = "600 {height}px system-ui, sans-serif"
-  half_width = @pen.measure_text(text).width / 2.0 + 4.0
+  var half_width = 0.0
+  lines = text.lines()
+  for line in lines { half_width = max(half_width, @pen.measure_text(line).width / 2.0 + 4.0) }
+  half_height = height * (F64(lines.size) * line_spacing / 2.0 + 0.1)
+  margin = half_height + height * 0.3
   Patch {
     x: max(min(at.x, @size.width - half_width), half_width),
-    y: max(min(at.y, @size.height - height), height),
+    y: max(min(at.y, @size.height - margin), margin),
     half_width,
-    half_height: height * 0.7,
+    half_height,
   }
 }
 
-// Text on a dark patch, so that it can be read on anything.
+// Lines of text on a dark patch, so that they can be read on anything.
 pub fn Brush.label(self, text: Str, at: Pixel, color: Str, height: F64 = 12.0) {
   Patch { x, y, half_width, half_height } = @patch_for(text, at, height)
   @pen.text_align = :center
@@ -109,7 +115,10 @@ pub fn Brush.label(self, text: Str, at: Pixel, color: Str, height: F64 = 12.0) {
   @pen.fill_style = "rgb(7 13 24 / 0.75)"
   @pen.fill()
   @pen.fill_style = color
-  @pen.fill_text(text, x, y)
+  lines = text.lines()
+  for i, line in lines {
+    @pen.fill_text(line, x, y + (F64(i) - F64(lines.size - 1) / 2.0) * line_spacing * height)
+  }
 }
 
 // Something in a picture that a label shouldn't cover.

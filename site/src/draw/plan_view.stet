@@ -7,7 +7,7 @@ import ../rules/referee { goal_half_width }
 import ../rules/report { sight_of }
 import ../rules/spots { Place, Spot, offside_line, x_of }
 import ../rules/vector { Vector }
-import ./brush { Brush, defender_color, keeper_color, night_color, player_color, sight_color }
+import ./brush { Brush, Feature, defender_color, keeper_color, night_color, player_color, sight_color }
 import ./camera { Pixel, Size2 }
 import ./stadium { markings }
 
@@ -62,7 +62,8 @@ pub fn draw_plan(brush: Brush, shot: Shot, eye: Vector, path: [Frame]) {
 
 // The plan on which the teammate is placed.
 pub fn draw_placing(brush: Brush, shot: Shot, preview: [Frame]) {
-  draw_plan(brush, shot, Vector { x: x_of(shot.mark()), z: keeper_z }, preview)
+  eye = Vector { x: x_of(shot.mark()), z: keeper_z }
+  draw_plan(brush, shot, eye, preview)
   plan = Plan(shot.spot, brush.size)
   line = plan.pixel(Place { x: 0, z: offside_line }.point())
   brush.dashed_line(
@@ -70,16 +71,31 @@ pub fn draw_placing(brush: Brush, shot: Shot, preview: [Frame]) {
     "#ff9d9f",
     1.0,
   )
-  brush.label("offside", Pixel { x: 0.0, y: line.y - 8.0 }, "#ff9d9f", height: 10.0)
-  at = plan.pixel(shot.screen.point())
-  brush.ring(at, 10.0, player_color, 1.5)
-  if shot.screen == shot.spot.waiting_place() {
-    brush.label(
-      "drag him into her sight line",
-      Pixel { x: at.x, y: line.y - 26.0 },
-      player_color,
-      height: 11.0,
-    )
+  her = Feature { at: plan.pixel(eye), radius: 5.5 }
+  ends = [0.0, brush.size.width].map(x => Pixel { x, y: line.y - 8.0 })
+  end = brush.room_for("offside", 10.0, ends, [her]) else ends[0]
+  brush.label("offside", end, "#ff9d9f", height: 10.0)
+  brush.ring(plan.pixel(shot.screen.point()), 10.0, player_color, 1.5)
+  if shot.screen == shot.spot.waiting_place() { draw_hint(brush, plan, shot, her, line.y) }
+}
+
+// The hint goes between her and the offside line. A small plan has no room there, so it goes below
+// him on two lines, or is cut down to fit a corner.
+fn draw_hint(brush: Brush, plan: Plan, shot: Shot, her: Feature, offside_y: F64) {
+  him = Feature { at: plan.pixel(shot.screen.point()), radius: 10.0 }
+  others = (shot.spot.wall().map(place => place.point()) + [shot.spot.ball()])
+    .map(point => Feature { at: plan.pixel(point), radius: 4.0 })
+  features = others + [her, him]
+  above: List<Pixel> = [Pixel { ..him.at, y: offside_y - 26.0 }]
+  edge = if shot.screen.x > 0 { brush.size.width } else { 0.0 }
+  below = List.filled_by(30, i => Pixel { x: edge, y: him.at.y + F64(i) * 4.0 })
+  (one_line, two_lines) = ("drag him into her sight line", "drag him into\nher sight line")
+  if brush.room_for(one_line, 11.0, above, features) is some(at) {
+    brush.label(one_line, at, player_color, height: 11.0)
+  } else if brush.room_for(two_lines, 10.0, below, features) is some(at) {
+    brush.label(two_lines, at, player_color, height: 10.0)
+  } else {
+    brush.label("drag him", Pixel { x: edge, y: brush.size.height }, player_color, height: 9.0)
   }
 }
 
