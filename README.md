@@ -108,11 +108,14 @@ Two things are only tested, for all of these rules:
 - Proved: the move leaves the spot, the aim, the power and the strike as they were. The compiler checks that it saves nothing.
 - Only tested: that the line always has room for him (at every spot and mark), and that the button and the key use her mark for the coming kick, change nothing else, and work only during the setup.
 
+**The line under the score never denies a dive that the player can see.** With no dive in a kick's replay, it says only that she hadn't dived when the kick was decided.
+- Only tested, on generated kicks: that the line says so just when the replay has no dive, and otherwise says what she dived for. The replay's own figure "She dived" is about that replay, and says "no" if she went after it ends.
+
 **While the page shows as muted, it makes no sound.** "Mute", in this tab or another, also stops any sound that's playing, within a tenth of a second.
 - Checked by the compiler: only one file, sound.stet, can make a sound.
 - Only tested, by listening to what goes to the speakers: that each sound is stopped, that a muted kick is silent, and that the next is heard once the sound is back on.
 
-What the page draws and says is only tested, by reading back its text and some of its pixels. So are the times that it gives for how long the ball was hidden. What the sounds are like isn't tested. The proofs about the page rely on Stet's experimental model of one.
+What the page draws and says is only tested, by reading back its text and some of its pixels, and for the layout, in up to twelve sizes of window. So are the times that it gives for how long the ball was hidden. What the sounds are like isn't tested. The proofs about the page rely on Stet's experimental model of one.
 
 ## Where the brief was silent
 
