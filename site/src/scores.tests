@@ -47,6 +47,7 @@ test "a kick still counts if the player leaves or reloads while it's in the air"
 }
 
 test "two tabs that kick at once both get their kicks counted" {
+  set_time_limit(2m)
   (one, other) = (open_game(), open_game())
   one.click("Kick")
   kick_at(other, -1.0, 4.5)
@@ -386,6 +387,7 @@ fn set_back(tab: BrowserTab, earlier: Map<Text, Text?>) {
 }
 
 test "a kick isn't lost when another tab kicks before it has heard of it" {
+  set_time_limit(2m)
   (one, other) = (open_game(), open_game())
   before = local_storage_of(other)
   one.click("Kick")

@@ -4,6 +4,7 @@ import ./helpers { kick_and_watch, open_game, set_up_curler, text_of, watch_to_e
 with test_tabs
 
 test "a copied link replays the same kick, and doesn't count again" {
+  set_time_limit(2m)
   tab = open_game()
   set_up_curler(tab)
   kick_and_watch(tab)

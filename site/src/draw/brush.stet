@@ -94,7 +94,10 @@ fn Brush.patch_for(self, text: Str, at: Pixel, height: F64) -> Patch {
   @pen.font = "600 {height}px system-ui, sans-serif"
   var half_width = 0.0
   lines = text.lines()
-  for line in lines { half_width = max(half_width, @pen.measure_text(line).width / 2.0 + 4.0) }
+  for line in lines {
+    half_width = max(half_width, @pen.measure_text(line).width / 2.0 + 4.0)
+  }
+
   half_height = height * (F64(lines.size) * line_spacing / 2.0 + 0.1)
   margin = half_height + height * 0.3
   Patch {
@@ -125,11 +128,19 @@ pub fn Brush.label(self, text: Str, at: Pixel, color: Str, height: F64 = 12.0) {
 pub data Feature { at: Pixel, radius: F64 }
 
 // The first of the places where a label would be whole, and would cover none of the features.
-pub fn Brush.room_for(self, text: Str, height: F64, places: [Pixel], features: [Feature]) -> Pixel? {
+pub fn Brush.room_for(
+  self,
+  text: Str,
+  height: F64,
+  places: [Pixel],
+  features: [Feature],
+) -> Pixel? {
   for place in places {
     patch = @patch_for(text, place, height)
-    covers_one = features.any(it => (it.at.x - patch.x).abs() < patch.half_width + it.radius
-      and (it.at.y - patch.y).abs() < patch.half_height + it.radius)
+    covers_one = features.any(
+      it => (it.at.x - patch.x).abs() < patch.half_width + it.radius
+        and (it.at.y - patch.y).abs() < patch.half_height + it.radius
+    )
     if patch.half_width * 2.0 <= @size.width and not covers_one { return place }
   }
 

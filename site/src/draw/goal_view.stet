@@ -128,5 +128,10 @@ fn draw_figure(brush: Brush, camera: Camera, report: Report, ball: Pixel) {
   below = Pixel { ..above, y: max(guessed.y, actual.y) + gap }
   features = [guessed, actual, ball].map(at => Feature { at, radius: ball_size(at) + 3.0 })
   places = [above, below, above.moved(80.0, 0.0), above.moved(-80.0, 0.0)]
-  brush.label(text, brush.room_for(text, 13.0, places, features) else above, "#ffffff", height: 13.0)
+  brush.label(
+    text,
+    brush.room_for(text, 13.0, places, features) else above,
+    "#ffffff",
+    height: 13.0,
+  )
 }

@@ -7,7 +7,9 @@ import ../rules/referee { goal_half_width }
 import ../rules/report { sight_of }
 import ../rules/spots { Place, Spot, offside_line, x_of }
 import ../rules/vector { Vector }
-import ./brush { Brush, Feature, defender_color, keeper_color, night_color, player_color, sight_color }
+import ./brush {
+  Brush, Feature, defender_color, keeper_color, night_color, player_color, sight_color,
+}
 import ./camera { Pixel, Size2 }
 import ./stadium { markings }
 
@@ -83,8 +85,9 @@ pub fn draw_placing(brush: Brush, shot: Shot, preview: [Frame]) {
 // him on two lines, or is cut down to fit a corner.
 fn draw_hint(brush: Brush, plan: Plan, shot: Shot, her: Feature, offside_y: F64) {
   him = Feature { at: plan.pixel(shot.screen.point()), radius: 10.0 }
-  others = (shot.spot.wall().map(place => place.point()) + [shot.spot.ball()])
-    .map(point => Feature { at: plan.pixel(point), radius: 4.0 })
+  others = (shot.spot.wall().map(place => place.point()) + [shot.spot.ball()]).map(
+    point => Feature { at: plan.pixel(point), radius: 4.0 }
+  )
   features = others + [her, him]
   above: List<Pixel> = [Pixel { ..him.at, y: offside_y - 26.0 }]
   edge = if shot.screen.x > 0 { brush.size.width } else { 0.0 }
