@@ -136,7 +136,7 @@ What the page draws and says is only tested, by reading back its text and some o
 - A match can't be played until the saved kicks have been read, or while the browser refuses to read them, since that would restart it. Practice goes on.
 - The help opens at its title, which has the focus. Tab goes on to "Got it".
 - The caption "Behind the net" and the key to her guesses are above that picture, or beside it on a phone held sideways, and never on it. The figure for her guess is above what it measures, or else wherever it leaves that and the ball in view.
-- The row of spots slides sideways to show the chosen one's tab, whenever a spot is chosen, a kick is shown or the window changes. That never scrolls the page. "Watch" in the log does scroll up to the pitch, and goes far enough to show the tabs too if both fit.
+- The row of spots slides sideways to show the chosen one's tab, whenever a spot is chosen, a kick is shown, a match ends or the window changes. That never scrolls the page. "Watch" in the log does scroll up to the pitch, and goes far enough to show the tabs too if both fit.
 - The plan's hint is whole, and no label there covers her. On a small plan the hint is on two lines below the teammate, and on the smallest it's just "drag him".
 - After a high ball, her view comes back down to the pitch once she has seen the last of it, or else in the replay's last 0.15 s.
 - A kick is kept secret only in the tab that's showing it. Another tab has it as soon as it's struck.

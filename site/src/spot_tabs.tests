@@ -107,3 +107,20 @@ test "a tap on a tab that's in view leaves the row where it is" {
   tab.click(tab_at(4))
   expect shows_chosen(tab, "Too close", (667, 375)) and tab.bounding_box(tab_at(4)) == before
 }
+
+test "the chosen tab stays in view when a finished match makes it wider" {
+  set_time_limit(2m)
+  tab = open_game(size: phone)
+  tab.click("Match")
+  tab.click(tab_at(4))
+  tab.scroll_by(css("[role=tablist]"), -1000.0, 0.0)
+  for _ in 0..2 {
+    tab.press("k")
+    tab.click("Match")
+  }
+
+  kick_and_watch(tab)
+  expect text_of(tab, ".match-count") == "0 won, 1 lost" and shows_chosen(tab, "Too close", phone)
+  tab.visit("/?kick={code_for(coach_shot(:far))}")
+  expect shows_chosen(tab, "Thirty meters", phone) and tab.count(css(".match-count")) == 1
+}

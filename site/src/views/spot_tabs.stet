@@ -1,6 +1,7 @@
 // The row of spots, which slides sideways in a window that's too narrow for it.
 import browser
 import widgets/tabs
+import ../matches
 import ../playback
 import ../rules/spots { Spot }
 import ../setup
@@ -39,8 +40,11 @@ action hold_page_still() {
 }
 
 pub view SpotTabs() {
+  // A count of matches won and lost can make a tab wider.
+  live finished_count = matches.all.count((_, played) => played.is_over())
+
   task follow_choice {
-    restart on setup.shot.spot, playback.showing_count, canvases.resize_count
+    restart on setup.shot.spot, playback.showing_count, canvases.resize_count, @finished_count
 
     slide_to_chosen_tab()
   }
