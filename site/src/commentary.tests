@@ -1,7 +1,7 @@
 import ./rules/coach { opening_shot }
 import ./rules/guess { Guess }
 import ./rules/kick { Shot }
-import ./rules/link { code_for }
+import ./rules/link { coach_code, code_for }
 import ./rules/match_play { play_match }
 import ./rules/report { Feat, report_of }
 import ./rules/sight_line { lined_up }
@@ -11,7 +11,7 @@ import ./rules/vector { Vector }
 
 test "each kind of kick is told as what it was" {
   (code, expected_headline, story_start) = each(
-    ("arc_-40_700_530_200_108_78_61", "Clean in", "Your screen cost her"),
+    (coach_code, "Clean in", "Your screen cost her"),
     ("arc_250_850_-335_222_88_0_0", "Clean in", "That one owed more to the strike"),
     ("arc_-74_741_364_32_103_0_0", "In off the frame", "That one owed more to the strike"),
     ("center_93_735_394_0_92_8_-65", "In off the frame", "Your screen made that"),

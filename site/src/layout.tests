@@ -5,7 +5,7 @@ import ./helpers {
   holds, kick_and_watch, on_goal, on_plan, open_game, open_setup, shows, watch_to_end, window_of,
 }
 import ./rules/coach { opening_shot }
-import ./rules/link { code_for }
+import ./rules/link { coach_code, code_for }
 import ./rules/match_play { play_match }
 import ./rules/spots { Spot, x_of }
 import ./rules/vector { Vector }
@@ -108,8 +108,7 @@ fn check_key(tab: BrowserTab, entry_count: Int) {
 
 test "the key to her guesses is clear of the caption and the goal" {
   set_time_limit(2m)
-  (code, entry_count) =
-    each(("arc_-89_850_363_185_77_0_0", 4), ("arc_-40_700_530_200_108_78_61", 3))
+  (code, entry_count) = each(("arc_-89_850_363_185_77_0_0", 4), (coach_code, 3))
   tab = watch_to_end(code)
   for size in [(768, 1024), (744, 1133), (820, 1180), (667, 375), (390, 844), (1280, 800)] {
     tab.resize(size.0, size.1)
@@ -119,8 +118,7 @@ test "the key to her guesses is clear of the caption and the goal" {
 
 test "the key is clear in every window, with a match's score above it or without" {
   set_time_limit(3m)
-  (code, entry_count) =
-    each(("arc_-89_850_363_185_77_0_0", 4), ("arc_-40_700_530_200_108_78_61", 3))
+  (code, entry_count) = each(("arc_-89_850_363_185_77_0_0", 4), (coach_code, 3))
   tab = open_setup(code)
   tab.click(each("Practice", "Match"))
   kick_and_watch(tab)

@@ -5,11 +5,10 @@ import ./helpers {
   kick_and_watch, on_pitch, on_plan, open_game, open_setup, replayed_kick, shows, size_of, tally,
   text_of,
 }
+import ./rules/link { coach_code }
 import ./rules/vector { Vector }
 
 with test_tabs
-
-const shot_a = "arc_-40_700_530_200_108_78_61"
 
 fn kick_once(tab: BrowserTab) -> Text {
   kick_and_watch(tab)
@@ -72,7 +71,7 @@ test "the keys still work once the button has been clicked" {
 }
 
 test "a kick that was lined up wins its stars" {
-  tab = open_setup(shot_a)
+  tab = open_setup(coach_code)
   tab.click("Line him up")
   expect kick_once(tab) == "Goal arc_-64_700_530_200_108_78_61"
   expect text_of(tab, ".earned li") == "Score | Unsight her | Fool her"
@@ -80,7 +79,7 @@ test "a kick that was lined up wins its stars" {
 
 test "in a match he moves only when asked during the setup, and for her coming mark" {
   set_time_limit(2m)
-  tab = open_setup(shot_a)
+  tab = open_setup(coach_code)
   tab.click("Match")
   tab.click("Kick")
   wait(1s)
@@ -88,13 +87,13 @@ test "in a match he moves only when asked during the setup, and for her coming m
   tab.press("l")
   expect becomes_true(8s, () => tab.is_visible(css("#eyes")))
   tab.press("l")
-  expect replayed_kick(tab) == "Goal {shot_a}_50"
+  expect replayed_kick(tab) == "Goal {coach_code}_50"
   tab.click("Next kick")
   expect text_of(tab, "#cover") == "in plain sight"
 
   if each(true, false) {
     // Left alone, he's still where he was.
-    expect kick_once(tab) == "Save {shot_a}_150"
+    expect kick_once(tab) == "Save {coach_code}_150"
     return
   }
 

@@ -3,6 +3,7 @@ import test_tabs { BrowserTab, css, wait }
 import ./helpers { kick_and_watch, open_game, open_setup, set_up_curler, tally, text_of }
 import ./rules/coach { coach_shot }
 import ./rules/kick { Shot }
+import ./rules/link { coach_code }
 import ./rules/report { Report }
 import ./rules/scorebook { SavedKick }
 
@@ -43,7 +44,7 @@ test "the same shot four times loses 1–3, wins no stars, and is followed by a 
     expect tab.count(css(".match-count")) == 0
     kick_and_watch(tab)
     tab.click("Copy a link to this kick")
-    expect (tab.copied() else "").ends_with("?kick=arc_-40_700_530_200_108_78_61_{mark}")
+    expect (tab.copied() else "").ends_with("?kick={coach_code}_{mark}")
     expect tab.count(css(".earned, .changed")) == 0
     if i == 0 { expect board(tab) == after_goal }
     if i == 2 {

@@ -11,6 +11,7 @@ import ./helpers {
 import ./rules/coach { coach_shot }
 import ./rules/keeper { Keeper }
 import ./rules/keeper_body { eye_of }
+import ./rules/link { coach_code }
 import ./rules/report { report_of, sight_of }
 import ./rules/vector { Vector }
 
@@ -140,7 +141,7 @@ fn covers(marks: [BoundingBox], track: BoundingBox, tick: Int, last_tick: Int) -
 test "the timeline and the caption show a moment as seen just when she saw the ball" {
   set_time_limit(2m)
   code = each(
-    "arc_-40_700_530_200_108_78_61",
+    coach_code,
     "center_93_735_394_0_92_8_-65",
     "far_-313_827_125_321_60_-75_65",
     "close_262_1564_376_168_63_-41_77",

@@ -5,7 +5,7 @@ import ./helpers {
   in_her_way, kick_and_watch, kick_at, on_goal, on_plan, open_game, press_at, set_up_curler, shows,
   size_of, text_of, watch_to_end,
 }
-import ./rules/link { shot_from }
+import ./rules/report { report_of }
 import ./rules/spots { Spot }
 import ./rules/strike { Strike }
 import ./rules/vector { Vector }
@@ -138,7 +138,7 @@ test "the replay of a slow roller doesn't drag on" {
 }
 
 test "a ball that sails over the bar keeps flying until the replay begins" {
-  shown = Report(shot_from("arc_250_850_100_450_95_0_0") else panic("the code is damaged"))
+  shown = report_of("arc_250_850_100_450_95_0_0")
   end = shown.flight_seconds() + aftermath_seconds
   expect shown.frame_at(end).ball != shown.frame_at(end - 0.1).ball
 }
@@ -154,7 +154,7 @@ test "a kick's film lasts as long as its live picture, unless the ball lies dyin
 }
 
 test "a goal that rolls into the side netting is filmed until the replay begins" {
-  shown = Report(shot_from("channel_-726_961_92_55_117_61_42") else panic("the code is damaged"))
+  shown = report_of("channel_-726_961_92_55_117_61_42")
   expect seconds(shown.kick.film.frames.size - 1) >= shown.flight_seconds() + aftermath_seconds
 }
 

@@ -1,5 +1,6 @@
 import test_tabs { css, wait }
 import ./helpers { kick_and_watch, open_game, set_up_curler, text_of, watch_to_end }
+import ./rules/link { coach_code }
 
 with test_tabs
 
@@ -10,7 +11,7 @@ test "a copied link replays the same kick, and doesn't count again" {
   kick_and_watch(tab)
   tab.click("Copy a link to this kick")
   (_, query) = (tab.copied() else "").cut('?')
-  expect query == "kick=arc_-40_700_530_200_108_78_61"
+  expect query == "kick={coach_code}"
 
   other = open_game(address: "/?{query else ""}")
   wait(4s)
@@ -25,7 +26,7 @@ test "a damaged link says so, and leaves the game ready to play" {
 }
 
 test "a link with her mark replays from that mark, which Use this setup doesn't copy" {
-  tab = watch_to_end("arc_-40_700_530_200_108_78_61_150")
+  tab = watch_to_end("{coach_code}_150")
   figures = tab.texts(css(".debrief dd"))
   expect text_of(tab, ".debrief h2 strong") == "Save" and tab.count(css(".changed")) == 0
   expect figures[0].starts_with("0.00 s of") and figures[2] == "24 cm out"
@@ -36,7 +37,7 @@ test "a link with her mark replays from that mark, which Use this setup doesn't 
 
 test "a link plays just when her mark is within 2.5 m of the middle" {
   (mark, is_readable) = each((250, true), (-250, true), (251, false))
-  tab = open_game(address: "/?kick=arc_-40_700_530_200_108_78_61_{mark}")
+  tab = open_game(address: "/?kick={coach_code}_{mark}")
   expect tab.is_visible("A shared kick") == is_readable
   expect tab.has_text(css("body"), "couldn't be read") == not is_readable
 }

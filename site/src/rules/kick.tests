@@ -1,6 +1,6 @@
 import ./capsule { Capsule }
 import ./keeper_body { eye_of }
-import ./link { shot_from }
+import ./link { shot_for }
 import ./strike { Aim, Contact, Power }
 
 const curler = Shot {
@@ -119,8 +119,6 @@ test "in any kick, she stays in her goal and never jumps from one place to anoth
     if now.guess is some(guess) { expect guess.point.length() < 1000.0 }
   }
 }
-
-fn shot_for(code: Str) -> Shot { shot_from(code) else panic("the code is damaged") }
 
 test "a ball that hits two things is put down to the first, unless it goes in" {
   (code, first, last, outcome) = each(

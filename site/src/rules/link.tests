@@ -1,3 +1,12 @@
+import ./coach { coach_shot }
+
+// The coach's shot at the first spot, which curls in from behind the screen and wins every star.
+pub const coach_code = "arc_-40_700_530_200_108_78_61"
+
+pub fn shot_for(code: Str) -> Shot { shot_from(code) else panic("the code is damaged") }
+
+expect code_for(coach_shot(:arc)) == coach_code
+
 test "any shot comes back from its code" (
   spot: Spot,
   wanted: Place,
@@ -32,7 +41,7 @@ test "a code that's damaged, or that cheats, is refused" {
 
 test "a code ends with her mark just when it's for a match kick" {
   (ending, mark) = each(("", none), ("_50", some(50)), ("_0", 0), ("_250", 250), ("_-250", -250))
-  code = "arc_-40_700_530_200_108_78_61{ending}"
+  code = "{coach_code}{ending}"
   shot = shot_from(code) else panic("it was refused")
   expect shot.match_mark == mark and code_for(shot) == code
 }

@@ -1,15 +1,13 @@
 import ./coach { opening_shot }
 import ./kick { Shot }
-import ./link { shot_from }
+import ./link { coach_code, shot_for }
 import ./referee { Outcome }
 import ./report { Report }
 import ./scorebook { SavedKick, Scorebook, Turn }
 
-const shot_a = "arc_-40_700_530_200_108_78_61"
-
 // Takes these shots in a match, and tells each one's mark and outcome.
 pub fn play_match(codes: [Str]) -> (Text, Match) {
-  shots = codes.map(code => shot_from(code) else panic("the code is damaged"))
+  shots = codes.map(shot_for)
   var played = current_match(Map(), shots[0].spot, none), saved = List<SavedKick>()
   for shot in shots {
     report = Report(Shot { ..shot, match_mark: played.mark() })
@@ -21,7 +19,7 @@ pub fn play_match(codes: [Str]) -> (Text, Match) {
 }
 
 test "she shades toward a shot that's repeated, as far as 2.5 m, and saves it" {
-  (told, played) = play_match([shot_a; 4])
+  (told, played) = play_match([coach_code; 4])
   expect told == "50 goal, 150 save, 250 save, 250 save"
   expect played.winner() == :keeper and played.points(:player) == 1
 }
@@ -33,8 +31,12 @@ test "she moves to her guesses, and not to where the ball was going" {
 }
 
 test "she stays after a ball that she left, and can be beaten on the side that she has left open" {
-  (told, played) =
-    play_match([shot_a, "arc_-116_750_-355_438_70_0_0", "arc_-91_740_-247_186_86_-34_49", shot_a])
+  (told, played) = play_match([
+    coach_code,
+    "arc_-116_750_-355_438_70_0_0",
+    "arc_-91_740_-247_186_86_-34_49",
+    coach_code,
+  ])
   expect told == "50 goal, 150 miss, 150 goal, 50 goal"
   expect played.winner() == :player and played.points(:keeper) == 1
 }

@@ -1,10 +1,10 @@
 import ./coach { coach_shot, opening_shot }
-import ./link { shot_from }
+import ./link { coach_code, shot_for }
 import ./referee { Obstacle }
 import ./spots { Place, Spot }
 import ./strike { Aim, Strike }
 
-pub fn report_of(code: Str) -> Report { Report(shot_from(code) else panic("the code is damaged")) }
+pub fn report_of(code: Str) -> Report { Report(shot_for(code)) }
 
 fn straight(x: Int, y: Int) -> Report {
   Report(Shot { ..opening_shot(:arc), strike: Strike { aim: Aim { x, y }, power: 100 } })
@@ -129,7 +129,7 @@ test "a goal off the teammate or a defender wins only Score, and has no figure f
 }
 
 test "a match kick is played from its mark, with the screen and without it" {
-  report = report_of("arc_-40_700_530_200_108_78_61_150")
+  report = report_of("{coach_code}_150")
   for kick in [report.kick, report.shot.play_unscreened(), report.shot.play_first(1)] {
     expect kick.film.frames[0].keeper.x == 1.5
   }
