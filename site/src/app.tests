@@ -1,5 +1,5 @@
 import test_tabs { BoundingBox, css, role, wait }
-import ./helpers { holds, kick_and_watch, on_pitch, open_game, text_of }
+import ./helpers { choose_spot, holds, kick_and_watch, on_pitch, open_game, text_of }
 import ./rules/spots { Spot }
 import ./rules/vector { Vector }
 
@@ -119,8 +119,8 @@ test "on a phone held sideways, the goal, the ball, the score and the controls s
   tab.click(mode)
   window = BoundingBox { x: 0.0, y: 0.0, width: F64(width), height: F64(height) }
   overlay = if mode == "Match" { ".scoreboard" } else { ".challenges" }
-  for i, spot in Spot.all {
-    tab.click(css("[role=tab]:nth-child({i + 1})"))
+  for spot in Spot.all {
+    choose_spot(tab, spot)
     for target in [css("h1"), css("#pitch"), css("#plan"), css("#boot"), css("#power"), "Kick"] {
       expect holds(window, tab.bounding_box(target))
     }

@@ -24,6 +24,11 @@ pub fn text_of(tab: BrowserTab, selector: Str) -> Text { tab.texts(css(selector)
 // Goals, saves, blocks and misses.
 pub fn tally(tab: BrowserTab) -> Text { tab.texts(css(".tally dd")).join(" ") }
 
+// The selector for a spot's tab.
+pub fn tab_of(spot: Spot) -> Text { "[role=tab]:nth-child({Int(spot) + 1})" }
+
+pub fn choose_spot(tab: BrowserTab, spot: Spot) { tab.click(css(tab_of(spot))) }
+
 pub fn size_of(tab: BrowserTab, selector: Str) -> Size2 {
   box = tab.bounding_box(css(selector))
   Size2 { width: box.width, height: box.height }
@@ -81,6 +86,18 @@ pub fn set_up_curler(tab: BrowserTab) {
 pub fn kick_and_watch(tab: BrowserTab) {
   tab.click("Kick")
   expect becomes_true(8s, () => tab.is_visible(css("#eyes")))
+}
+
+// Kicks without waiting for the ball, which is quicker. A press on "Practice" or "Match", whichever
+// is chosen already, goes straight back to the setup, and the kick still counts.
+pub fn kick_and_leave(tab: BrowserTab) {
+  tab.press("k")
+  tab.click(css(".segmented [aria-pressed=true]"))
+}
+
+pub fn erase_record(tab: BrowserTab) {
+  tab.click("Start over")
+  tab.click("Erase")
 }
 
 // Opens a link to a kick, and sets its shot up.

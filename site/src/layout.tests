@@ -2,7 +2,8 @@
 import test_tabs { BoundingBox, BrowserTab, css, wait }
 import ./draw/brush { keeper_color }
 import ./helpers {
-  holds, kick_and_watch, on_goal, on_plan, open_game, open_setup, shows, watch_to_end, window_of,
+  choose_spot, holds, kick_and_leave, kick_and_watch, on_goal, on_plan, open_game, open_setup,
+  shows, watch_to_end, window_of,
 }
 import ./rules/coach { opening_shot }
 import ./rules/link { coach_code, code_for }
@@ -55,8 +56,7 @@ test "the help opens at its title every time, and the keyboard can close it" {
 test "every dialog opens at its title, in every window" {
   set_time_limit(3m)
   tab = open_game()
-  tab.press("k")
-  tab.click("Practice")
+  kick_and_leave(tab)
   for size in window_sizes {
     tab.resize(size.0, size.1)
     for opener in ["How to play", "Start over"] {
@@ -146,13 +146,9 @@ test "nothing on the plan covers her, at any spot, in any window, or once she ha
   set_time_limit(3m)
   spot = each(Spot.all)
   tab = open_game()
-  tab.click(css("[role=tab]:nth-child({Int(spot) + 1})"))
+  choose_spot(tab, spot)
   tab.click("Match")
-  for _ in 0..2 {
-    tab.press("k")
-    tab.click("Match")
-  }
-
+  for _ in 0..2 { kick_and_leave(tab) }
   code = code_for(opening_shot(spot))
   for (mode, mark) in [
     ("Practice", spot.usual_mark),

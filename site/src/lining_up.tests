@@ -2,10 +2,10 @@ import test_tabs { BrowserTab, becomes_true, css, wait }
 import ./draw/brush { player_color }
 import ./draw/camera { Pixel }
 import ./helpers {
-  kick_and_watch, on_pitch, on_plan, open_game, open_setup, replayed_kick, shows, size_of, tally,
-  text_of,
+  choose_spot, kick_and_watch, on_pitch, on_plan, open_game, open_setup, replayed_kick, shows,
+  size_of, tally, text_of,
 }
-import ./rules/link { coach_code }
+import ./rules/link { coach_code, shot_for }
 import ./rules/vector { Vector }
 
 with test_tabs
@@ -29,13 +29,13 @@ test "one press hides the ball, and a second changes nothing" {
 
 test "the key lines him up at other spots, and keeps him clear of the wall at Too close" {
   set_time_limit(2m)
-  (position, code) = each(
-    (2, "right_203_850_-250_170_95_0_0"),
-    (4, "channel_-550_850_250_170_95_0_0"),
-    (5, "close_3_743_-250_170_95_0_0"),
+  code = each(
+    "right_203_850_-250_170_95_0_0",
+    "channel_-550_850_250_170_95_0_0",
+    "close_3_743_-250_170_95_0_0",
   )
   tab = open_game()
-  tab.click(css("[role=tab]:nth-child({position})"))
+  choose_spot(tab, shot_for(code).spot)
   tab.press("l")
   expect text_of(tab, "#cover").starts_with("hidden for")
   expect kick_once(tab).cut(' ').1 == code

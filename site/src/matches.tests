@@ -1,6 +1,9 @@
 import json
 import test_tabs { BrowserTab, css, wait }
-import ./helpers { kick_and_watch, open_game, open_setup, set_up_curler, tally, text_of }
+import ./helpers {
+  choose_spot, erase_record, kick_and_leave, kick_and_watch, open_game, open_setup, set_up_curler,
+  tab_of, tally, text_of,
+}
 import ./rules/coach { coach_shot }
 import ./rules/kick { Shot }
 import ./rules/link { coach_code }
@@ -22,12 +25,6 @@ fn open_match() -> BrowserTab {
   tab.click("Match")
   set_up_curler(tab)
   tab
-}
-
-// Kicks, and leaves while the ball is in the air, which is quicker than watching it.
-fn kick_and_leave(tab: BrowserTab) {
-  tab.press("k")
-  tab.click("Match")
 }
 
 fn reload_into_match(tab: BrowserTab) {
@@ -54,7 +51,7 @@ test "the same shot four times loses 1–3, wins no stars, and is followed by a 
 
   expect board(tab) == "1–3 | Goal | Save | Save | Save | You lost the match 1–3."
   expect tally(tab) == "1 3 0 0" and tab.count(css(".won")) == 0
-  expect text_of(tab, "[role=tab]:nth-child(1) .match-count") == "0 won, 1 lost"
+  expect text_of(tab, "{tab_of(:arc)} .match-count") == "0 won, 1 lost"
   expect text_of(tab, ".log tbody td:nth-child(7)") == "– | – | – | –"
   tab.click("New match")
   expect board(tab) == fresh and text_of(tab, "#cover") == "hidden for 0.25 s"
@@ -102,16 +99,15 @@ test "a match waits through a reload, practice, the coach and another spot, unti
   tab.click("Watch the coach")
   wait(4s)
   expect text_of(tab, ".debrief h2 strong") == "Goal"
-  tab.click(css("[role=tab]:nth-child(2)"))
+  choose_spot(tab, :right)
   expect board(tab) == "0–0 | First to three. She starts on her usual mark, 1.00 m left."
-  tab.click(css("[role=tab]:nth-child(1)"))
+  choose_spot(tab, :arc)
   other = open_game()
   other.click("Match")
   expect board(tab) == after_goal and board(other) == after_goal
   expect text_of(tab, ".log tbody td:nth-child(2)") == "Edge of the D | Edge of the D Match 1"
 
-  tab.click("Start over")
-  tab.click("Erase")
+  erase_record(tab)
   wait(500ms)
   expect board(tab) == fresh and board(other) == fresh
 }
@@ -140,8 +136,7 @@ test "after erasing, the first match again ends on its result, even if the brows
     expect board(tab).ends_with("You lost the match 0–3.")
     tab.click("New match")
     expect board(tab) == fresh
-    tab.click("Start over")
-    tab.click("Erase")
+    erase_record(tab)
     expect tab.stored_keys(:local).is_empty() and tab.count(css(".match-count")) == 0
   }
 }

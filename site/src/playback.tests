@@ -2,8 +2,8 @@ import test_tabs { css, wait }
 import ./draw/brush { dive_color, hidden_color, keeper_color }
 import ./draw/camera { Pixel }
 import ./helpers {
-  in_her_way, kick_and_watch, kick_at, on_goal, on_plan, open_game, press_at, set_up_curler, shows,
-  size_of, text_of, watch_to_end,
+  choose_spot, in_her_way, kick_and_watch, kick_at, on_goal, on_plan, open_game, press_at,
+  set_up_curler, shows, size_of, text_of, watch_to_end,
 }
 import ./rules/report { report_of }
 import ./rules/spots { Spot }
@@ -98,7 +98,7 @@ test "leaving in the middle of a kick ends it, and no replay follows" {
   tab = open_game()
   tab.click("Kick")
   wait(800ms)
-  tab.click(css("[role=tab]:nth-child(3)"))
+  choose_spot(tab, :center)
   wait(4s)
   expect tab.is_enabled("Kick") and tab.count(css("#eyes")) == 0
 }

@@ -1,8 +1,12 @@
 import json
 import random
 import test_tabs { BrowserTab, becomes_true, css, wait }
-import ./helpers { kick_and_watch, kick_at, open_game, set_up_curler, tally, text_of, watch_to_end }
+import ./helpers {
+  choose_spot, erase_record, kick_and_leave, kick_and_watch, kick_at, open_game, set_up_curler,
+  tab_of, tally, text_of, watch_to_end,
+}
 import ./rules/referee { Outcome }
+import ./rules/spots { Spot }
 
 with test_tabs
 
@@ -39,7 +43,7 @@ test "the tally doesn't give the result away, and a double click or a replay cou
 test "a kick still counts if the player leaves or reloads while it's in the air" {
   tab = open_game()
   tab.click("Kick")
-  tab.click(css("[role=tab]:nth-child(2)"))
+  choose_spot(tab, :right)
   expect tally(tab) == "0 1 0 0"
   tab.click("Kick")
   tab.reload()
@@ -63,8 +67,8 @@ test "a goal lights the stars that it earned, at its own spot" {
   expect text_of(tab, ".earned li") == "Score | Unsight her | Fool her"
   tab.click("Try again")
   expect tab.count(css(".challenges .won")) == 3
-  expect tab.count(css("[role=tab]:nth-child(1) .won")) == 3 and tab.count(css(".stars .won")) == 3
-  tab.click(css("[role=tab]:nth-child(2)"))
+  expect tab.count(css("{tab_of(:arc)} .won")) == 3 and tab.count(css(".stars .won")) == 3
+  choose_spot(tab, :right)
   expect tab.count(css(".challenges .won")) == 0
 }
 
@@ -90,7 +94,7 @@ test "the log lists each kick, newest first, and one can be watched and set up a
   tab = open_game()
   set_up_curler(tab)
   kick_and_watch(tab)
-  tab.click(css("[role=tab]:nth-child(2)"))
+  choose_spot(tab, :right)
   kick_and_watch(tab)
   expect text_of(tab, ".log tbody tr:first-child td")
     .starts_with("2 | Inside right | Save | 95 km/h")
@@ -99,7 +103,7 @@ test "the log lists each kick, newest first, and one can be watched and set up a
 
   // A reload puts every spot back to its opening shot.
   tab.reload()
-  tab.click(css("[role=tab]:nth-child(3)"))
+  choose_spot(tab, :center)
   tab.click("Watch kick 1")
   wait(4s)
   expect text_of(tab, ".source") == "Your kick 1" and text_of(tab, ".debrief h2 strong") == "Goal"
@@ -128,8 +132,7 @@ test "starting over asks first" {
   tab.click("Start over")
   tab.click("Cancel")
   expect tally(tab) == "0 1 0 0"
-  tab.click("Start over")
-  tab.click("Erase")
+  erase_record(tab)
   tab.reload()
   expect tally(tab) == "0 0 0 0"
 }
@@ -165,14 +168,13 @@ test "a record that an earlier version saved keeps its kicks and stars" {
   )
   tab.reload()
   expect tally(tab) == "1 0 1 0"
-  expect tab.count(css("[role=tab]:nth-child(6) .won")) == 2 and tab.count(css(".stars .won")) == 2
+  expect tab.count(css("{tab_of(:far)} .won")) == 2 and tab.count(css(".stars .won")) == 2
 
   // New kicks follow those, and starting over erases both kinds.
   kick_and_watch(tab)
   expect text_of(tab, ".log tbody td:nth-child(1)") == "3 | 2 | 1"
   expect text_of(tab, ".log tbody td:nth-child(3)") == "Save | Block | Goal"
-  tab.click("Start over")
-  tab.click("Erase")
+  erase_record(tab)
   tab.reload()
   expect tally(tab) == "0 0 0 0"
 }
@@ -205,8 +207,8 @@ test "an old goal off the teammate keeps its three stars, even once it has been 
 
   // It was practice, so no match has begun.
   tab.click("Match")
-  for spot in 1..=6 {
-    tab.click(css("[role=tab]:nth-child({spot})"))
+  for spot in Spot.all {
+    choose_spot(tab, spot)
     expect text_of(tab, "#score b") == "0–0"
   }
 }
@@ -219,11 +221,7 @@ test "an old list outlasts a lost match, New match, Mute and a reload" {
   tab.store(:local, "scorebook", list)
   tab.reload()
   tab.click("Match")
-  for _ in 0..3 {
-    tab.press("k")
-    tab.click("Match")
-  }
-
+  for _ in 0..3 { kick_and_leave(tab) }
   expect text_of(tab, "#match-note") == "You lost the match 0–3."
   for button in ["New match", "Mute", "Line him up"] {
     tab.click(button)
@@ -256,8 +254,7 @@ test "a damaged kick leaves the others in the record, and is erased with them" {
   tab.store_file("kicks/damaged", `{"outcome":"?"}`.bytes)
   tab.reload()
   expect tally(tab) == "0 1 0 0"
-  tab.click("Start over")
-  tab.click("Erase")
+  erase_record(tab)
   expect tab.stored_file("kicks/damaged") is none
 }
 
@@ -289,8 +286,7 @@ test "a record with only a damaged kick, or only a damaged old list, can be eras
   tab.click("Start over")
   tab.click("Cancel")
   expect tab.is_enabled("Start over") and tab.is_visible(apology)
-  tab.click("Start over")
-  tab.click("Erase")
+  erase_record(tab)
   expect not tab.is_visible(apology)
   tab.reload()
   expect not tab.is_visible(apology) and tab.is_disabled("Start over")
@@ -324,14 +320,12 @@ test "whatever is saved is either counted or owned up to, and stays until it's a
   expect tab.is_visible(apology) == is_damaged
   expect tab.is_disabled("Start over") == (kick == :nothing and list == :nothing)
 
-  tab.press("k")
-  tab.click(css("[role=tab]:nth-child(2)"))
+  kick_and_leave(tab)
   expect tab.stored_file("kicks/one")?.text() == kick_text
   expect tab.stored(:local, "scorebook") == list_text
 
   // No copy is left behind, under any key.
-  tab.click("Start over")
-  tab.click("Erase")
+  erase_record(tab)
   expect tally(tab) == "0 0 0 0" and not tab.is_visible(apology)
   expect tab.stored_file("kicks/one") is none
   expect tab.stored_keys(:local).is_empty()
@@ -341,8 +335,7 @@ test "erasing takes a damaged old list and its earlier copies, even when the bro
   tab = open_game()
   for key in ["scorebook", "scorebook.unread", "scorebook.replaced"] { tab.store(:local, key, "?") }
   tab.set_storage_full(true)
-  tab.click("Start over")
-  tab.click("Erase")
+  erase_record(tab)
   expect not tab.is_visible(apology) and tab.stored_keys(:local).is_empty()
 }
 
@@ -421,17 +414,14 @@ test "two tabs both list every kick since the last erasing, once and in order" {
     before = local_storage_of(tab)
     match step {
       :kick | :kick_unheard => {
-        tab.click(css("[role=tab]:nth-child(1)"))
         tab.type(css("#power"), "{100 + i}")
-        tab.press("k")
-        tab.click(css("[role=tab]:nth-child(2)"))
+        kick_and_leave(tab)
         expected.insert(0, "{expected.size + 1} | {100 + i} km/h")
         if step is :kick_unheard { set_back(tab, before) }
       }
       :reload => tab.reload()
       :erase => if not expected.is_empty() {
-        tab.click("Start over")
-        tab.click("Erase")
+        erase_record(tab)
         expected.clear()
       }
     }

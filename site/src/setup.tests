@@ -1,7 +1,9 @@
 import test_tabs { css }
 import ./draw/brush { player_color }
 import ./draw/camera { Pixel }
-import ./helpers { in_her_way, on_pitch, on_plan, open_game, press_at, shows, size_of, text_of }
+import ./helpers {
+  choose_spot, in_her_way, on_pitch, on_plan, open_game, press_at, shows, size_of, text_of,
+}
 import ./rules/vector { Vector }
 
 with test_tabs
@@ -52,9 +54,9 @@ test "the boot's place on the ball sets the spin" {
 test "each spot keeps its own setup" {
   tab = open_game()
   tab.type(css("#power"), "112")
-  tab.click(css("[role=tab]:nth-child(2)"))
+  choose_spot(tab, :right)
   expect text_of(tab, "#speed") == "95 km/h" and text_of(tab, "#aim") == "2.5 m left, 1.7 m up"
-  tab.click(css("[role=tab]:nth-child(1)"))
+  choose_spot(tab, :arc)
   expect text_of(tab, "#speed") == "112 km/h"
 }
 

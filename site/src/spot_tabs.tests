@@ -1,5 +1,7 @@
 import test_tabs { BrowserTab, css, wait }
-import ./helpers { holds, kick_and_watch, open_game, text_of, window_of }
+import ./helpers {
+  choose_spot, holds, kick_and_leave, kick_and_watch, open_game, tab_of, text_of, window_of,
+}
 import ./rules/coach { coach_shot }
 import ./rules/link { code_for }
 import ./rules/spots { Spot }
@@ -7,8 +9,6 @@ import ./rules/spots { Spot }
 with test_tabs
 
 const phone = (390, 844)
-
-fn tab_at(index: Int) -> Text { css("[role=tab]:nth-child({index + 1})") }
 
 // Whether the chosen spot has this title, and all of its tab is on the screen.
 fn shows_chosen(tab: BrowserTab, title: Str, size: (Int, Int)) -> Bool {
@@ -26,7 +26,7 @@ test "on a phone, a link and Watch each bring their spot's tab into view" {
   wait(4s)
   tab.click("Use this setup")
   kick_and_watch(tab)
-  tab.click(tab_at(0))
+  choose_spot(tab, :arc)
   expect shows_chosen(tab, "Edge of the D", phone)
   tab.click("Watch kick 1")
   expect shows_chosen(tab, "Thirty meters", phone)
@@ -52,7 +52,7 @@ test "a key shows each spot's tab, and never moves the page" {
   set_time_limit(2m)
   size = each(small_windows)
   tab = open_game(size: size)
-  tab.focus(tab_at(0))
+  tab.focus(css(tab_of(:arc)))
   start = row_top(tab)
   for spot in Spot.all[1..] + [Spot.arc] {
     tab.press("right")
@@ -91,8 +91,7 @@ test "Watch shows the pitch and the tab of a spot that was chosen already" {
   set_time_limit(2m)
   size = each(small_windows)
   tab = open_game(size: size)
-  tab.press("k")
-  tab.click("Practice")
+  kick_and_leave(tab)
   tab.scroll_by(css("[role=tablist]"), 1000.0, 0.0)
   expect not shows_chosen(tab, "Edge of the D", size)
   tab.click("Watch kick 1")
@@ -103,22 +102,19 @@ test "Watch shows the pitch and the tab of a spot that was chosen already" {
 test "a tap on a tab that's in view leaves the row where it is" {
   tab = open_game(size: (667, 375))
   tab.scroll_by(css("[role=tablist]"), 1000.0, 0.0)
-  before = tab.bounding_box(tab_at(4))
-  tab.click(tab_at(4))
-  expect shows_chosen(tab, "Too close", (667, 375)) and tab.bounding_box(tab_at(4)) == before
+  before = tab.bounding_box(css(tab_of(:close)))
+  choose_spot(tab, :close)
+  expect shows_chosen(tab, "Too close", (667, 375))
+    and tab.bounding_box(css(tab_of(:close))) == before
 }
 
 test "the chosen tab stays in view when a finished match makes it wider" {
   set_time_limit(2m)
   tab = open_game(size: phone)
   tab.click("Match")
-  tab.click(tab_at(4))
+  choose_spot(tab, :close)
   tab.scroll_by(css("[role=tablist]"), -1000.0, 0.0)
-  for _ in 0..2 {
-    tab.press("k")
-    tab.click("Match")
-  }
-
+  for _ in 0..2 { kick_and_leave(tab) }
   kick_and_watch(tab)
   expect text_of(tab, ".match-count") == "0 won, 1 lost" and shows_chosen(tab, "Too close", phone)
   tab.visit("/?kick={code_for(coach_shot(:far))}")
