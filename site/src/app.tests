@@ -1,5 +1,8 @@
-import test_tabs { BoundingBox, css, role, wait }
-import ./helpers { choose_spot, holds, kick_and_watch, on_pitch, open_game, text_of }
+import test_tabs { BoundingBox, css, role }
+import ./helpers {
+  choose_spot, holds, kick_and_watch, on_pitch, open_game, tally, text_of, wait_for_replay,
+  window_of,
+}
 import ./rules/spots { Spot }
 import ./rules/vector { Vector }
 
@@ -8,10 +11,10 @@ with test_tabs
 test "a whole turn can be played from the keyboard, and a held key kicks once" {
   tab = open_game()
   tab.key_down("k")
-  wait(4s)
+  wait_for_replay(tab)
   for _ in 0..4 { tab.key_repeat("k") }
   tab.key_up("k")
-  expect tab.is_visible("Pause") and text_of(tab, ".tally dd") == "0 | 1 | 0 | 0"
+  expect tab.is_visible("Pause") and tally(tab) == "0 1 0 0"
   tab.press("p")
   expect tab.is_visible("Play")
   tab.press("k")
@@ -95,7 +98,7 @@ test "Line him up and Kick are on the screen, and the button covers no picture o
   (width, height) = each((1280, 800), (390, 844), (844, 390), (568, 320), (320, 760))
   tab.resize(width, height)
   tab.press("l")
-  window = BoundingBox { x: 0.0, y: 0.0, width: F64(width), height: F64(height) }
+  window = window_of((width, height))
   for mode in ["Practice", "Match"] {
     tab.click(mode)
     button = tab.bounding_box(role(:button, "Line him up"))
@@ -117,7 +120,7 @@ test "on a phone held sideways, the goal, the ball, the score and the controls s
   tab = open_game()
   tab.resize(width, height)
   tab.click(mode)
-  window = BoundingBox { x: 0.0, y: 0.0, width: F64(width), height: F64(height) }
+  window = window_of((width, height))
   overlay = if mode == "Match" { ".scoreboard" } else { ".challenges" }
   for spot in Spot.all {
     choose_spot(tab, spot)

@@ -82,10 +82,20 @@ pub fn set_up_curler(tab: BrowserTab) {
   press_at(tab, "#boot", Pixel { x: 78.0, y: -61.0 })
 }
 
-// Kicks, and waits until the replay has begun.
+// Waits out the live picture. The longest is 17 s, for a kick that's played to its limit of 15 s.
+pub fn wait_for_replay(tab: BrowserTab) {
+  expect becomes_true(20s, () => tab.is_visible(css("#eyes")))
+}
+
+// Lets the replay play to its end, which it takes little more than 7 s to reach.
+pub fn wait_out_replay(tab: BrowserTab) {
+  wait_for_replay(tab)
+  expect becomes_true(8s, () => tab.is_visible("Play"))
+}
+
 pub fn kick_and_watch(tab: BrowserTab) {
   tab.click("Kick")
-  expect becomes_true(8s, () => tab.is_visible(css("#eyes")))
+  wait_for_replay(tab)
 }
 
 // Kicks without waiting for the ball, which is quicker. A press on "Practice" or "Match", whichever
@@ -117,7 +127,7 @@ pub fn replayed_kick(tab: BrowserTab) -> Text {
 // Opens a link to a kick, and goes to the last moment of its replay.
 pub fn watch_to_end(code: Str) -> BrowserTab {
   tab = open_game(address: "/?kick={code}")
-  expect becomes_true(20s, () => tab.is_visible(css("#eyes")))
+  wait_for_replay(tab)
   tab.press_in("Moment of the flight", "end")
   tab
 }

@@ -1,9 +1,9 @@
-import test_tabs { BrowserTab, becomes_true, css, wait }
+import test_tabs { BrowserTab, css, wait }
 import ./draw/brush { player_color }
 import ./draw/camera { Pixel }
 import ./helpers {
   choose_spot, kick_and_watch, on_pitch, on_plan, open_game, open_setup, replayed_kick, shows,
-  size_of, tally, text_of,
+  size_of, tally, text_of, wait_for_replay,
 }
 import ./rules/link { coach_code, shot_for }
 import ./rules/vector { Vector }
@@ -65,7 +65,7 @@ test "the keys still work once the button has been clicked" {
   tab = open_game()
   tab.click("Line him up")
   tab.press("k")
-  wait(4s)
+  wait_for_replay(tab)
   tab.press("k")
   expect tab.is_enabled("Line him up") and tally(tab) == "0 1 0 0"
 }
@@ -85,7 +85,7 @@ test "in a match he moves only when asked during the setup, and for her coming m
   wait(1s)
   expect tab.is_disabled("Line him up")
   tab.press("l")
-  expect becomes_true(8s, () => tab.is_visible(css("#eyes")))
+  wait_for_replay(tab)
   tab.press("l")
   expect replayed_kick(tab) == "Goal {coach_code}_50"
   tab.click("Next kick")

@@ -2,7 +2,7 @@ import json
 import test_tabs { BrowserTab, css, wait }
 import ./helpers {
   choose_spot, erase_record, kick_and_leave, kick_and_watch, open_game, open_setup, set_up_curler,
-  tab_of, tally, text_of,
+  tab_of, tally, text_of, wait_for_replay,
 }
 import ./rules/coach { coach_shot }
 import ./rules/kick { Shot }
@@ -58,12 +58,12 @@ test "the same shot four times loses 1–3, wins no stars, and is followed by a 
 
   // The first kick has no stars, and would win none today.
   tab.click("Watch kick 1")
-  wait(4s)
+  wait_for_replay(tab)
   expect text_of(tab, ".debrief h2 strong") == "Goal" and tab.count(css(".changed")) == 0
 
   // From the log, the second kick is played from where she stood then.
   tab.click("Watch kick 2")
-  wait(4s)
+  wait_for_replay(tab)
   figures = tab.texts(css(".debrief dd"))
   expect text_of(tab, ".debrief h2 strong") == "Save" and tab.count(css(".changed")) == 0
   expect figures[0].starts_with("0.00 s of") and figures[2] == "24 cm out"
@@ -97,7 +97,7 @@ test "a match waits through a reload, practice, the coach and another spot, unti
   // From her mark in this match, she would save the coach's kick.
   tab.click("Match")
   tab.click("Watch the coach")
-  wait(4s)
+  wait_for_replay(tab)
   expect text_of(tab, ".debrief h2 strong") == "Goal"
   choose_spot(tab, :right)
   expect board(tab) == "0–0 | First to three. She starts on her usual mark, 1.00 m left."

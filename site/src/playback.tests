@@ -3,7 +3,7 @@ import ./draw/brush { dive_color, hidden_color, keeper_color }
 import ./draw/camera { Pixel }
 import ./helpers {
   choose_spot, in_her_way, kick_and_watch, kick_at, on_goal, on_plan, open_game, press_at,
-  set_up_curler, shows, size_of, text_of, watch_to_end,
+  set_up_curler, shows, size_of, text_of, wait_out_replay, watch_to_end,
 }
 import ./rules/report { report_of }
 import ./rules/spots { Spot }
@@ -22,6 +22,20 @@ test "the verdict comes when the ball arrives, and not before" {
   expect tab.count(css(".banner")) == 0
   wait(600ms)
   expect text_of(tab, ".banner > *") == "Save | She got there"
+}
+
+test "the replay begins 1.4 s after the ball has arrived, whoever's kick it is" {
+  tab = open_game()
+  for button in ["Kick", "Watch kick 1", "Watch the coach"] {
+    tab.click(button)
+
+    // The run-up and the flight take about 1.5 s.
+    wait(2700ms)
+    expect tab.count(css("#eyes")) == 0
+    wait(600ms)
+    expect tab.is_visible(css("#eyes"))
+    tab.press("k")
+  }
 }
 
 test "a block and a miss each get their own verdict" {
@@ -48,6 +62,8 @@ test "every kick goes on to a replay, which can be paused, plays to the end and 
   wait(1s)
   expect text_of(tab, "#clock") == paused_at
   tab.click("Play")
+
+  // In slow motion, the rest of the flight takes about 3 s.
   wait(4s)
   expect text_of(tab, "#moment") == "Save. She got there."
   tab.click("Play")
@@ -88,7 +104,7 @@ test "a curler ends with her guess outside the post and the ball inside it" {
   tab = open_game()
   set_up_curler(tab)
   kick_and_watch(tab)
-  wait(6s)
+  wait_out_replay(tab)
   expect text_of(tab, "#moment") == "Goal. Clean in."
   expect shows(tab, "#guess", on_goal(tab, Vector { x: 3.92, y: 1.13 }), dive_color)
   expect shows(tab, "#guess", on_goal(tab, Vector { x: 3.21, y: 0.62 }).moved(-4.5, 0.0), "#ffffff")
@@ -99,6 +115,8 @@ test "leaving in the middle of a kick ends it, and no replay follows" {
   tab.click("Kick")
   wait(800ms)
   choose_spot(tab, :center)
+
+  // Its replay would have begun by now.
   wait(4s)
   expect tab.is_enabled("Kick") and tab.count(css("#eyes")) == 0
 }
@@ -120,7 +138,7 @@ test "the debrief gives the figures for a screened curler" {
 test "a blocked kick is replayed too, and trying again keeps the setup" {
   tab = open_game()
   kick_at(tab, -2.6, 0.5)
-  wait(6s)
+  wait_out_replay(tab)
   expect text_of(tab, "#moment") == "Block. Into a defender."
 
   // She saw it set off for the corner, and had to go before it reached the wall.

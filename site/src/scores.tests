@@ -1,9 +1,9 @@
 import json
 import random
-import test_tabs { BrowserTab, becomes_true, css, wait }
+import test_tabs { BrowserTab, css, wait }
 import ./helpers {
   choose_spot, erase_record, kick_and_leave, kick_and_watch, kick_at, open_game, set_up_curler,
-  tab_of, tally, text_of, watch_to_end,
+  tab_of, tally, text_of, wait_for_replay, wait_out_replay, watch_to_end,
 }
 import ./rules/referee { Outcome }
 import ./rules/spots { Spot }
@@ -16,7 +16,7 @@ test "each kick adds one to just its own count, and the counts outlast a reload"
   expect tally(tab) == "0 0 0 0"
   for (x, y, counts) in [(-1.0, 4.5, "0 0 0 1"), (-2.6, 0.5, "0 0 1 1"), (1.0, 1.5, "0 1 1 1")] {
     kick_at(tab, x, y)
-    wait(4s)
+    wait_for_replay(tab)
     expect tally(tab) == counts
     tab.click("Try again")
   }
@@ -34,7 +34,7 @@ test "the tally doesn't give the result away, and a double click or a replay cou
   expect tally(tab) == "0 0 0 0"
   wait(1s)
   expect tally(tab) == "0 1 0 0"
-  wait(8s)
+  wait_out_replay(tab)
   tab.click("Play")
   wait(1s)
   expect tally(tab) == "0 1 0 0"
@@ -105,7 +105,7 @@ test "the log lists each kick, newest first, and one can be watched and set up a
   tab.reload()
   choose_spot(tab, :center)
   tab.click("Watch kick 1")
-  wait(4s)
+  wait_for_replay(tab)
   expect text_of(tab, ".source") == "Your kick 1" and text_of(tab, ".debrief h2 strong") == "Goal"
   expect tab.count(css(".changed")) == 0
   tab.click("Use this setup")
@@ -117,7 +117,7 @@ test "the log lists each kick, newest first, and one can be watched and set up a
 test "the coach's goal isn't the player's, and leaves the setup alone" {
   tab = open_game()
   tab.click("Watch the coach")
-  wait(4s)
+  wait_for_replay(tab)
   expect text_of(tab, ".source") == "The coach's kick"
     and text_of(tab, ".debrief h2 strong") == "Goal"
   tab.click("Your turn")
@@ -198,7 +198,7 @@ test "an old goal off the teammate keeps its three stars, even once it has been 
   tab.store_file("kicks/old", saved_kick(0, deflection()).bytes)
   tab.reload()
   tab.click("Watch kick 1")
-  expect becomes_true(20s, () => tab.is_visible(css(".debrief")))
+  wait_for_replay(tab)
   expect text_of(tab, ".changed")
     == "The game has changed since this kick, which stays in your record with the stars that it won then."
   tab.click("Your turn")
@@ -346,7 +346,7 @@ fn debrief_of_old(shot: Str, outcome: Outcome) -> Text {
   entry = "\{\"number\":1,\"shot\":{shot},\"outcome\":\"{outcome.name}\",{rest}}"
   tab.store(:local, "scorebook", "\{\"entries\":[{entry}]}")
   tab.click("Watch kick 1")
-  expect becomes_true(20s, () => tab.is_visible(css(".debrief")))
+  wait_for_replay(tab)
   text_of(tab, ".debrief [role=status]")
 }
 

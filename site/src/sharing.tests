@@ -1,5 +1,7 @@
-import test_tabs { css, wait }
-import ./helpers { kick_and_watch, open_game, set_up_curler, text_of, watch_to_end }
+import test_tabs { css }
+import ./helpers {
+  kick_and_watch, open_game, set_up_curler, tally, text_of, wait_for_replay, watch_to_end,
+}
 import ./rules/link { coach_code }
 
 with test_tabs
@@ -14,10 +16,10 @@ test "a copied link replays the same kick, and doesn't count again" {
   expect query == "kick={coach_code}"
 
   other = open_game(address: "/?{query else ""}")
-  wait(4s)
+  wait_for_replay(other)
   expect text_of(other, ".source") == "A shared kick"
   expect text_of(other, ".debrief dd") == text_of(tab, ".debrief dd")
-  expect text_of(other, ".tally dd") == "1 | 0 | 0 | 0"
+  expect tally(other) == "1 0 0 0"
 }
 
 test "a damaged link says so, and leaves the game ready to play" {

@@ -1,6 +1,7 @@
 import test_tabs { BrowserTab, css, wait }
 import ./helpers {
-  choose_spot, holds, kick_and_leave, kick_and_watch, open_game, tab_of, text_of, window_of,
+  choose_spot, holds, kick_and_leave, kick_and_watch, open_game, tab_of, text_of, wait_for_replay,
+  window_of,
 }
 import ./rules/coach { coach_shot }
 import ./rules/link { code_for }
@@ -23,7 +24,7 @@ test "on a phone, a link and Watch each bring their spot's tab into view" {
   set_time_limit(2m)
   tab = open_game(address: "/?kick=far_-106_708_10_400_118_-70_60", size: phone)
   expect shows_chosen(tab, "Thirty meters", phone)
-  wait(4s)
+  wait_for_replay(tab)
   tab.click("Use this setup")
   kick_and_watch(tab)
   choose_spot(tab, :arc)
