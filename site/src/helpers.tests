@@ -9,6 +9,22 @@ import ./rules/vector { Vector }
 // this.
 pub const in_her_way = Vector { x: -0.81, z: 8.0 }
 
+// Phones and tablets either way up, the first sizes past each change of layout, and desktops.
+pub const window_sizes: List<(Int, Int)> = [
+  (320, 568),
+  (390, 844),
+  (568, 320),
+  (667, 375),
+  (844, 390),
+  (721, 501),
+  (744, 1133),
+  (768, 1024),
+  (820, 1180),
+  (1001, 600),
+  (1280, 800),
+  (1920, 1080),
+]
+
 // Few frames keep the tests quick, and the page moves by the time that has passed.
 pub fn open_game(address: Str = "/", size: (Int, Int) = (1280, 800)) -> BrowserTab {
   tab = open_blank_tab()

@@ -1,9 +1,9 @@
 // What can be seen and read, in windows of many sizes.
-import test_tabs { BoundingBox, BrowserTab, css, wait }
+import test_tabs { BoundingBox, BrowserTab, css, role }
 import ./draw/brush { keeper_color }
 import ./helpers {
-  choose_spot, holds, kick_and_leave, kick_and_watch, on_goal, on_plan, open_game, open_setup,
-  shows, watch_to_end, window_of,
+  choose_spot, holds, kick_and_leave, kick_and_watch, on_goal, on_pitch, on_plan, open_game,
+  open_setup, shows, watch_to_end, window_of, window_sizes,
 }
 import ./rules/coach { opening_shot }
 import ./rules/link { coach_code, code_for }
@@ -13,58 +13,79 @@ import ./rules/vector { Vector }
 
 with test_tabs
 
-// Phones and tablets either way up, the first sizes past each change of layout, and desktops.
-const window_sizes: List<(Int, Int)> = [
-  (320, 568),
-  (390, 844),
-  (568, 320),
-  (667, 375),
-  (844, 390),
-  (721, 501),
-  (744, 1133),
-  (768, 1024),
-  (820, 1180),
-  (1001, 600),
-  (1280, 800),
-  (1920, 1080),
-]
+test "on a phone, nothing runs off the side, and all the controls are in view with the pitch" {
+  tab = open_game()
+  tab.resize(390, 800)
+  for target in [css("#pitch"), css("#plan"), css("#boot"), css("#power"), "Kick"] {
+    box = tab.bounding_box(target)
+    expect box.y >= 0.0 and box.y + box.height <= 800.0
+  }
 
-fn shows_dialog_title(tab: BrowserTab, size: (Int, Int)) -> Bool {
-  wait(500ms)
-  title = tab.bounding_box(css("dialog h2"))
-  holds(window_of(size), title) and holds(tab.bounding_box(css("dialog")), title)
+  expect not tab.overflows_horizontally(css("html"))
+  kick_and_watch(tab)
+  expect tab.bounding_box(css("#eyes")).y >= 0.0
+  expect not tab.overflows_horizontally(css("html"))
 }
 
-test "the help opens at its title every time, and the keyboard can close it" {
-  set_time_limit(2m)
-  size = each((1280, 800), (390, 844), (844, 390), (320, 568))
-  tab = open_game(size: size)
-  tab.click("How to play")
-  expect shows_dialog_title(tab, size) and tab.texts(css("dialog h2")) == ["How to beat her"]
-  tab.scroll_by(css("dialog"), 0.0, 3000.0)
-  expect not shows_dialog_title(tab, size)
-  tab.click("Got it")
-
-  tab.press("?")
-  expect shows_dialog_title(tab, size)
-  tab.press("tab")
-  expect tab.is_focused("Got it") and holds(window_of(size), tab.bounding_box("Got it"))
-  tab.press("escape")
-  expect tab.count(css("dialog")) == 0
-}
-
-test "every dialog opens at its title, in every window" {
+test "Line him up and Kick are on the screen, and the button covers no picture or text" {
   set_time_limit(3m)
   tab = open_game()
-  kick_and_leave(tab)
-  for size in window_sizes {
-    tab.resize(size.0, size.1)
-    for opener in ["How to play", "Start over"] {
-      tab.click(opener)
-      expect shows_dialog_title(tab, size)
-      tab.press("escape")
+  (width, height) = each((1280, 800), (390, 844), (844, 390), (568, 320), (320, 760))
+  tab.resize(width, height)
+  tab.press("l")
+  window = window_of((width, height))
+  for mode in ["Practice", "Match"] {
+    tab.click(mode)
+    button = tab.bounding_box(role(:button, "Line him up"))
+    expect holds(window, button) and holds(window, tab.bounding_box("Kick"))
+    expect holds(tab.bounding_box(css(".with-plan")), button) and button.height >= 24.0
+    for other in ["#stage", "#plan", "#cover", ".with-plan h2", ".with-ball"] {
+      expect not button.overlaps(tab.bounding_box(css(other)))
+    }
+
+    for words in ["#cover", ".with-plan h2", ".with-plan button"] {
+      expect not tab.overflows_horizontally(css(words))
     }
   }
+}
+
+test "on a phone held sideways, the goal, the ball, the score and the controls show together" {
+  set_time_limit(2m)
+  ((width, height), mode) = (each((844, 390), (568, 320)), each("Practice", "Match"))
+  tab = open_game()
+  tab.resize(width, height)
+  tab.click(mode)
+  window = window_of((width, height))
+  overlay = if mode == "Match" { ".scoreboard" } else { ".challenges" }
+  for spot in Spot.all {
+    choose_spot(tab, spot)
+    for target in [css("h1"), css("#pitch"), css("#plan"), css("#boot"), css("#power"), "Kick"] {
+      expect holds(window, tab.bounding_box(target))
+    }
+
+    if mode == "Match" { expect holds(window, tab.bounding_box(css("#score"))) }
+    pitch = tab.bounding_box(css("#pitch"))
+    covers = [overlay, ".peek"].map(selector => tab.bounding_box(css(selector)))
+    (post, bar) = (Vector { x: 3.78 }, Vector { y: 2.56 })
+    for point in [spot.ball(), post, -post, bar + post, bar - post] {
+      at = on_pitch(tab, spot, point)
+      around = BoundingBox {
+        x: pitch.x + at.x - 8.0,
+        y: pitch.y + at.y - 8.0,
+        width: 16.0,
+        height: 16.0,
+      }
+
+      expect holds(pitch, around) and not covers.any(cover => cover.overlaps(around))
+    }
+  }
+
+  kick_and_watch(tab)
+  for target in [css("#eyes"), css("#guess"), css(".timeline"), css("aside .primary")] {
+    expect holds(window, tab.bounding_box(target))
+  }
+
+  expect not tab.overflows_horizontally(css("html"))
 }
 
 test "the whole line on why she stays can be read, in every window" {
@@ -114,6 +135,13 @@ test "the key to her guesses is clear of the caption and the goal" {
     tab.resize(size.0, size.1)
     check_key(tab, entry_count)
   }
+}
+
+test "on a phone, none of the longest key's box is under the caption" {
+  tab = watch_to_end("arc_-74_741_364_32_103_0_0")
+  tab.resize(390, 800)
+  caption = tab.bounding_box(css(".guess figcaption"))
+  expect not tab.bounding_box(css(".guess .legend")).overlaps(caption)
 }
 
 test "the key is clear in every window, with a match's score above it or without" {

@@ -89,10 +89,6 @@ test "a goal off the post is marked at the post, and its ball is drawn where it 
   expect shows(tab, "#guess", on_goal(tab, ball).moved(-4.5, 0.0), "#ffffff")
   expect not has_dashes(tab, post, ball)
   expect text_of(tab, ".guess .legend li").ends_with("the ball | where it was going")
-
-  tab.resize(390, 800)
-  caption = tab.bounding_box(css(".guess figcaption"))
-  expect not tab.bounding_box(css(".guess .legend")).overlaps(caption)
 }
 
 test "the dashed line runs from her guess to where a goal off the frame was going" {

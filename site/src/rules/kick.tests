@@ -17,6 +17,19 @@ fn straight(x: Int, y: Int, power: Power) -> Shot {
   Shot { spot: :arc, screen: Spot.arc.waiting_place(), strike: Strike { aim: Aim { x, y }, power } }
 }
 
+// The teammate stands `aside` centimeters from the line between the ball and the middle of the
+// goal, where he's likely to hide the ball or be hit by it.
+fn screened_shot(spot: Spot, depth: u8, aside: i8, strike: Strike, match_mark: Mark?) -> Shot {
+  z = 700 + (spot.z - 900) * depth / 255
+  wanted = Place { x: spot.x * z / spot.z + aside, z }
+  Shot {
+    spot,
+    screen: spot.nearest_allowed(wanted) else panic("there was no place for him"),
+    strike,
+    match_mark,
+  }
+}
+
 test "a curler from behind the screen scores, and the same strike in plain view is saved" {
   expect curler.play().outcome == :goal
   expect curler.play_unscreened().outcome == :save
@@ -38,15 +51,29 @@ test "a shot that's wide, over or off the bar is a miss" {
   expect off_bar.outcome == :miss and off_bar.first_touch?.obstacle == :woodwork
 }
 
-test "any kick comes to rest, and is in the net just when it's a goal" (
-  spot: Spot,
-  strike: Strike,
-) {
-  kick = Shot { spot, screen: spot.waiting_place(), strike }.play()
+// Checks that a kick ends before the limit, and with the ball in the net just when it's a goal.
+fn check_ending(kick: Kick) {
   frames = kick.film.frames
   end = frames[frames.size - 1].ball
   expect frames.size < most_ticks
   expect (kick.outcome == :goal) == (end.x.abs() < 3.66 and end.y < 2.44 and -1.8 < end.z < -0.11)
+}
+
+test "any kick comes to rest, and is in the net just when it's a goal" (
+  spot: Spot,
+  strike: Strike,
+) {
+  check_ending(Shot { spot, screen: spot.waiting_place(), strike }.play())
+}
+
+test "a screened or deflected ball is in the net just when it's a goal" (
+  spot: Spot,
+  depth: u8,
+  aside: i8,
+  strike: Strike,
+  mark: Mark?,
+) {
+  check_ending(screened_shot(spot, depth, aside, strike, mark).play())
 }
 
 test "a ball that trickles to her feet doesn't go through her legs" {
@@ -73,19 +100,6 @@ test "two different strikes find her in the same place, until she has seen one o
   expect first_seen > 0 and one[first_seen].ball != other[first_seen].ball
   expect one[..=first_seen].all(frame => frame.keeper == other[frame.tick].keeper)
   expect one[200].keeper != other[200].keeper
-}
-
-// The teammate stands `aside` centimeters from the line between the ball and the middle of the
-// goal, where he's likely to hide the ball or be hit by it.
-fn screened_shot(spot: Spot, depth: u8, aside: i8, strike: Strike, match_mark: Mark?) -> Shot {
-  z = 700 + (spot.z - 900) * depth / 255
-  wanted = Place { x: spot.x * z / spot.z + aside, z }
-  Shot {
-    spot,
-    screen: spot.nearest_allowed(wanted) else panic("there was no place for him"),
-    strike,
-    match_mark,
-  }
 }
 
 fn head_step(frames: [Frame], tick: Int) -> F64 {
@@ -220,20 +234,6 @@ test "in any kick, she sees the ball just when a line from her head to it misses
     if least < -0.0001 or frame.ball.z <= eye.z { expect not frame.is_seen }
     if least > 0.0001 and frame.ball.z > eye.z { expect frame.is_seen }
   }
-}
-
-test "a screened or deflected ball is in the net just when it's a goal" (
-  spot: Spot,
-  depth: u8,
-  aside: i8,
-  strike: Strike,
-  mark: Mark?,
-) {
-  kick = screened_shot(spot, depth, aside, strike, mark).play()
-  frames = kick.film.frames
-  end = frames[frames.size - 1].ball
-  expect frames.size < most_ticks
-  expect (kick.outcome == :goal) == (end.x.abs() < 3.66 and end.y < 2.44 and -1.8 < end.z < -0.11)
 }
 
 test "a ball that pops up off the frame is played out, and is a goal if it drops in" {
