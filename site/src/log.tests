@@ -1,8 +1,8 @@
 // The list of "Your kicks", and its buttons.
-import test_tabs { css }
+import test_tabs { css, role }
 import ./helpers {
-  choose_spot, erase_record, kick_and_watch, open_game, set_up_curler, tally, text_of,
-  wait_for_replay,
+  choose_spot, erase_record, kick_and_leave, kick_and_watch, open_game, set_up_curler, tally,
+  text_of, wait_for_replay,
 }
 
 with test_tabs
@@ -30,6 +30,24 @@ test "the log lists each kick, newest first, and one can be watched and set up a
   expect text_of(tab, "output")
     == "hidden for 0.25 s | 5.3 m right, 2.0 m up | 108 km/h | curls left 78%, dips 61%"
   expect tally(tab) == "1 1 0 0"
+}
+
+test "the log can be sorted by power, and Watch still plays its own row's kick" {
+  set_time_limit(2m)
+  tab = open_game()
+  expect tab.is_visible("Each kick that you take is kept here, to watch again.")
+  for power in ["110", "70", "90"] {
+    tab.type(css("#power"), power)
+    kick_and_leave(tab)
+  }
+
+  expect tally(tab) == "0 3 0 0"
+  tab.click(role(:button, "Power"))
+  expect text_of(tab, ".log tbody td:nth-child(1)") == "2 | 3 | 1"
+  tab.click(css(".log tbody tr:first-child button"))
+  wait_for_replay(tab)
+  expect text_of(tab, ".source") == "Your kick 2" and text_of(tab, "#recipe").contains(" 70 km/h ")
+  expect tally(tab) == "0 3 0 0"
 }
 
 test "starting over asks first" {

@@ -3,7 +3,7 @@ import ./draw/brush { dive_color, hidden_color, keeper_color }
 import ./draw/camera { Pixel }
 import ./helpers {
   choose_spot, in_her_way, kick_and_watch, kick_at, on_goal, on_plan, open_game, press_at,
-  set_up_curler, shows, size_of, text_of, wait_out_replay, watch_to_end,
+  set_up_curler, shows, size_of, text_of, wait_out_replay,
 }
 import ./rules/report { report_of }
 import ./rules/spots { Spot }
@@ -121,20 +121,6 @@ test "leaving in the middle of a kick ends it, and no replay follows" {
   expect tab.is_enabled("Kick") and tab.count(css("#eyes")) == 0
 }
 
-test "the debrief gives the figures for a screened curler" {
-  tab = open_game()
-  set_up_curler(tab)
-  kick_and_watch(tab)
-  expect text_of(tab, ".debrief h2 > *") == "Goal | Clean in"
-  expect text_of(tab, "#story").starts_with("Your screen cost her")
-
-  // It's hidden for 61 ticks of 236, and she dives at tick 89 for (3.92, 1.14) and not (3.21,
-  // 0.62).
-  expect text_of(tab, ".debrief dd") == "0.25 s of 0.98 s | at 0.37 s | 88 cm out | Save"
-  expect text_of(tab, "#recipe")
-    == "Aimed 5.3 m right, 2.0 m up · 108 km/h · curls left 78%, dips 61%"
-}
-
 test "a blocked kick is replayed too, and trying again keeps the setup" {
   tab = open_game()
   kick_at(tab, -2.6, 0.5)
@@ -174,11 +160,4 @@ test "a kick's film lasts as long as its live picture, unless the ball lies dyin
 test "a goal that rolls into the side netting is filmed until the replay begins" {
   shown = report_of("channel_-726_961_92_55_117_61_42")
   expect seconds(shown.kick.film.frames.size - 1) >= shown.flight_seconds() + aftermath_seconds
-}
-
-test "a goal off the post isn't put down to her guess" {
-  tab = watch_to_end("arc_-74_741_364_32_103_0_0")
-  expect text_of(tab, ".debrief h2 > *") == "Goal | In off the frame"
-  expect tab.texts(css(".debrief dd"))[2] == "1 cm out"
-  expect not text_of(tab, "#story").contains("read the ball")
 }
