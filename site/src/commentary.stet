@@ -1,11 +1,13 @@
 // A kick or a match, in words.
+import ./rules/feats { achieves, feats_of }
 import ./rules/film { Frame }
 import ./rules/keeper { is_threat }
 import ./rules/match_play { Match }
 import ./rules/preview { preview_of, ticks_per_dot }
 import ./rules/referee { goal_half_width, goal_height }
-import ./rules/report { Report, is_hidden, sight_of }
+import ./rules/report { Report }
 import ./rules/scorebook { Entry }
+import ./rules/sight { is_hidden, sight_of }
 import ./rules/spots { widest_mark }
 import ./rules/strike { Contact }
 import ./wording { distance, on_the_line }
@@ -57,7 +59,7 @@ fn why_it_scored(report: Report) -> Str {
     return `It changed course off a player, which no keeper can read. Such luck wins "Score" alone.`
   }
 
-  match (report.achieves(:screen), report.achieves(:fool)) {
+  match (achieves(report, :screen), achieves(report, :fool)) {
     (true, true) =>
       "Your screen cost her a good look, so she had to dive before she'd read the ball."
     (true, false) => "Your screen made that. With a clear view, she'd have saved it."
@@ -88,7 +90,7 @@ fn why_it_was_saved(report: Report) -> Str {
 pub fn change_since(entry: Entry, today: Report) -> Text? {
   start = "The game has changed since this kick, which stays in your record"
   if entry.outcome != today.kick.outcome { return "{start} as a {entry.outcome.name}." }
-  if Set.of(entry.feats) != Set.of(today.feats()) {
+  if Set.of(entry.feats) != Set.of(feats_of(today)) {
     return "{start} with the stars that it won then."
   }
 

@@ -1,9 +1,10 @@
 import ./rules/coach { opening_shot }
+import ./rules/feats { Feat }
 import ./rules/guess { Guess }
 import ./rules/kick { Shot }
 import ./rules/link { coach_code, code_for }
 import ./rules/match_play { play_match }
-import ./rules/report { Feat, report_of }
+import ./rules/report { report_of }
 import ./rules/sight_line { lined_up }
 import ./rules/spots { Place, Spot }
 import ./rules/strike { Aim, Strike }

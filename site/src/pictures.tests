@@ -12,7 +12,8 @@ import ./rules/coach { coach_shot }
 import ./rules/keeper { Keeper }
 import ./rules/keeper_body { eye_of }
 import ./rules/link { coach_code }
-import ./rules/report { report_of, sight_of }
+import ./rules/report { report_of }
+import ./rules/sight { sight_of }
 import ./rules/vector { Vector }
 
 with test_tabs

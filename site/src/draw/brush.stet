@@ -1,7 +1,7 @@
 // The few kinds of stroke that every picture is made of, and the colors that mean something.
 import browser
 import math { tau }
-import ../rules/report { Sight }
+import ../rules/sight { Sight }
 import ./camera { Pixel, Size2 }
 
 pub const player_color = "#4fd8ff"  // The kicker's side, and what the player chooses.

@@ -5,7 +5,8 @@ import ../rules/keeper { Keeper }
 import ../rules/keeper_body { eye_of }
 import ../rules/kick { Shot }
 import ../rules/lineup { Lineup }
-import ../rules/report { Report, Sight, sight_of }
+import ../rules/report { Report }
+import ../rules/sight { Sight, sight_of }
 import ../rules/spots { x_of }
 import ../rules/vector { Vector }
 import ./brush { Brush, sight_color }

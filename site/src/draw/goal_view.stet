@@ -5,7 +5,8 @@ import ../rules/ball { ball_radius }
 import ../rules/film { Frame }
 import ../rules/keeper_body { body_of }
 import ../rules/referee { goal_half_width, goal_height }
-import ../rules/report { Report, sight_of }
+import ../rules/report { Report }
+import ../rules/sight { sight_of }
 import ../rules/vector { Vector }
 import ../wording { distance }
 import ./brush { Brush, Feature, dive_color, keeper_color, sight_color }

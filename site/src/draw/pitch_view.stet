@@ -6,7 +6,8 @@ import ../rules/keeper_body { body_of }
 import ../rules/kick { Shot }
 import ../rules/lineup { Lineup }
 import ../rules/preview { ticks_per_dot }
-import ../rules/report { Report, sight_of }
+import ../rules/report { Report }
+import ../rules/sight { sight_of }
 import ../rules/spots { Spot, x_of }
 import ../rules/vector { Vector }
 import ./brush { Brush, player_color, sight_color }

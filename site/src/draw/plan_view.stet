@@ -4,7 +4,7 @@ import ../rules/goal { net_depth }
 import ../rules/keeper { keeper_z }
 import ../rules/kick { Shot }
 import ../rules/referee { goal_half_width }
-import ../rules/report { sight_of }
+import ../rules/sight { sight_of }
 import ../rules/spots { Place, Spot, offside_line, x_of }
 import ../rules/vector { Vector }
 import ./brush {

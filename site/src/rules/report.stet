@@ -1,23 +1,14 @@
 // The story of a kick, read from its film.
 import ./ball { is_above_grass, seconds, tick_seconds }
 import ./film { Frame }
-import ./keeper { Dive, keeper_z }
+import ./keeper { Dive }
 import ./kick { Kick, Shot, most_ticks }
-import ./referee { Outcome, Touch, is_over_line, scores_at }
+import ./referee { Outcome, is_over_line, scores_at }
+import ./sight { Sight, is_hidden, sight_of }
 import ./vector { Vector }
-
-// An error is shown to the nearest centimeter, so the star goes by that figure.
-const fooling_centimeters = 75.0
 
 // A goal is called as the ball's middle reaches the line, but a slow one has to be nearly over it.
 const most_lead_ticks = 24
-
-// Each spot has a star for each of these.
-pub table Feat | title: Str    | task: Str {
-  score        | "Score"       | "Beat her, any way you like."
-  screen       | "Unsight her" | "Score one that she'd save without your screen."
-  fool         | "Fool her"    | "Score with her guess 75 cm out as she dives."
-}
 
 pub type Report {
   pub readonly shot: Shot,
@@ -110,7 +101,7 @@ fn arrival_of(shot: Shot, kick: Kick, last_tick: Size) -> Vector? {
 }
 
 // Where the ball would have met the line with nothing in its way. It's none if it would stop short.
-fn untouched_arrival(shot: Shot) -> Vector? {
+pub fn untouched_arrival(shot: Shot) -> Vector? {
   claim if result is some(point) { is_above_grass(point) }
 
   var ball = shot.strike.launch(shot.spot.ball())
@@ -140,18 +131,6 @@ pub fn Report.frame_at(self, time: F64) -> Frame {
   frames = @kick.film.frames
   frames[(time / tick_seconds).round().to_int_clamped(0, frames.size - 1)]
 }
-
-// A ball that's already past her is out of sight too, but nobody is hiding it.
-pub type Sight = seen | hidden | past
-
-pub fn sight_of(frame: Frame) -> Sight {
-  claim (result == :seen) == frame.is_seen
-  claim (result == :hidden) == (not frame.is_seen and frame.ball.z > 0.25)
-
-  if frame.is_seen { :seen } else if frame.ball.z > keeper_z { :hidden } else { :past }
-}
-
-pub fn is_hidden(frame: Frame) -> Bool { sight_of(frame) == :hidden }
 
 pub fn Report.flight_seconds(self) -> F64 { seconds(@last_tick) }
 
@@ -212,52 +191,4 @@ pub fn Report.guess_error(self) -> F64? {
 
 spec fn error_of(dive: Dive?, truth: Vector?) -> F64? {
   ((try dive).guess.point - (try truth)).length()
-}
-
-pub fn Report.achieves(self, feat: Feat) -> Bool {
-  claim if result { @kick.outcome == :goal }
-
-  // A goal wins each star just as its task says, unless it's off a defender or the teammate.
-  claim if @kick.outcome == :goal {
-    result == match feat {
-      :score => true
-      :screen => @shot.play_unscreened().outcome == :save
-        and @kick.first_touch?.obstacle is not some(:defender | :teammate)
-      :fool => @guess_error() is some(error) and (error * 100.0).round() >= 75.0
-    }
-  }
-
-  @kick.outcome == :goal and match feat {
-    :score => true
-    :screen => @unscreened_outcome == :save and not @is_deflected()
-    :fool => @guess_error() is some(error) and (error * 100.0).round() >= fooling_centimeters
-  }
-}
-
-// "Fool her" is never won by what the ball did after its first touch. She was already that far out
-// before it, about a point that the strike alone decides.
-pub proof fn no_bounce_fools_her(report: Report, touch: Touch) {
-  require report.achieves(:fool) and report.kick.first_touch == touch
-
-  claim untouched_arrival(report.shot) is some(point) and any tick in 0..touch.tick {
-    report.kick.film.frames[tick].guess is some(guess)
-      and ((guess.point - point).length() * 100.0).round() >= 75.0
-  }
-}
-
-// The stars that it wins. A match kick wins none, whatever it achieves.
-pub fn Report.feats(self) -> List<Feat> {
-  claim every feat: Feat {
-    result.count_of(feat) == if @shot.match_mark is none and @achieves(feat) { 1 } else { 0 }
-  }
-
-  // In practice, a goal off a defender or the teammate wins "Score" and nothing else.
-  claim if @kick.outcome == :goal and @kick.first_touch?.obstacle is some(:defender | :teammate) {
-    every feat: Feat {
-      result.has(feat) == (feat == :score and @shot.match_mark is none)
-    }
-  }
-
-  if @shot.is_in_match() { return [] }
-  Feat.all.filter(feat => @achieves(feat))
 }

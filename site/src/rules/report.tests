@@ -1,6 +1,6 @@
 import ./coach { coach_shot, opening_shot }
+import ./feats { feats_of }
 import ./link { coach_code, shot_for }
-import ./referee { Obstacle }
 import ./spots { Place, Spot }
 import ./strike { Aim, Strike }
 
@@ -8,13 +8,6 @@ pub fn report_of(code: Str) -> Report { Report(shot_for(code)) }
 
 fn straight(x: Int, y: Int) -> Report {
   Report(Shot { ..opening_shot(:arc), strike: Strike { aim: Aim { x, y }, power: 100 } })
-}
-
-test "every star can be won, by the coach's shot" {
-  spot = each(Spot.all)
-  shot = coach_shot(spot)
-  expect spot.allows(shot.screen)
-  expect Report(shot).feats() == [:score, :screen, :fool]
 }
 
 test "the shot that a spot opens with is saved" {
@@ -29,7 +22,7 @@ test "a straight shot in plain view is never hidden, and she guesses it well" {
   expect report.hidden_seconds() == 0.0 and report.blind_spells().is_empty()
   expect report.arrival is some(point) and (point - Vector { x: 2.0, y: 1.5 }).length() < 0.1
   expect report.guess_error() is some(error) and error < 0.1
-  expect report.feats().is_empty()
+  expect feats_of(report).is_empty()
 }
 
 test "a blocked shot ends at the wall, and never arrives" {
@@ -46,11 +39,6 @@ test "the blind spells cover the hidden ticks and no others" (spot: Spot, strike
   }
 
   expect seconds(spells.sum(((start, end)) => end - start)) == report.hidden_seconds()
-}
-
-test "a goal that needed no screen and no curl earns just the first star" {
-  shot = Shot { ..opening_shot(:arc), strike: Strike { aim: Aim { x: -335, y: 222 }, power: 88 } }
-  expect Report(shot).feats() == [:score]
 }
 
 test "a report's film starts from its own shot, and its comparison leaves only the screen out" {
@@ -74,32 +62,12 @@ test "a goal that dawdles on the line isn't called until it's about to be over" 
     and frames[report.last_tick + 24].ball.z < -0.11
 }
 
-test "her guess is measured from where a slow goal first met the line, and not where it rolled to" {
-  report = report_of("close_-21_751_-443_112_105_-71_-69")
-  expect report.feats() == [:score]
-}
-
 test "a ball that she saves just as it's about to bounce was going where she guessed" {
   code = each("channel_-963_1330_302_145_72_-5_50", "right_409_948_-234_298_65_19_19")
   report = report_of(code)
   expect report.kick.outcome == :save and report.hidden_seconds() == 0.0
   expect report.arrival is some(point) and 0.11 <= point.y < 0.7
   expect report.guess_error() is some(error) and error < 0.2
-}
-
-test "a goal off the frame or the keeper is measured from where it was going untouched" {
-  (code, centimeters, feats) = each(
-    ("arc_-74_741_364_32_103_0_0", 1.0, "score"),
-    ("channel_-486_799_422_35_102_44_-56", 82.0, "score screen fool"),
-    ("center_93_735_394_0_92_8_-65", 58.0, "score screen"),
-    ("arc_250_850_-328_355_110_-68_57", 78.0, "score fool"),
-    ("channel_-446_704_-249_336_73_-76_-21", 3.0, "score screen"),
-  )
-  report = report_of(code)
-  expect report.kick.outcome == :goal
-  expect report.kick.first_touch?.obstacle is some(:woodwork | :keeper)
-  expect report.guess_error() is some(error) and (error * 100.0).round() == centimeters
-  expect report.feats().map(feat => feat.name).join(" ") == feats
 }
 
 test "the untouched arrival is where a ball that meets nothing does reach the line" (
@@ -117,17 +85,6 @@ test "the untouched arrival is where a ball that meets nothing does reach the li
   expect untouched_arrival(shot) == Vector { ..ball, z: 0.0 }
 }
 
-test "a goal off the teammate or a defender wins only Score, and has no figure for her guess" {
-  (code, obstacle, unscreened) = each(
-    ("arc_-50_706_31_20_102_0_0", Obstacle.teammate, Outcome.save),
-    ("arc_-115_998_-233_351_119_-7_93", Obstacle.defender, Outcome.goal),
-  )
-  report = report_of(code)
-  expect report.kick.outcome == :goal and report.kick.first_touch?.obstacle == obstacle
-  expect report.feats() == [:score]
-  expect report.guess_error() is none and report.unscreened_outcome == unscreened
-}
-
 test "a match kick is played from its mark, with the screen and without it" {
   report = report_of("{coach_code}_150")
   for kick in [report.kick, report.shot.play_unscreened(), report.shot.play_first(1)] {
@@ -135,11 +92,4 @@ test "a match kick is played from its mark, with the screen and without it" {
   }
 
   expect report.kick.outcome == :save and report.hidden_seconds() == 0.0
-}
-
-test "a match goal wins no stars" {
-  shot = coach_shot(each(Spot.all))
-  report = Report(Shot { ..shot, match_mark: shot.spot.usual_mark })
-  expect report.kick.film.frames == shot.play().film.frames
-  expect report.kick.outcome == :goal and report.feats() == []
 }

@@ -1,8 +1,9 @@
 // The record of the player's kicks, and the form in which the browser keeps each one.
 import json { Json }
+import ./feats { Feat, achieves, feats_of }
 import ./kick { Shot }
 import ./referee { Outcome }
-import ./report { Feat, Report }
+import ./report { Report }
 import ./spots { Coordinate, Place, Spot }
 
 // A kick's part in a match. `guess` is where along the line she dived for, in centimeters, and is
@@ -58,7 +59,7 @@ pub fn SavedKick.new(
   claim identical(result.hidden_seconds, report.hidden_seconds())
   claim every feat: Feat {
     result.feats.count_of(feat)
-      == if report.shot.match_mark is none and report.achieves(feat) { 1 } else { 0 }
+      == if report.shot.match_mark is none and achieves(report, feat) { 1 } else { 0 }
   }
 
   // A match kick has the guess of the dive that its replay shows, to the nearest centimeter.
@@ -74,7 +75,7 @@ pub fn SavedKick.new(
     shot: report.shot,
     outcome: report.kick.outcome,
     hidden_seconds: report.hidden_seconds(),
-    feats: report.feats(),
+    feats: feats_of(report),
     turn: if report.shot.is_in_match() { Turn { match_number, guess } } else { none },
   }
 }

@@ -4,6 +4,7 @@ import ../commentary { change_since, headline, story }
 import ../draw/plan_view { draw_plan }
 import ../playback
 import ../rules/ball { seconds }
+import ../rules/feats { feats_of }
 import ../rules/keeper_body { eye_of }
 import ../rules/report { Report }
 import ../setup
@@ -27,7 +28,7 @@ pub view Debrief(report: Frozen<Report>) {
     </div>
     if outcome == :goal and playback.source == :taken and not report.shot.is_in_match() {
       <ul class="earned" aria-label="Stars for this kick">
-        for feat in report.feats() { <li>{feat.title}</li> }
+        for feat in feats_of(report.value) { <li>{feat.title}</li> }
       </ul>
     }
     <Figures report={report}/>

@@ -1,7 +1,7 @@
 // How to play, and the keyboard's shortcuts.
 import widgets/dialog
 import widgets/shortcuts
-import ../rules/report { Feat }
+import ../rules/feats { Feat }
 
 pub type Shortcut = kick | line_up | coach | play | help
 

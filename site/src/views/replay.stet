@@ -5,7 +5,8 @@ import ../draw/eye_view { draw_replay }
 import ../draw/goal_view { draw_guesses }
 import ../playback
 import ../rules/ball { seconds }
-import ../rules/report { Report, is_hidden, sight_of }
+import ../rules/report { Report }
+import ../rules/sight { is_hidden, sight_of }
 import ../wording { duration }
 import ./canvases
 

@@ -1,5 +1,5 @@
 // The stars that each spot offers.
-import ../rules/report { Feat }
+import ../rules/feats { Feat }
 import ../rules/scorebook { has_star, stars_at }
 import ../rules/spots { Spot }
 import ../scores
