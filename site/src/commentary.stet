@@ -29,7 +29,7 @@ pub fn headline(report: Report) -> Text {
 }
 
 fn how_it_missed(report: Report) -> Text {
-  point = report.arrival else return "It never got there"
+  point = report.destination else return "It never got there"
   (wide, over) = (point.x.abs() - goal_half_width, point.y - goal_height)
   if wide <= 0.0 and over <= 0.0 { return "Stopped on the line" }
   if wide > over { "{distance(wide)} wide" } else { "{distance(over)} over" }
@@ -43,7 +43,7 @@ pub fn story(report: Report) -> Str {
     :block if report.kick.first_touch?.obstacle == :teammate =>
       "He should stand in her line of sight, and not in the ball's path."
     :block => "Curl it around them, or aim high and strike the top of the ball to dip it."
-    :miss if report.shot.strike.contact == Contact {} and report.arrival is not none =>
+    :miss if report.shot.strike.contact == Contact {} and report.destination is not none =>
       "With no spin and enough power it goes where you aim, so aim well inside the frame."
     :miss =>
       "The crosshair is where it would go with no spin. Allow for the bend, and for the power."
@@ -71,7 +71,8 @@ fn why_it_scored(report: Report) -> Str {
 }
 
 fn why_it_was_saved(report: Report) -> Str {
-  if report.arrival is some(point) and (point.x.abs() > goal_half_width or point.y > goal_height) {
+  if report.destination is some(point)
+      and (point.x.abs() > goal_half_width or point.y > goal_height) {
     "It was going to miss anyway, but she wasn't taking the chance."
   } else if report.hidden_seconds() < 0.1 {
     if preview_of(report.shot).get(ticks_per_dot) is some(first_dot) and is_hidden(first_dot) {

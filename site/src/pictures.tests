@@ -95,18 +95,18 @@ test "a goal off the post is marked at the post, and its ball is drawn where it 
 test "the dashed line runs from her guess to where a goal off the frame was going" {
   code = "center_93_735_394_0_92_8_-65"
   (tab, report) = (watch_to_end(code), report_of(code))
-  (some(dive), some(destination), some(arrival)) =
-    (report.dive, report.destination, report.arrival) else panic("it has no figure")
+  (some(dive), some(destination), some(goal_point)) =
+    (report.dive, report.destination, report.goal_point) else panic("it has no figure")
   expect has_dashes(tab, dive.guess.point, destination)
-  expect not has_dashes(tab, dive.guess.point, arrival)
+  expect not has_dashes(tab, dive.guess.point, goal_point)
 }
 
 test "a goal off the teammate has its ball where it crossed, with no dashed line or ring" {
   code = "arc_-50_706_31_20_102_0_0"
   (tab, report) = (watch_to_end(code), report_of(code))
-  (some(dive), some(arrival)) = (report.dive, report.arrival) else panic("she didn't dive")
-  expect shows(tab, "#guess", on_goal(tab, arrival).moved(-4.5, 0.0), "#ffffff")
-  expect not has_dashes(tab, dive.guess.point, arrival)
+  (some(dive), some(goal_point)) = (report.dive, report.goal_point) else panic("she didn't dive")
+  expect shows(tab, "#guess", on_goal(tab, goal_point).moved(-4.5, 0.0), "#ffffff")
+  expect not has_dashes(tab, dive.guess.point, goal_point)
   expect text_of(tab, ".guess .legend li").ends_with("the ball")
 }
 
@@ -225,11 +225,10 @@ test "after a high ball, at least a third of her last view is grass" {
 test "in a low picture, the figure for a high ball leaves the ball in view" {
   set_time_limit(2m)
   code = "arc_-89_850_-304_244_81_29_-15"
-  (tab, arrival) = (watch_to_end(code), report_of(code).arrival else panic("it never arrived"))
+  (tab, ball) = (watch_to_end(code), report_of(code).destination else panic("it never arrived"))
   tab.resize(568, 320)
 
   // The ball is white but for its dark panels. Under the figure, only the letters would be light.
-  around =
-    List.filled_by(12, i => on_goal(tab, arrival).moved(F64(i).cos() * 3.0, F64(i).sin() * 3.0))
+  around = List.filled_by(12, i => on_goal(tab, ball).moved(F64(i).cos() * 3.0, F64(i).sin() * 3.0))
   expect around.count(at => tab.color_at(css("#guess"), at.x, at.y).b > 128) >= 7
 }

@@ -3,9 +3,10 @@
 import browser
 import ../rules/ball { ball_radius }
 import ../rules/film { Frame }
+import ../rules/keeper { Dive }
 import ../rules/keeper_body { body_of }
 import ../rules/referee { goal_half_width, goal_height }
-import ../rules/report { Report }
+import ../rules/report { GuessGap, Report }
 import ../rules/sight { sight_of }
 import ../rules/vector { Vector }
 import ../wording { distance }
@@ -42,28 +43,35 @@ pub fn draw_guesses(brush: Brush, report: Report, frame: Frame) {
     brush.disc(pinned(brush, camera, first.point), 3.5, keeper_color)
   }
 
-  arrival = if frame.tick == report.last_tick { report.arrival } else { none }
-  if arrival is none {
+  // The replay ends with the ball where it went in, or else where it was going.
+  ending = if report.goal_point is none { report.destination } else { report.goal_point }
+  if frame.tick == report.last_tick and ending is some(ball) {
+    draw_ending(brush, camera, report, ball)
+  } else {
     draw_guess(brush, camera, frame)
-  } else if error_ends(brush, camera, report) is some(ends) {
+    draw_dive(brush, camera, frame.keeper.dive)
+  }
+}
+
+fn draw_ending(brush: Brush, camera: Camera, report: Report, ball: Vector) {
+  measured = report.guess_gap()
+  if measured is some(gap) {
+    ends = [gap.guess, gap.destination].map(point => pinned(brush, camera, point))
     brush.dashed_line(ends, "#ffffff", 1.5)
   }
 
-  if arrival is not none and report.diverted_from() is some(point) {
-    draw_mark(brush, camera, point)
-  }
+  if report.diverted_from() is some(point) { draw_mark(brush, camera, point) }
+  draw_dive(brush, camera, report.dive)
+  at = pinned(brush, camera, ball)
+  draw_ball(brush, at, ball_size(at))
+  if measured is some(gap) { draw_figure(brush, camera, gap, at) }
+}
 
-  if frame.keeper.dive is some(dive) {
-    at = pinned(brush, camera, dive.guess.point)
-    brush.cross(at, 6.0, "#0a1120", 6.0)
-    brush.cross(at, 6.0, dive_color, 3.0)
-  }
-
-  if arrival is some(point) {
-    at = pinned(brush, camera, point)
-    draw_ball(brush, at, ball_size(at))
-    draw_figure(brush, camera, report, at)
-  }
+// A cross shows the guess that she has dived on, if any.
+fn draw_dive(brush: Brush, camera: Camera, dive: Dive?) {
+  at = pinned(brush, camera, dive?.guess.point else return)
+  brush.cross(at, 6.0, "#0a1120", 6.0)
+  brush.cross(at, 6.0, dive_color, 3.0)
 }
 
 fn ball_size(at: Pixel) -> F64 { max(at.scale * ball_radius, 5.0) }
@@ -113,20 +121,13 @@ fn draw_guess(brush: Brush, camera: Camera, frame: Frame) {
   brush.label("her guess", at.moved(0.0, -radius - 10.0), color)
 }
 
-// The guess that she dived on and where the ball was going, if her error is measured.
-fn error_ends(brush: Brush, camera: Camera, report: Report) -> List<Pixel>? {
-  _ = try report.guess_error()
-  [(try report.dive).guess.point, try report.destination].map(point => pinned(brush, camera, point))
-}
-
 // The figure is drawn last, so that nothing covers it. It goes above what it measures, unless it
 // would hide that or the ball there.
-fn draw_figure(brush: Brush, camera: Camera, report: Report, ball: Pixel) {
-  (some(error), some([guessed, actual])) =
-    (report.guess_error(), error_ends(brush, camera, report)) else return
-  (text, gap) = ("{distance(error)} out", ball_size(ball) + 17.0)
-  above = Pixel { x: (guessed.x + actual.x) / 2.0, y: min(guessed.y, actual.y) - gap }
-  below = Pixel { ..above, y: max(guessed.y, actual.y) + gap }
+fn draw_figure(brush: Brush, camera: Camera, gap: GuessGap, ball: Pixel) {
+  (guessed, actual) = (pinned(brush, camera, gap.guess), pinned(brush, camera, gap.destination))
+  (text, clearance) = ("{distance(gap.length())} out", ball_size(ball) + 17.0)
+  above = Pixel { x: (guessed.x + actual.x) / 2.0, y: min(guessed.y, actual.y) - clearance }
+  below = Pixel { ..above, y: max(guessed.y, actual.y) + clearance }
   features = [guessed, actual, ball].map(at => Feature { at, radius: ball_size(at) + 3.0 })
   places = [above, below, above.moved(80.0, 0.0), above.moved(-80.0, 0.0)]
   brush.label(

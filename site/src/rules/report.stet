@@ -15,10 +15,12 @@ pub type Report {
   pub readonly kick: Kick,
   pub readonly unscreened_outcome: Outcome,
   pub readonly last_tick: Size,  // When the ball reached the line, or was stopped on its way.
-  // Where it met the line, or would have if she or the frame hadn't stopped it.
-  pub readonly arrival: Vector?,
-  // Where the strike itself was taking it, which is what her guess is measured from.
+  // Where the strike alone was taking the ball on the goal line, whether or not it got there. Her
+  // guess is measured from this. It's none if the ball would stop short, or first hit a defender or
+  // the teammate.
   pub readonly destination: Vector?,
+  // Where a goal really crossed the line, after any rebound. No other kick has one.
+  pub readonly goal_point: Vector?,
   pub readonly dive: Dive?,
 }
   // The kick is the one that the shot plays, and is compared with the same shot without its screen.
@@ -27,20 +29,22 @@ pub type Report {
   // The dive is the one that the film has as the flight ends.
   claim @last_tick < @kick.film.frames.size
     and identical(@dive, @kick.film.frames[@last_tick].keeper.dive)
-  // A goal isn't called before it's going in, and arrives where its middle first meets the line.
+  // A goal isn't called before it's going in, and crosses where its middle first meets the line.
   claim if @kick.outcome == :goal {
     is_going_in(@kick.film.frames, @last_tick)
-      and identical(@arrival, meeting_with_line(@kick.film.frames[..=@last_tick]))
+      and identical(@goal_point, meeting_with_line(@kick.film.frames[..=@last_tick]))
   }
+  claim (@goal_point is not none) == (@kick.outcome == :goal)
   // A rebound off her or the frame doesn't change where the ball was going. One that hit another
   // player wasn't going anywhere that she could have read.
   claim match @kick.first_touch?.obstacle {
     some(:keeper | :woodwork) => identical(@destination, untouched_arrival(@shot))
     some(:defender | :teammate) => @destination is none
-    none => identical(@destination, @arrival)
+    none => identical(@destination, meeting_with_line(@kick.film.frames[..=@last_tick]))
   }
   // However the kick ends, the ball is never shown arriving below the grass.
-  claim if @arrival is some(point) { is_above_grass(point) }
+  claim if @destination is some(point) { is_above_grass(point) }
+  claim if @goal_point is some(point) { is_above_grass(point) }
 
 spec fn meeting_with_line(flight: [Frame]) -> Vector? {
   frame = try flight.first_where(it => it.ball.z <= 0.0)
@@ -60,17 +64,19 @@ pub fn Report.new(shot: Shot) -> Report {
   kick = shot.play()
   last_tick = last_tick_of(kick)
   frames = kick.film.frames
-  arrival = arrival_of(shot, kick, last_tick)
+  crossing = frames[..=last_tick]
+    .first_where(frame => frame.ball.z <= 0.0)
+    .map(frame => Vector { ..frame.ball, z: 0.0 })
   Report {
     shot,
     unscreened_outcome: shot.play_unscreened().outcome,
     last_tick,
-    arrival,
     destination: match kick.first_touch?.obstacle {
       some(:keeper | :woodwork) => untouched_arrival(shot)
       some(:defender | :teammate) => none
-      none => arrival
+      none => crossing
     },
+    goal_point: if kick.outcome == :goal { crossing } else { none },
     dive: frames[last_tick].keeper.dive,
     kick,
   }
@@ -92,14 +98,6 @@ fn last_tick_of(kick: Kick) -> Size {
   frames.find_where(frame => frame.ball.z <= 0.0) else (frames.size - 1)
 }
 
-fn arrival_of(shot: Shot, kick: Kick, last_tick: Size) -> Vector? {
-  if kick.outcome == :block { return none }
-  if kick.outcome != :goal and kick.first_touch is not none { return untouched_arrival(shot) }
-  kick.film.frames[..=last_tick]
-    .first_where(frame => frame.ball.z <= 0.0)
-    .map(frame => Vector { ..frame.ball, z: 0.0 })
-}
-
 // Where the ball would have met the line with nothing in its way. It's none if it would stop short.
 pub fn untouched_arrival(shot: Shot) -> Vector? {
   claim if result is some(point) { is_above_grass(point) }
@@ -115,7 +113,7 @@ pub fn untouched_arrival(shot: Shot) -> Vector? {
 
 // Where the ball was going, if a rebound took it into the goal somewhere else.
 pub fn Report.diverted_from(self) -> Vector? {
-  if @destination == @arrival { none } else { @destination }
+  if @goal_point is none or @goal_point == @destination { none } else { @destination }
 }
 
 // Whether the first touch was a defender's or the teammate's.
@@ -167,9 +165,21 @@ spec fn is_covered(tick: Int, spells: [(Int, Int)]) -> Bool {
   any spell in spells { spell.0 <= tick < spell.1 }
 }
 
-// How far the guess that she dived on was from where the ball was going.
+// The guess that she dived on, and where the ball was going.
+pub data GuessGap { guess: Vector, destination: Vector }
+
+pub fn GuessGap.length(self) -> F64 { (@guess - @destination).length() }
+
+// It's none unless she dived before any touch, at a ball that had a destination.
+pub fn Report.guess_gap(self) -> GuessGap? {
+  dive = try @dive
+  if @kick.first_touch is some(touch) and dive.tick >= touch.tick { return none }
+  GuessGap { guess: dive.guess.point, destination: try @destination }
+}
+
+// How far out she was, in meters.
 pub fn Report.guess_error(self) -> F64? {
-  claim if @kick.first_touch is none { identical(result, error_of(@dive, @arrival)) }
+  claim if @kick.first_touch is none { identical(result, error_of(@dive, @destination)) }
 
   // Off her or the frame, the truth is where the ball would have met the line untouched, whether or
   // not it goes in. A dive that she began after the touch was at the rebound, and isn't measured.
@@ -184,9 +194,7 @@ pub fn Report.guess_error(self) -> F64? {
   // Off any other player, there's nothing to measure.
   claim if @kick.first_touch?.obstacle is some(:defender | :teammate) { result is none }
 
-  acted_on = try @dive
-  if @kick.first_touch is some(touch) and acted_on.tick >= touch.tick { return none }
-  (acted_on.guess.point - (try @destination)).length()
+  (try @guess_gap()).length()
 }
 
 spec fn error_of(dive: Dive?, truth: Vector?) -> F64? {

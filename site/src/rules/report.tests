@@ -20,7 +20,7 @@ test "a straight shot in plain view is never hidden, and she guesses it well" {
   // It's 21.6 m, starting at 27.8 m/s and slowing by nearly a quarter.
   expect report.flight_seconds().is_near(0.89, 0.03)
   expect report.hidden_seconds() == 0.0 and report.blind_spells().is_empty()
-  expect report.arrival is some(point) and (point - Vector { x: 2.0, y: 1.5 }).length() < 0.1
+  expect report.destination is some(point) and (point - Vector { x: 2.0, y: 1.5 }).length() < 0.1
   expect report.guess_error() is some(error) and error < 0.1
   expect feats_of(report).is_empty()
 }
@@ -28,7 +28,7 @@ test "a straight shot in plain view is never hidden, and she guesses it well" {
 test "a blocked shot ends at the wall, and never arrives" {
   report = straight(-260, 100)
   expect report.flight_seconds().is_near(0.34, 0.02)
-  expect report.arrival is none and report.guess_error() is none
+  expect report.destination is none and report.goal_point is none and report.guess_error() is none
 }
 
 test "the blind spells cover the hidden ticks and no others" (spot: Spot, strike: Strike) {
@@ -66,7 +66,7 @@ test "a ball that she saves just as it's about to bounce was going where she gue
   code = each("channel_-963_1330_302_145_72_-5_50", "right_409_948_-234_298_65_19_19")
   report = report_of(code)
   expect report.kick.outcome == :save and report.hidden_seconds() == 0.0
-  expect report.arrival is some(point) and 0.11 <= point.y < 0.7
+  expect report.destination is some(point) and 0.11 <= point.y < 0.7
   expect report.guess_error() is some(error) and error < 0.2
 }
 
