@@ -78,7 +78,7 @@ h1 em { color: var(--keeper) }
 
 /* The stage, and the panel beside it */
 
-.match {
+.play-area {
   display: grid;
   grid-template-columns: minmax(0, 1fr) 330px;
   gap: 10px;
@@ -411,7 +411,7 @@ figcaption {
   .tally { order: 1; justify-content: space-between; width: 100%; margin: 0; padding: 0 2px }
   .choices { gap: 6px }
   .choices .segmented button { padding: 0 8px; font-size: 0.8rem }
-  .match { display: flex; flex-direction: column; gap: 8px; height: auto }
+  .play-area { display: flex; flex-direction: column; gap: 8px; height: auto }
   .stage { height: min(84vw, 80dvh) }
   .stage:has(.scoreboard) { --scoreboard-height: 4rem }
   #match-note { text-wrap: balance }
@@ -456,7 +456,7 @@ figcaption {
   .choices .segmented button { min-height: 0 }
   [role=tab] { gap: 6px; padding: 0 8px; font-size: 0.78rem }
 
-  .match { display: grid; grid-template-columns: minmax(0, 1fr) min(330px, 42%); gap: 6px; height: calc(100dvh - 80px) }
+  .play-area { display: grid; grid-template-columns: minmax(0, 1fr) min(330px, 42%); gap: 6px; height: calc(100dvh - 80px) }
   .stage, .stage.replaying { height: auto }
   .stage:has(.scoreboard) { --scoreboard-height: 3.2rem }
   #score b { font-size: 1.1rem }

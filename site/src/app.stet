@@ -99,7 +99,7 @@ view Page() {
       </button>
     </header>
     <div class="choices"><ModeSwitch/><SpotTabs/></div>
-    <tabs.Panel id="spots" class="match">
+    <tabs.Panel id="spots" class="play-area">
       <Stage/>
       <aside tabindex="-1">
         if @replayed is some(report) { <Debrief report={report}/> } else { <Controls/> }

@@ -80,13 +80,13 @@ test "the goal shows the guess that she has at the time, and not the truth" {
   expect not shows(tab, "#guess", on_goal(tab, ball_at(236)), keeper_color)
 }
 
-test "a goal off the post is marked at the post, and its ball is drawn where it crossed" {
+test "a goal off the post is ringed at the post, and its ball is drawn where it crossed" {
   code = "arc_-74_741_364_32_103_0_0"
   (tab, ball) = (watch_to_end(code), Vector { x: 1.88, y: 0.21 })
   post = report_of(code).destination else panic("it has no destination")
   expect (post - Vector { x: 3.64, y: 0.32 }).length() < 0.05
-  mark = on_goal(tab, post)
-  expect shows(tab, "#guess", mark.moved(mark.scale * 0.11 + 6.0, 0.0), "#ffffff")
+  ring = on_goal(tab, post)
+  expect shows(tab, "#guess", ring.moved(ring.scale * 0.11 + 6.0, 0.0), "#ffffff")
   expect shows(tab, "#guess", on_goal(tab, ball).moved(-4.5, 0.0), "#ffffff")
   expect not has_dashes(tab, post, ball)
   expect text_of(tab, ".guess .legend li").ends_with("the ball | where it was going")

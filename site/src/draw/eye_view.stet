@@ -4,15 +4,15 @@ import ../rules/film { Frame }
 import ../rules/keeper { Keeper }
 import ../rules/keeper_body { eye_of }
 import ../rules/kick { Shot }
-import ../rules/lineup { Lineup }
+import ../rules/outfield { Outfield }
 import ../rules/report { Report }
 import ../rules/sight { Sight, sight_of }
 import ../rules/spots { x_of }
 import ../rules/vector { Vector }
 import ./brush { Brush, sight_color }
 import ./camera { Camera, Size2 }
-import ./figures { draw_figures }
 import ./kicker { kicker_at, run_up_seconds }
+import ./players { draw_players_and_ball }
 import ./stadium { draw_stadium }
 
 const lowering_ticks = 36
@@ -22,28 +22,28 @@ pub fn draw_outlook(brush: Brush, shot: Shot, preview: [Frame]) {
   ball = shot.spot.ball()
   camera = Camera.through_eye(eye_of(Keeper(x_of(shot.mark())), 0), ball, brush.size)
   draw_stadium(brush, camera)
-  bodies = Lineup(shot.spot, shot.screen).at(0) + [kicker_at(shot.spot, -run_up_seconds)]
-  draw_figures(brush, camera, bodies, ball, 0.0)
+  bodies = Outfield(shot.spot, shot.screen).at(0) + [kicker_at(shot.spot, -run_up_seconds)]
+  draw_players_and_ball(brush, camera, bodies, ball, 0.0)
   for tick in 6..preview.size by 6 {
     draw_dot(brush, camera, preview[tick].ball, sight_of(preview[tick]), 1.5)
   }
 
-  if preview.first() is some(start) { draw_marker(brush, camera, ball, sight_of(start)) }
+  if preview.first() is some(start) { ring_ball(brush, camera, ball, sight_of(start)) }
 }
 
-// `time` is in seconds from the strike. Dots mark where the ball has been.
+// `time` is in seconds from the strike. Dots show where the ball has been.
 pub fn draw_replay(brush: Brush, report: Report, time: F64) {
   frame = report.frame_at(time)
   so_far = report.flight()[..=frame.tick]
   camera = replay_camera(report, frame, brush.size)
   draw_stadium(brush, camera)
-  bodies = report.kick.film.lineup.at(frame.tick) + [kicker_at(report.shot.spot, time)]
-  draw_figures(brush, camera, bodies, frame.ball, F64(frame.tick) * 0.08)
+  bodies = report.kick.film.outfield.at(frame.tick) + [kicker_at(report.shot.spot, time)]
+  draw_players_and_ball(brush, camera, bodies, frame.ball, F64(frame.tick) * 0.08)
   for tick in 0..frame.tick - 3 by 4 {
     draw_dot(brush, camera, so_far[tick].ball, sight_of(so_far[tick]), 2.0)
   }
 
-  draw_marker(brush, camera, frame.ball, sight_of(frame))
+  ring_ball(brush, camera, frame.ball, sight_of(frame))
   brush.vignette(edge_tint(sight_of(frame)))
 }
 
@@ -81,7 +81,7 @@ fn draw_dot(brush: Brush, camera: Camera, ball: Vector, sight: Sight, radius: F6
 }
 
 // Rings the ball, so that it can be found even behind a player.
-fn draw_marker(brush: Brush, camera: Camera, ball: Vector, sight: Sight) {
+fn ring_ball(brush: Brush, camera: Camera, ball: Vector, sight: Sight) {
   at = camera.project(ball) else return
   radius = at.scale * ball_radius + 5.0
   brush.ring(at, radius, "rgb(7 13 24 / 0.6)", 4.5)

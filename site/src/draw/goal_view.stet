@@ -12,8 +12,8 @@ import ../rules/vector { Vector }
 import ../wording { distance }
 import ./brush { Brush, Feature, dive_color, keeper_color, sight_color }
 import ./camera { Camera, Pixel, Size2 }
-import ./figures { draw_ball, draw_body }
 import ./net { draw_woodwork }
+import ./players { draw_ball, draw_body }
 
 // From this far back there's hardly any perspective, so the goal is drawn to scale.
 const viewing_distance = 200.0
@@ -60,11 +60,11 @@ fn draw_ending(brush: Brush, camera: Camera, report: Report, ball: Vector) {
     brush.dashed_line(ends, "#ffffff", 1.5)
   }
 
-  if report.diverted_from() is some(point) { draw_mark(brush, camera, point) }
+  if report.diverted_from() is some(point) { ring_destination(brush, camera, point) }
   draw_dive(brush, camera, report.dive)
   at = pinned(brush, camera, ball)
   draw_ball(brush, at, ball_size(at))
-  if measured is some(gap) { draw_figure(brush, camera, gap, at) }
+  if measured is some(gap) { label_guess_gap(brush, camera, gap, at) }
 }
 
 // A cross shows the guess that she has dived on, if any.
@@ -77,7 +77,7 @@ fn draw_dive(brush: Brush, camera: Camera, dive: Dive?) {
 fn ball_size(at: Pixel) -> F64 { max(at.scale * ball_radius, 5.0) }
 
 // The ring is wide enough to show around the cross of a guess that was right.
-fn draw_mark(brush: Brush, camera: Camera, point: Vector) {
+fn ring_destination(brush: Brush, camera: Camera, point: Vector) {
   at = pinned(brush, camera, point)
   brush.ring(at, ball_size(at) + 6.0, "#0a1120", 5.0)
   brush.ring(at, ball_size(at) + 6.0, "#ffffff", 2.0)
@@ -123,7 +123,7 @@ fn draw_guess(brush: Brush, camera: Camera, frame: Frame) {
 
 // The figure is drawn last, so that nothing covers it. It goes above what it measures, unless it
 // would hide that or the ball there.
-fn draw_figure(brush: Brush, camera: Camera, gap: GuessGap, ball: Pixel) {
+fn label_guess_gap(brush: Brush, camera: Camera, gap: GuessGap, ball: Pixel) {
   (guessed, actual) = (pinned(brush, camera, gap.guess), pinned(brush, camera, gap.destination))
   (text, clearance) = ("{distance(gap.length())} out", ball_size(ball) + 17.0)
   above = Pixel { x: (guessed.x + actual.x) / 2.0, y: min(guessed.y, actual.y) - clearance }

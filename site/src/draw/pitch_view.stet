@@ -4,7 +4,7 @@ import ../rules/film { Frame }
 import ../rules/keeper { Keeper }
 import ../rules/keeper_body { body_of }
 import ../rules/kick { Shot }
-import ../rules/lineup { Lineup }
+import ../rules/outfield { Outfield }
 import ../rules/preview { ticks_per_dot }
 import ../rules/report { Report }
 import ../rules/sight { sight_of }
@@ -12,9 +12,9 @@ import ../rules/spots { Spot, x_of }
 import ../rules/vector { Vector }
 import ./brush { Brush, player_color, sight_color }
 import ./camera { Camera, Pixel }
-import ./figures { draw_body, draw_figures }
 import ./kicker { kicker_at, run_up_seconds }
 import ./net { draw_net, draw_woodwork }
+import ./players { draw_body, draw_players_and_ball }
 import ./stadium { draw_stadium }
 
 const edge_shade = "rgb(3 8 18 / 0.55)"
@@ -25,9 +25,9 @@ pub fn draw_setup(brush: Brush, shot: Shot, preview: [Frame]) {
   draw_ground(brush, camera, ball, 0.0)
   if shot.mark() != shot.spot.usual_mark { draw_usual_mark(brush, camera, shot.spot) }
   if camera.project(shot.screen.point()) is some(at) { draw_handle(brush, at) }
-  bodies = Lineup(shot.spot, shot.screen).at(0)
+  bodies = Outfield(shot.spot, shot.screen).at(0)
     + [kicker_at(shot.spot, -run_up_seconds), body_of(Keeper(x_of(shot.mark())), 0)]
-  draw_figures(brush, camera, bodies, ball, 0.0)
+  draw_players_and_ball(brush, camera, bodies, ball, 0.0)
   brush.vignette(edge_shade)
   draw_guide(brush, camera, preview)
   if camera.project(shot.strike.aim.point()) is some(at) { draw_crosshair(brush, at) }
@@ -52,9 +52,9 @@ pub fn draw_kick(brush: Brush, report: Report, time: F64) {
 
   draw_ground(brush, camera, frame.ball, cheering)
   draw_streak(brush, camera, report.kick.film.frames[..min(frame.tick, report.last_tick)])
-  bodies = report.kick.film.lineup.at(frame.tick)
+  bodies = report.kick.film.outfield.at(frame.tick)
     + [kicker_at(report.shot.spot, time), body_of(frame.keeper, frame.tick)]
-  draw_figures(brush, camera, bodies, frame.ball, F64(frame.tick) * 0.08)
+  draw_players_and_ball(brush, camera, bodies, frame.ball, F64(frame.tick) * 0.08)
   brush.vignette(edge_shade)
 }
 

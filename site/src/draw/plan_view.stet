@@ -35,7 +35,7 @@ pub fn Plan.place_at(self, x: F64, y: F64) -> Place {
 // `eye` is where the keeper is, and `path` is the ball's flight so far.
 pub fn draw_plan(brush: Brush, shot: Shot, eye: Vector, path: [Frame]) {
   plan = Plan(shot.spot, brush.size)
-  defenders = shot.spot.wall() + shot.spot.markers()
+  defenders = shot.spot.wall() + shot.spot.line_holders()
   draw_field(brush, plan)
   for place in defenders {
     draw_blind_spot(brush, plan, eye, place, "rgb(20 12 50 / 0.42)")

@@ -1,5 +1,5 @@
 import ./keeper_body { eye_of }
-import ./lineup { Lineup, is_in_sight }
+import ./outfield { Outfield, is_in_sight }
 
 test "every spot opens with its own opening shot" {
   spot = each(Spot.all)
@@ -19,7 +19,7 @@ test "lining him up from his opening place hides the ball as it lies, and change
   var fair = FairShot(spot)
   fair.line_up(Mark(mark))
   expect fair.shot() == Shot { ..opening_shot(spot), screen: fair.screen }
-  teammate = Lineup(spot, fair.screen).at(0).filter(body => body.role == :teammate)
+  teammate = Outfield(spot, fair.screen).at(0).filter(body => body.role == :teammate)
   frame = Shot { ..fair.shot(), match_mark: Mark(mark) }.play_first(1).film.frames[0]
   expect not is_in_sight(eye_of(frame.keeper, 0), frame.ball, teammate)
 }

@@ -3,7 +3,7 @@
 import ./guess { Glimpse, Guess, estimate }
 import ./keeper { Keeper }
 import ./keeper_body { eye_of }
-import ./lineup { Lineup, is_in_sight }
+import ./outfield { Outfield, is_in_sight }
 import ./referee { Obstacle }
 import ./vector { Vector }
 
@@ -22,7 +22,7 @@ pub spec fn glimpses_in(frames: [Frame]) -> [Glimpse] {
 }
 
 pub type Film {
-  pub readonly lineup: Lineup,
+  pub readonly outfield: Outfield,
   pub readonly frames: List<Frame> = [],
   glimpses: List<Glimpse> = [],
 }
@@ -30,7 +30,7 @@ pub type Film {
   // then.
   claim every tick, frame in @frames {
     frame.tick == tick
-      and frame.is_seen == is_in_sight(eye_of(frame.keeper, tick), frame.ball, @lineup.at(tick))
+      and frame.is_seen == is_in_sight(eye_of(frame.keeper, tick), frame.ball, @outfield.at(tick))
   }
   // Each guess is worked out from the moments that she has seen so far, and from nothing else.
   claim every tick, frame in @frames {
@@ -38,7 +38,7 @@ pub type Film {
   }
   claim identical(@glimpses[..], glimpses_in(@frames))
 
-pub fn Film.new(take lineup: Lineup) -> Film { Film { lineup } }
+pub fn Film.new(take outfield: Outfield) -> Film { Film { outfield } }
 
 // Adds the next tick, and returns her guess.
 pub fn Film.record(edit self, ball: Vector, hit: Obstacle?, keeper: Keeper) -> Guess? {
@@ -54,7 +54,7 @@ pub fn Film.record(edit self, ball: Vector, hit: Obstacle?, keeper: Keeper) -> G
   }
 
   tick = @frames.size
-  is_seen = is_in_sight(eye_of(keeper, tick), ball, @lineup.at(tick))
+  is_seen = is_in_sight(eye_of(keeper, tick), ball, @outfield.at(tick))
   if is_seen { @glimpses.push(Glimpse { tick, ball }) }
   guess = estimate(@glimpses)
   @frames.push(Frame { tick, ball, hit, keeper, is_seen, guess })

@@ -2,7 +2,7 @@ import ./spots { Spot }
 
 // A ball flies at her in plain view, except that from tick 40 to 79 it's at `detour`.
 fn watch(detour: Vector) -> Film {
-  var film = Film(Lineup(:center, none))
+  var film = Film(Outfield(:center, none))
   for tick in 0..120 {
     in_view = Vector { x: 2.0, y: 4.0, z: 25.0 - F64(tick) * 0.12 }
     _ = film.record(if 40 <= tick < 80 { detour } else { in_view }, none, Keeper(0.0))

@@ -5,7 +5,7 @@ import ./film { Film, Frame, look_alike, unseen_flight_never_sways_her }
 import ./goal { meet_net, woodwork }
 import ./keeper { Keeper }
 import ./keeper_body { body_of, parry }
-import ./lineup { Lineup }
+import ./outfield { Outfield }
 import ./referee {
   Obstacle, Outcome, Touch, find_first_touch, is_first_touch, is_over_line, judge, scores_at,
 }
@@ -14,7 +14,7 @@ import ./strike { Strike }
 import ./vector { Vector }
 
 const woodwork_bounce = 0.6
-pub const most_ticks = 3600
+pub const most_kick_ticks = 3600
 
 // All that decides a kick: what the player chooses and, only in a match, where the keeper stands.
 pub data Shot { spot: Spot, screen: Place, strike: Strike, match_mark: Mark? = none }
@@ -60,7 +60,7 @@ spec fn is_film_of(film: Film, flight: [Ball]) -> Bool {
       frame = film.frames[tick]
       identical(
         (flight[tick], frame.hit),
-        advanced(flight[tick - 1], frame.keeper, film.lineup, tick),
+        advanced(flight[tick - 1], frame.keeper, film.outfield, tick),
       )
     }
 }
@@ -91,7 +91,7 @@ spec fn follows_guesses(keeper: Keeper, frames: [Frame], now: Int) -> Bool {
 // The kick has the players of this spot and this screen, and starts with the keeper on this mark
 // and the ball leaving the boot.
 pub spec fn Kick.starts_from(self, spot: Spot, screen: Place?, strike: Strike, mark: Mark) -> Bool {
-  identical(@film.lineup, Lineup(spot, screen))
+  identical(@film.outfield, Outfield(spot, screen))
     and if @film.frames.first() is some(start) {
       identical(@flight[0], strike.launch(spot.ball()))
         and identical(start.keeper, Keeper(F64(mark) / 100.0))
@@ -123,7 +123,7 @@ spec fn has_died(ball: Ball) -> Bool {
 pub fn Shot.play(self) -> Kick {
   claim result.starts_from(@spot, @screen, @strike, @mark()) and result.is_played_out(3600)
 
-  play(@spot, @screen, @strike, @mark(), most_ticks)
+  play(@spot, @screen, @strike, @mark(), most_kick_ticks)
 }
 
 pub fn Shot.play_first(self, ticks: Int) -> Kick {
@@ -136,13 +136,13 @@ pub fn Shot.play_first(self, ticks: Int) -> Kick {
 pub fn Shot.play_unscreened(self) -> Kick {
   claim result.starts_from(@spot, none, @strike, @mark()) and result.is_played_out(3600)
 
-  play(@spot, none, @strike, @mark(), most_ticks)
+  play(@spot, none, @strike, @mark(), most_kick_ticks)
 }
 
 fn play(spot: Spot, screen: Place?, strike: Strike, mark: Mark, tick_limit: Int) -> Kick {
   claim result.starts_from(spot, screen, strike, mark) and result.is_played_out(tick_limit)
 
-  var film = Film(Lineup(spot, screen))
+  var film = Film(Outfield(spot, screen))
   var ball = strike.launch(spot.ball())
   var keeper = Keeper(x_of(mark))
   var hit: Obstacle? = none
@@ -150,7 +150,7 @@ fn play(spot: Spot, screen: Place?, strike: Strike, mark: Mark, tick_limit: Int)
   spec var flight: [Ball] = []
   while quiet_ticks < settling_ticks and film.frames.size < tick_limit {
     // It began as the shot says.
-    invariant identical(film.lineup, Lineup(spot, screen))
+    invariant identical(film.outfield, Outfield(spot, screen))
     invariant identical(flight.first() else ball, strike.launch(spot.ball()))
     invariant identical(film.frames.first()?.keeper else keeper, Keeper(x_of(mark)))
     invariant if film.frames.first() is some(start) { start.hit is none } else { hit is none }
@@ -166,7 +166,7 @@ fn play(spot: Spot, screen: Place?, strike: Strike, mark: Mark, tick_limit: Int)
     // The ball is one tick ahead of the film.
     invariant is_film_of(film, flight)
     invariant if flight.last() is some(last) {
-      identical((ball, hit), advanced(last, keeper, film.lineup, flight.size))
+      identical((ball, hit), advanced(last, keeper, film.outfield, flight.size))
     }
 
     // It never sinks into the grass.
@@ -186,7 +186,7 @@ fn play(spot: Spot, screen: Place?, strike: Strike, mark: Mark, tick_limit: Int)
     keeper.react(film.record(ball.position, hit, keeper), tick)
     settling_ticks = settling_ticks_for(ball)
 
-    hit = advance(edit ball, keeper, film.lineup, tick + 1)
+    hit = advance(edit ball, keeper, film.outfield, tick + 1)
     if is_over_line(ball.position) { is_in_play = false }
     quiet_ticks = if is_in_play and (is_coming(ball) or is_bouncing(ball)) {
       0
@@ -236,13 +236,13 @@ spec fn is_true_hit(hit: Obstacle?, center: Vector, keeper: Body, players: [Body
 }
 
 // Moves the ball on to `tick`, and returns what it hit.
-fn advance(edit ball: Ball, keeper: Keeper, lineup: Lineup, tick: Int) -> Obstacle? {
-  claim is_true_hit(result, flown(old ball).position, body_of(keeper, tick), lineup.at(tick))
+fn advance(edit ball: Ball, keeper: Keeper, outfield: Outfield, tick: Int) -> Obstacle? {
+  claim is_true_hit(result, flown(old ball).position, body_of(keeper, tick), outfield.at(tick))
   claim if is_above_grass(old ball.position) { is_above_grass(ball.position) }
 
   before = ball.position
   ball.fly()
-  hit = collide(edit ball, body_of(keeper, tick), lineup.at(tick))
+  hit = collide(edit ball, body_of(keeper, tick), outfield.at(tick))
   meet_net(edit ball, before)
   hit
 }
@@ -254,9 +254,9 @@ fn flown(ball: Ball) -> Ball {
   moved
 }
 
-fn advanced(ball: Ball, keeper: Keeper, lineup: Lineup, tick: Int) -> (Ball, Obstacle?) {
+fn advanced(ball: Ball, keeper: Keeper, outfield: Outfield, tick: Int) -> (Ball, Obstacle?) {
   var moved = copy ball
-  hit = advance(edit moved, keeper, lineup, tick)
+  hit = advance(edit moved, keeper, outfield, tick)
   (moved, hit)
 }
 

@@ -55,7 +55,7 @@ test "a shot that's wide, over or off the bar is a miss" {
 fn check_ending(kick: Kick) {
   frames = kick.film.frames
   end = frames[frames.size - 1].ball
-  expect frames.size < most_ticks
+  expect frames.size < most_kick_ticks
   expect (kick.outcome == :goal) == (end.x.abs() < 3.66 and end.y < 2.44 and -1.8 < end.z < -0.11)
 }
 
@@ -184,7 +184,7 @@ test "a ball that trickles in behind her is played out, and is a goal" {
     "close_262_1564_376_168_63_-41_77",
   )
   kick = shot_for(code).play()
-  expect kick.outcome == :goal and kick.film.frames.size < most_ticks
+  expect kick.outcome == :goal and kick.film.frames.size < most_kick_ticks
 }
 
 test "nobody waits for a slow ball that's well wide" {
@@ -227,7 +227,7 @@ test "in any kick, she sees the ball just when a line from her head to it misses
       else panic("she has no head")
     eye = head.shape.end
     var least = F64.infinity()
-    for body in film.lineup.at(tick) {
+    for body in film.outfield.at(tick) {
       for limb in body.limbs { least = min(least, clearance(limb.shape, eye, frame.ball)) }
     }
 

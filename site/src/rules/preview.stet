@@ -3,7 +3,7 @@ import ./film { Frame }
 import ./kick { Shot }
 
 const previewed_share = 0.6
-const most_ticks = 400
+const most_preview_ticks = 400
 
 // The guide on the pitch has its first dot this long after the strike, and the rest this far apart.
 pub const ticks_per_dot = 5
@@ -17,10 +17,10 @@ pub fn preview_of(shot: Shot) -> List<Frame> {
 
 fn ticks_previewed(shot: Shot) -> Int {
   var ball = shot.strike.launch(shot.spot.ball())
-  for tick in 0..most_ticks {
+  for tick in 0..most_preview_ticks {
     if ball.position.z < shot.spot.ball().z * (1.0 - previewed_share) { return tick }
     ball.fly()
   }
 
-  most_ticks
+  most_preview_ticks
 }

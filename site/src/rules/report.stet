@@ -2,7 +2,7 @@
 import ./ball { is_above_grass, seconds, tick_seconds }
 import ./film { Frame }
 import ./keeper { Dive }
-import ./kick { Kick, Shot, most_ticks }
+import ./kick { Kick, Shot, most_kick_ticks }
 import ./referee { Outcome, is_over_line, scores_at }
 import ./sight { Sight, is_hidden, sight_of }
 import ./vector { Vector }
@@ -103,7 +103,7 @@ pub fn untouched_arrival(shot: Shot) -> Vector? {
   claim if result is some(point) { is_above_grass(point) }
 
   var ball = shot.strike.launch(shot.spot.ball())
-  for _ in 0..most_ticks {
+  for _ in 0..most_kick_ticks {
     ball.fly()
     if ball.position.z <= 0.0 { return Vector { ..ball.position, z: 0.0 } }
   }

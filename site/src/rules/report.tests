@@ -48,10 +48,11 @@ test "a report's film starts from its own shot, and its comparison leaves only t
   expect start.ball == Vector { x: F64(shot.spot.x) / 100.0, y: 0.11, z: F64(shot.spot.z) / 100.0 }
   expect start.keeper.x == [0.5, -1.0, 0.7, 0.4, -1.3, 0.1][Int(shot.spot)]
 
-  players = report.kick.film.lineup.at(50)
+  players = report.kick.film.outfield.at(50)
   teammates = players.filter(body => body.role == :teammate)
   expect teammates.map(body => Place.under(body.pose.hips)) == [shot.screen]
-  expect shot.play_unscreened().film.lineup.at(50) == players.filter(body => body.role == :defender)
+  expect shot.play_unscreened().film.outfield.at(50)
+    == players.filter(body => body.role == :defender)
 }
 
 test "a goal that dawdles on the line isn't called until it's about to be over" {

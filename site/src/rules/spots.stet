@@ -60,7 +60,7 @@ pub fn Spot.wall(self) -> List<Place> {
 }
 
 // The two who hold the offside line, out on the far side.
-pub fn Spot.markers(self) -> List<Place> {
+pub fn Spot.line_holders(self) -> List<Place> {
   side = if @x > 0 { -1 } else { 1 }
   [Place { x: side * 750, z: offside_line }, Place { x: side * 1050, z: offside_line }]
 }
@@ -76,14 +76,14 @@ pub fn Spot.allows(self, screen: Place) -> Bool {
   claim result
     == (700 <= screen.z <= @z - 200
       and screen.x.abs() <= 2000
-      and every defender in @wall() + @markers() {
+      and every defender in @wall() + @line_holders() {
         (across, along) = (Int(defender.x) - screen.x, Int(defender.z) - screen.z)
         across * across + along * along >= 150 * 150
       })
 
   offside_line <= screen.z <= @z - room_to_kick
     and -widest_place <= screen.x <= widest_place
-    and (@wall() + @markers()).all(defender => are_apart(defender, screen))
+    and (@wall() + @line_holders()).all(defender => are_apart(defender, screen))
 }
 
 // Where the teammate waits until he's placed, off to one side and in nobody's way.

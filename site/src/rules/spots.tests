@@ -15,7 +15,7 @@ test "wherever he's dropped, he ends up onside and clear of the wall" (spot: Spo
 }
 
 test "dropped on a defender, he stands just clear" (spot: Spot) {
-  for defender in spot.wall() + spot.markers() {
+  for defender in spot.wall() + spot.line_holders() {
     place = spot.nearest_allowed(defender) else panic("there was no place for him")
     expect place.x == defender.x and 150 <= (place.z - defender.z).abs() <= 200
   }

@@ -29,7 +29,13 @@ fn color_of(part: Part, role: Obstacle, looks: Int) -> Str {
 }
 
 // Paints from the back of the scene to the front. `ball_turn` is how far the ball has spun.
-pub fn draw_figures(brush: Brush, camera: Camera, bodies: [Body], ball: Vector, ball_turn: F64) {
+pub fn draw_players_and_ball(
+  brush: Brush,
+  camera: Camera,
+  bodies: [Body],
+  ball: Vector,
+  ball_turn: F64,
+) {
   for body in bodies { draw_shadow(brush, camera, body.pose.hips, 0.5) }
   draw_shadow(brush, camera, ball, 0.15)
 

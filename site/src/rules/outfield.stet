@@ -12,7 +12,7 @@ const jump_seconds = 0.54
 // How much taller than average each player in the wall is, so that its top is uneven.
 const extra_heights = [0.05, -0.02, 0.03, -0.04, 0.01]
 
-pub type Lineup { ball: Vector, wall: List<Place>, standing: List<Body> }
+pub type Outfield { ball: Vector, wall: List<Place>, standing: List<Body> }
 
 // Whether a body has this role, and has its hips over this place.
 spec fn stands_at(body: Body, role: Obstacle, place: Place) -> Bool {
@@ -24,24 +24,24 @@ spec fn stands_at(body: Body, role: Obstacle, place: Place) -> Bool {
 // At every tick, the spot's defenders are in their places, the teammate is where he was put, and
 // there's nobody else.
 pub proof fn has_just_its_players(spot: Spot, screen: Place?, tick: Size) {
-  spec bodies = Lineup(spot, screen).at(tick)
+  spec bodies = Outfield(spot, screen).at(tick)
   spec wall_start = if screen is none { 2 } else { 3 }
 
   claim bodies.size == wall_start + spot.wall().size
-  claim every i, place in spot.markers() { stands_at(bodies[i], :defender, place) }
+  claim every i, place in spot.line_holders() { stands_at(bodies[i], :defender, place) }
   claim if screen is some(place) { stands_at(bodies[2], :teammate, place) }
   claim every i, place in spot.wall() { stands_at(bodies[wall_start + i], :defender, place) }
 }
 
-pub fn Lineup.new(spot: Spot, screen: Place?) -> Lineup {
+pub fn Outfield.new(spot: Spot, screen: Place?) -> Outfield {
   ball = spot.ball()
-  var standing = spot.markers().map(place => at_ease(:defender, place, ball))
+  var standing = spot.line_holders().map(place => at_ease(:defender, place, ball))
   if screen is some(place) { standing.push(screening(place, ball)) }
-  Lineup { ball, wall: spot.wall(), standing }
+  Outfield { ball, wall: spot.wall(), standing }
 }
 
 // Everyone as they are this long after the kick. The wall jumps, and the rest stand still.
-pub fn Lineup.at(self, tick: Int) -> List<Body> {
+pub fn Outfield.at(self, tick: Int) -> List<Body> {
   progress = ((seconds(tick) - jump_start) / jump_seconds).clamp(0.0, 1.0)
   lift = jump_height * 4.0 * progress * (1.0 - progress)
   var bodies = @standing

@@ -6,12 +6,12 @@ test "the keeper stands where she can see the ball, until the teammate steps in 
   spot: Spot,
 ) {
   (eye, ball) = (eye_at(spot), spot.ball())
-  expect is_in_sight(eye, ball, Lineup(spot, spot.waiting_place()).at(0))
-  expect not is_in_sight(eye, ball, Lineup(spot, Place.under(eye.toward(ball, 0.4))).at(0))
+  expect is_in_sight(eye, ball, Outfield(spot, spot.waiting_place()).at(0))
+  expect not is_in_sight(eye, ball, Outfield(spot, Place.under(eye.toward(ball, 0.4))).at(0))
 }
 
 test "the wall hides a low ball, but not one that's over it or past it" {
-  bodies = Lineup(:center, none).at(0)
+  bodies = Outfield(:center, none).at(0)
   (eye, defender) = (eye_at(:center), Spot.center.wall()[1].point())
   expect not is_in_sight(eye, eye.toward(defender.at_height(1.3), 1.2), bodies)
   expect is_in_sight(eye, eye.toward(defender.at_height(2.0), 1.2), bodies)
@@ -19,7 +19,7 @@ test "the wall hides a low ball, but not one that's over it or past it" {
 }
 
 test "the wall's jump hides a higher ball, and shows one that's under their boots" {
-  bodies = Lineup(:center, none).at(94)
+  bodies = Outfield(:center, none).at(94)
   (eye, defender) = (eye_at(:center), Spot.center.wall()[1].point())
   expect not is_in_sight(eye, eye.toward(defender.at_height(2.0), 1.2), bodies)
   expect is_in_sight(eye, eye.toward(defender.at_height(0.25), 1.05), bodies)
@@ -31,7 +31,7 @@ test "she can't see a ball that's behind her" {
 
 test "a body hides the ball exactly when one of its limbs does" (spot: Spot, tick: u8) {
   eye = eye_at(spot)
-  for body in Lineup(spot, spot.waiting_place()).at(tick) {
+  for body in Outfield(spot, spot.waiting_place()).at(tick) {
     for i in 0..300 {
       offset = Vector { x: F64(i % 15 - 7) * 0.07, y: F64(i / 15 - 10) * 0.12 }
       ball = eye.toward(body.pose.hips + offset, 1.2)
