@@ -258,13 +258,13 @@ figcaption {
   translate: -50%;
 }
 
-#moment.blind { color: var(--hidden) }
+#moment.hidden { color: var(--hidden) }
 #moment.past { color: var(--past) }
 #clock { font-size: 0.85rem; font-variant-numeric: tabular-nums; white-space: nowrap }
 
 .timeline { display: flex; align-items: center; gap: 14px; padding: 10px 14px }
 .track { position: relative; flex: 1; height: 10px; border-radius: 2px; background: var(--keeper) }
-.spell { position: absolute; height: 100%; background: var(--hidden) }
+.track .hidden { position: absolute; height: 100%; background: var(--hidden) }
 .track .past { position: absolute; height: 100%; background: var(--past) }
 
 .dive {
@@ -311,7 +311,7 @@ figcaption {
 .legend { margin: 0; padding: 0; color: var(--keeper); font-size: 0.72rem; line-height: 1.3; list-style: none }
 .legend li { margin: 0 }
 .legend li::before { content: "● " }
-.legend .blind { color: var(--hidden) }
+.legend .hidden { color: var(--hidden) }
 .legend .past { color: var(--past) }
 .timeline .legend { line-height: 1.1; white-space: nowrap }
 .legend .dived { color: var(--dive) }
@@ -389,7 +389,7 @@ figcaption {
 .help { width: min(36rem, 100vw - 2rem); max-width: none }
 .help h2 { outline: none }
 .help .seen { color: var(--keeper) }
-.help .blind { color: var(--hidden) }
+.help .hidden { color: var(--hidden) }
 .help .feats { list-style: "★  " }
 .help .feats ::marker { color: var(--keeper) }
 

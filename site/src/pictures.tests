@@ -64,12 +64,13 @@ test "the replay's plan has the flight so far, in the same colors" {
   expect not shows(tab, "#flight", plan.pixel(ball_at(190)), keeper_color)
 }
 
-test "the timeline marks the blind spell and the dive at their ticks" {
+test "the timeline shows the hidden stretch and the dive at their ticks" {
   tab = replay_at(0)
   track = tab.bounding_box(css(".track"))
-  (spell, dive) = (tab.bounding_box(css(".spell")), tab.bounding_box(css(".dive")))
+  (stretch, dive) = (tab.bounding_box(css(".track .hidden")), tab.bounding_box(css(".dive")))
   per_tick = track.width / 236.0
-  expect (spell.x - track.x).is_near(per_tick, 1.0) and spell.width.is_near(61.0 * per_tick, 1.0)
+  expect (stretch.x - track.x).is_near(per_tick, 1.0)
+    and stretch.width.is_near(61.0 * per_tick, 1.0)
   expect (dive.x - track.x).is_near(89.0 * per_tick, 1.0)
 }
 
@@ -128,13 +129,13 @@ fn boxes_of(tab: BrowserTab, selector: Str) -> List<BoundingBox> {
   if tab.count(css(selector)) == 0 { [] } else { tab.bounding_boxes(css(selector)) }
 }
 
-// Whether one of the timeline's marks covers the middle of a tick.
-fn covers(marks: [BoundingBox], track: BoundingBox, tick: Int, last_tick: Int) -> Bool {
+// Whether one of the timeline's stretches covers the middle of a tick.
+fn covers(stretches: [BoundingBox], track: BoundingBox, tick: Int, last_tick: Int) -> Bool {
   x = track.x + track.width * (F64(tick) + 0.5) / F64(last_tick)
-  marks.any(mark => mark.x <= x < mark.x + mark.width)
+  stretches.any(it => it.x <= x < it.x + it.width)
 }
 
-// The track is the color of a seen moment wherever it has no mark.
+// The track is the color of a seen moment wherever no stretch covers it.
 test "the timeline and the caption show a moment as seen just when she saw the ball" {
   set_time_limit(2m)
   code = each(
@@ -146,7 +147,7 @@ test "the timeline and the caption show a moment as seen just when she saw the b
   )
   (tab, report) = (watch_to_end(code), report_of(code))
   track = tab.bounding_box(css(".track"))
-  (hidden, past) = (boxes_of(tab, ".spell"), boxes_of(tab, ".track .past"))
+  (hidden, past) = (boxes_of(tab, ".track .hidden"), boxes_of(tab, ".track .past"))
   frames = report.flight()
   for tick, frame in frames[..report.last_tick] {
     (is_lost, is_behind) = (not frame.is_seen, frame.ball.z <= 0.25)
@@ -156,7 +157,7 @@ test "the timeline and the caption show a moment as seen just when she saw the b
     // The caption is read whenever it should change.
     if tick > 0 and sight_of(frames[tick - 1]) == sight_of(frame) { continue }
     tab.type("Moment of the flight", "{tick}")
-    expect tab.count(css("#moment.blind")) == if is_lost and not is_behind { 1 } else { 0 }
+    expect tab.count(css("#moment.hidden")) == if is_lost and not is_behind { 1 } else { 0 }
     expect tab.count(css("#moment.past")) == if is_lost and is_behind { 1 } else { 0 }
   }
 }

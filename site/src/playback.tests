@@ -82,7 +82,7 @@ test "her guess at a straight shot is drawn where it was aimed, on her left" {
   expect text_of(tab, "#clock") == "0.20 s"
   expect text_of(tab, "#moment") == "She's reading it, and waiting as long as she dares."
   expect shows(tab, "#guess", aimed, keeper_color)
-  expect tab.count(css(".spell")) == 0
+  expect tab.count(css(".track .hidden")) == 0
 }
 
 test "while the screen hides the ball, her view shows his back and she has no guess" {
@@ -91,7 +91,7 @@ test "while the screen hides the ball, her view shows his back and she has no gu
   kick_and_watch(tab)
   tab.type(slider, "0")
   expect text_of(tab, "#moment") == "She can't see the ball."
-  expect (tab.attribute(css(".spell:first-of-type"), "style") else "").contains("left: 0%")
+  expect (tab.attribute(css(".track .hidden:first-of-type"), "style") else "").contains("left: 0%")
 
   // She faces the ball, which lies 1.43 m below her eye and 21 m away, behind his shorts.
   size = size_of(tab, "#eyes")

@@ -38,10 +38,10 @@ pub fn draw_plan(brush: Brush, shot: Shot, eye: Vector, path: [Frame]) {
   defenders = shot.spot.wall() + shot.spot.line_holders()
   draw_field(brush, plan)
   for place in defenders {
-    draw_blind_spot(brush, plan, eye, place, "rgb(20 12 50 / 0.42)")
+    shade_hidden_area(brush, plan, eye, place, "rgb(20 12 50 / 0.42)")
   }
 
-  draw_blind_spot(brush, plan, eye, shot.screen, "rgb(120 90 230 / 0.6)")
+  shade_hidden_area(brush, plan, eye, shot.screen, "rgb(120 90 230 / 0.6)")
 
   for place in defenders {
     draw_counter(brush, plan.pixel(place.point()), 3.2, defender_color)
@@ -114,7 +114,7 @@ fn draw_field(brush: Brush, plan: Plan) {
   brush.line(net, "#ffffff", 1.5)
 }
 
-fn draw_blind_spot(brush: Brush, plan: Plan, eye: Vector, player: Place, color: Str) {
+fn shade_hidden_area(brush: Brush, plan: Plan, eye: Vector, player: Place, color: Str) {
   from = eye.at_height(0.0)
   edge = (player.point() - from).rightward() * half_shoulders
   (left, right) = (player.point() - edge, player.point() + edge)

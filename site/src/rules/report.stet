@@ -136,33 +136,29 @@ pub fn Report.hidden_seconds(self) -> F64 {
   seconds(@kick.film.frames[..@last_tick].count(is_hidden))
 }
 
-pub fn Report.blind_spells(self) -> List<(Int, Int)> { @spells_of(:hidden) }
-
-pub fn Report.past_spells(self) -> List<(Int, Int)> { @spells_of(:past) }
-
 // The runs of ticks that have this sight, each from its first tick to the one after its last.
-fn Report.spells_of(self, sight: Sight) -> List<(Int, Int)> {
+pub fn Report.stretches_of(self, sight: Sight) -> List<(Int, Int)> {
   claim every tick in 0..@last_tick {
     (sight_of(@kick.film.frames[tick]) == sight) == is_covered(tick, result)
   }
 
-  var spells = List<(Int, Int)>()
+  var stretches = List<(Int, Int)>()
   for done, frame in @kick.film.frames[..@last_tick] {
-    invariant every spell in spells { spell.0 < spell.1 <= done }
+    invariant every stretch in stretches { stretch.0 < stretch.1 <= done }
 
     if sight_of(frame) != sight { continue }
-    if spells.last()?.1 == frame.tick {
-      spells[spells.size - 1].1 += 1
+    if stretches.last()?.1 == frame.tick {
+      stretches[stretches.size - 1].1 += 1
     } else {
-      spells.push((frame.tick, frame.tick + 1))
+      stretches.push((frame.tick, frame.tick + 1))
     }
   }
 
-  spells
+  stretches
 }
 
-spec fn is_covered(tick: Int, spells: [(Int, Int)]) -> Bool {
-  any spell in spells { spell.0 <= tick < spell.1 }
+spec fn is_covered(tick: Int, stretches: [(Int, Int)]) -> Bool {
+  any stretch in stretches { stretch.0 <= tick < stretch.1 }
 }
 
 // The guess that she dived on, and where the ball was going.

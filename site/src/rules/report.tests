@@ -19,7 +19,7 @@ test "a straight shot in plain view is never hidden, and she guesses it well" {
 
   // It's 21.6 m, starting at 27.8 m/s and slowing by nearly a quarter.
   expect report.flight_seconds().is_near(0.89, 0.03)
-  expect report.hidden_seconds() == 0.0 and report.blind_spells().is_empty()
+  expect report.hidden_seconds() == 0.0 and report.stretches_of(:hidden).is_empty()
   expect report.destination is some(point) and (point - Vector { x: 2.0, y: 1.5 }).length() < 0.1
   expect report.guess_error() is some(error) and error < 0.1
   expect feats_of(report).is_empty()
@@ -31,14 +31,14 @@ test "a blocked shot ends at the wall, and never arrives" {
   expect report.destination is none and report.goal_point is none and report.guess_error() is none
 }
 
-test "the blind spells cover the hidden ticks and no others" (spot: Spot, strike: Strike) {
+test "the hidden stretches cover the hidden ticks and no others" (spot: Spot, strike: Strike) {
   report = Report(Shot { ..coach_shot(spot), strike })
-  spells = report.blind_spells()
+  stretches = report.stretches_of(:hidden)
   for frame in report.kick.film.frames[..report.last_tick] {
-    expect is_hidden(frame) == spells.any(((start, end)) => start <= frame.tick < end)
+    expect is_hidden(frame) == stretches.any(((start, end)) => start <= frame.tick < end)
   }
 
-  expect seconds(spells.sum(((start, end)) => end - start)) == report.hidden_seconds()
+  expect seconds(stretches.sum(((start, end)) => end - start)) == report.hidden_seconds()
 }
 
 test "a report's film starts from its own shot, and its comparison leaves only the screen out" {

@@ -28,7 +28,7 @@ pub view Help(on.close) {
         " Drag your teammate between her and the start of the flight. The guide's dots are "
         <span class="seen">"yellow"</span>
         " where she sees the ball, and "
-        <span class="blind">"violet"</span>
+        <span class="hidden">"violet"</span>
         " where she doesn't. He has to stay onside, and a meter from the defenders. "
         `"Line him up", or the L key, slides him onto the line from her to the ball, and along it if `
         "the wall is in the way."

@@ -28,7 +28,7 @@ pub view Replay(report: Frozen<Report>) {
   <figure class="eyes">
     <canvas id="eyes" role="img" aria-label="The kick, through the keeper's eyes"></canvas>
     <figcaption>"Through her eyes"</figcaption>
-    <p id="moment" class.blind={is_hidden(@frame)} class.past={sight_of(@frame) == :past}>
+    <p id="moment" class.hidden={is_hidden(@frame)} class.past={sight_of(@frame) == :past}>
       {moment(report.value, @frame)}
     </p>
   </figure>
@@ -46,8 +46,8 @@ pub view Replay(report: Frozen<Report>) {
 }
 
 view Timeline(report: Frozen<Report>, tick: Int) {
-  live blind_spells = report.blind_spells()
-  live past_spells = report.past_spells()
+  live hidden_stretches = report.stretches_of(:hidden)
+  live past_stretches = report.stretches_of(:past)
 
   fn percent(ticks: Int) -> F64 { 100.0 * F64(ticks) / F64(max(report.last_tick, 1)) }
 
@@ -60,18 +60,18 @@ view Timeline(report: Frozen<Report>, tick: Int) {
       <Icon name={if playback.is_running { icons.pause } else { icons.play }}/>
     </button>
     <div class="track">
-      for i, spell in @blind_spells key i {
+      for i, stretch in @hidden_stretches key i {
         <span
-          class="spell"
-          style.left="{percent(spell.0)}%"
-          style.width="{percent(spell.1 - spell.0)}%"
+          class="hidden"
+          style.left="{percent(stretch.0)}%"
+          style.width="{percent(stretch.1 - stretch.0)}%"
         ></span>
       }
-      for i, spell in @past_spells key i {
+      for i, stretch in @past_stretches key i {
         <span
           class="past"
-          style.left="{percent(spell.0)}%"
-          style.width="{percent(spell.1 - spell.0)}%"
+          style.left="{percent(stretch.0)}%"
+          style.width="{percent(stretch.1 - stretch.0)}%"
         ></span>
       }
       if report.dive is some(dive) {
@@ -89,7 +89,7 @@ view Timeline(report: Frozen<Report>, tick: Int) {
     </div>
     <span id="clock">{duration(seconds(tick))}</span>
     <ul class="legend">
-      <li>"seen"</li><li class="blind">"hidden"</li><li class="past">"past her"</li>
+      <li>"seen"</li><li class="hidden">"hidden"</li><li class="past">"past her"</li>
     </ul>
   </div>
 }
