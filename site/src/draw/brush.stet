@@ -127,24 +127,43 @@ pub fn Brush.label(self, text: Str, at: Pixel, color: Str, height: F64 = 12.0) {
 // Something in a picture that a label shouldn't cover.
 pub data Feature { at: Pixel, radius: F64 }
 
-// The first of the places where a label would be whole, and would cover none of the features.
-pub fn Brush.room_for(
+// Writes a label at the first of the places where it's whole and covers none of the features. If
+// there's no such place, it writes nothing and returns false.
+pub fn Brush.label_if_room(
   self,
   text: Str,
-  height: F64,
   places: [Pixel],
   features: [Feature],
-) -> Pixel? {
+  color: Str,
+  height: F64,
+) -> Bool {
   for place in places {
     patch = @patch_for(text, place, height)
     covers_one = features.any(
       it => (it.at.x - patch.x).abs() < patch.half_width + it.radius
         and (it.at.y - patch.y).abs() < patch.half_height + it.radius
     )
-    if patch.half_width * 2.0 <= @size.width and not covers_one { return place }
+    if patch.half_width * 2.0 <= @size.width and not covers_one {
+      @label(text, place, color, height: height)
+      return true
+    }
   }
 
-  none
+  false
+}
+
+// The same, for a label that has to show. With no room anywhere, it goes at the first place.
+pub fn Brush.label_at_best(
+  self,
+  text: Str,
+  places: [Pixel],
+  features: [Feature],
+  color: Str,
+  height: F64,
+) {
+  if not @label_if_room(text, places, features, color, height) {
+    @label(text, places[0], color, height: height)
+  }
 }
 
 // Shades the canvas from top to bottom.

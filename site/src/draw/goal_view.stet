@@ -125,15 +125,10 @@ fn draw_guess(brush: Brush, camera: Camera, frame: Frame) {
 // would hide that or the ball there.
 fn label_guess_gap(brush: Brush, camera: Camera, gap: GuessGap, ball: Pixel) {
   (guessed, actual) = (pinned(brush, camera, gap.guess), pinned(brush, camera, gap.destination))
-  (text, clearance) = ("{distance(gap.length())} out", ball_size(ball) + 17.0)
+  clearance = ball_size(ball) + 17.0
   above = Pixel { x: (guessed.x + actual.x) / 2.0, y: min(guessed.y, actual.y) - clearance }
   below = Pixel { ..above, y: max(guessed.y, actual.y) + clearance }
   features = [guessed, actual, ball].map(at => Feature { at, radius: ball_size(at) + 3.0 })
   places = [above, below, above.moved(80.0, 0.0), above.moved(-80.0, 0.0)]
-  brush.label(
-    text,
-    brush.room_for(text, 13.0, places, features) else above,
-    "#ffffff",
-    height: 13.0,
-  )
+  brush.label_at_best("{distance(gap.length())} out", places, features, "#ffffff", height: 13.0)
 }

@@ -15,6 +15,15 @@ import ./stadium { markings }
 
 const half_shoulders = 0.28
 
+// How many pixels above the offside line each label's middle is. The hint just clears "offside".
+const offside_label_rise = 8.0
+const hint_rise = 26.0
+
+// Below the teammate, the hint is tried at this many places, this many pixels apart. That's close
+// enough to find a gap between the players, and goes on past the foot of a phone's plan.
+const hint_tries = 30
+const hint_step = 4.0
+
 // The pixel in the middle of the goal line.
 pub data Plan { origin: Pixel }
 
@@ -74,9 +83,8 @@ pub fn draw_placing(brush: Brush, shot: Shot, preview: [Frame]) {
     1.0,
   )
   her = Feature { at: plan.pixel(eye), radius: 5.5 }
-  ends = [0.0, brush.size.width].map(x => Pixel { x, y: line.y - 8.0 })
-  end = brush.room_for("offside", 10.0, ends, [her]) else ends[0]
-  brush.label("offside", end, "#ff9d9f", height: 10.0)
+  ends = [0.0, brush.size.width].map(x => Pixel { x, y: line.y - offside_label_rise })
+  brush.label_at_best("offside", ends, [her], "#ff9d9f", height: 10.0)
   brush.ring(plan.pixel(shot.screen.point()), 10.0, player_color, 1.5)
   if shot.screen == shot.spot.waiting_place() { draw_hint(brush, plan, shot, her, line.y) }
 }
@@ -84,22 +92,21 @@ pub fn draw_placing(brush: Brush, shot: Shot, preview: [Frame]) {
 // The hint goes between her and the offside line. A small plan has no room there, so it goes below
 // him on two lines, or is cut down to fit a corner.
 fn draw_hint(brush: Brush, plan: Plan, shot: Shot, her: Feature, offside_y: F64) {
+  // Each radius takes in what's drawn there: his ring, or a counter with its dark edge.
   him = Feature { at: plan.pixel(shot.screen.point()), radius: 10.0 }
   others = (shot.spot.wall().map(place => place.point()) + [shot.spot.ball()]).map(
     point => Feature { at: plan.pixel(point), radius: 4.0 }
   )
   features = others + [her, him]
-  above: List<Pixel> = [Pixel { ..him.at, y: offside_y - 26.0 }]
-  edge = if shot.screen.x > 0 { brush.size.width } else { 0.0 }
-  below = List.filled_by(30, i => Pixel { x: edge, y: him.at.y + F64(i) * 4.0 })
   (one_line, two_lines) = ("drag him into her sight line", "drag him into\nher sight line")
-  if brush.room_for(one_line, 11.0, above, features) is some(at) {
-    brush.label(one_line, at, player_color, height: 11.0)
-  } else if brush.room_for(two_lines, 10.0, below, features) is some(at) {
-    brush.label(two_lines, at, player_color, height: 10.0)
-  } else {
-    brush.label("drag him", Pixel { x: edge, y: brush.size.height }, player_color, height: 9.0)
-  }
+  above = Pixel { ..him.at, y: offside_y - hint_rise }
+  if brush.label_if_room(one_line, [above], features, player_color, height: 11.0) { return }
+
+  edge = if shot.screen.x > 0 { brush.size.width } else { 0.0 }
+  below = List.filled_by(hint_tries, i => Pixel { x: edge, y: him.at.y + F64(i) * hint_step })
+  if brush.label_if_room(two_lines, below, features, player_color, height: 10.0) { return }
+
+  brush.label("drag him", Pixel { x: edge, y: brush.size.height }, player_color, height: 9.0)
 }
 
 fn draw_field(brush: Brush, plan: Plan) {
