@@ -3,7 +3,7 @@ import ./rules/feats { achieves, feats_of }
 import ./rules/film { Frame }
 import ./rules/keeper { is_threat }
 import ./rules/match_play { Match }
-import ./rules/preview { preview_of, ticks_per_dot }
+import ./rules/preview { ticks_per_dot }
 import ./rules/referee { goal_half_width, goal_height }
 import ./rules/report { Report }
 import ./rules/scorebook { Entry }
@@ -75,7 +75,8 @@ fn why_it_was_saved(report: Report) -> Str {
       and (point.x.abs() > goal_half_width or point.y > goal_height) {
     "It was going to miss anyway, but she wasn't taking the chance."
   } else if report.hidden_seconds() < 0.1 {
-    if preview_of(report.shot).get(ticks_per_dot) is some(first_dot) and is_hidden(first_dot) {
+    // The guide showed the start of this very flight, so this frame was its first dot.
+    if is_hidden(report.flight()[ticks_per_dot]) {
       "She lost only the start of it. Aim or curl it so that it stays hidden for longer."
     } else {
       "She watched nearly all of it. Move your teammate until the guide's first dots turn violet."

@@ -4,6 +4,7 @@ import ./rules/guess { Guess }
 import ./rules/kick { Shot }
 import ./rules/link { coach_code, code_for }
 import ./rules/match_play { play_match }
+import ./rules/preview { preview_of }
 import ./rules/report { report_of }
 import ./rules/sight_line { lined_up }
 import ./rules/spots { Place, Spot }
