@@ -62,6 +62,13 @@ fn show(take shown: Report, from: Source) {
   @time = -run_up_seconds
   @phase = :kicking
   @is_running = true
+  scroll_to_pitch(from)
+}
+
+// Coming up from the log, the page would stop just short of the spot's tab, so it goes on to show
+// that too. The pitch is last, since it matters more in a window that can't hold both.
+fn scroll_to_pitch(from: Source) {
+  if from is :recorded(_) { Window.scroll_into_view("spots") }
   Window.scroll_into_view("stage")
 }
 

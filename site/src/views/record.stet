@@ -56,9 +56,6 @@ fn row_for(entry: Entry) -> Row {
 
 fn watch_again(number: Int) {
   entry = scores.entries.first_where(it => it.number == number) else return
-
-  // Watching scrolls up to the pitch, which by itself would stop just short of the spot's tab.
-  Window.scroll_into_view("spots")
   playback.watch(entry.shot, :recorded(entry))
 }
 
