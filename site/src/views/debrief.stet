@@ -11,6 +11,7 @@ import ../setup
 import ../sharing
 import ../wording { describe_strike, distance, duration, on_the_line }
 import ./canvases
+import ./resizes
 import ./scoreboard { NewMatchButton }
 
 pub view Debrief(report: Frozen<Report>) {
@@ -96,7 +97,7 @@ view Figures(report: Frozen<Report>) {
 
 view FlightPlan(report: Frozen<Report>) {
   task paint {
-    restart on playback.time, playback.showing_count, canvases.resize_count
+    restart on playback.time, playback.showing_count, resizes.count
 
     brush = await canvases.brush_for("flight") else return
     frame = report.frame_at(playback.time)

@@ -9,6 +9,7 @@ import ../rules/vector { Vector }
 import ../setup
 import ./canvases
 import ./gestures { Drag, take_arrow }
+import ./resizes
 
 // What a drag has hold of. The teammate is held this many meters to the right of his middle.
 type Grip = crosshair | teammate(F64)
@@ -62,7 +63,7 @@ pub view AimingPitch() {
   }
 
   task paint {
-    restart on setup.shot, canvases.resize_count
+    restart on setup.shot, resizes.count
 
     if await canvases.brush_for("pitch") is some(brush) {
       draw_setup(brush, setup.shot, setup.preview)
@@ -103,7 +104,7 @@ pub view AimingPitch() {
 
 pub view LivePitch() {
   task paint {
-    restart on playback.time, canvases.resize_count
+    restart on playback.time, resizes.count
 
     if await canvases.brush_for("pitch") is some(brush) and playback.report is some(report) {
       draw_kick(brush, report.value, playback.time)

@@ -4,6 +4,7 @@ import ../draw/plan_view { Plan, draw_placing }
 import ../setup
 import ./canvases
 import ./gestures { Drag, take_arrow }
+import ./resizes
 
 // The drag can leave the plan, but the teammate stays where he can be seen.
 fn place_with(event: PointerEvent) {
@@ -15,7 +16,7 @@ pub view ScreenPlan() {
   var drag = Drag()
 
   task paint {
-    restart on setup.shot, canvases.resize_count
+    restart on setup.shot, resizes.count
 
     if await canvases.brush_for("plan") is some(brush) {
       draw_placing(brush, setup.shot, setup.preview)

@@ -9,12 +9,13 @@ import ../rules/report { Report }
 import ../rules/sight { is_hidden, sight_of }
 import ../wording { duration }
 import ./canvases
+import ./resizes
 
 pub view Replay(report: Frozen<Report>) {
   live frame = report.frame_at(playback.time)
 
   task paint {
-    restart on playback.time, playback.showing_count, canvases.resize_count
+    restart on playback.time, playback.showing_count, resizes.count
 
     if await canvases.brush_for("eyes") is some(brush) {
       draw_replay(brush, report.value, playback.time)

@@ -5,7 +5,7 @@ import ../matches
 import ../playback
 import ../rules/spots { Spot }
 import ../setup
-import ./canvases
+import ./resizes
 import ./scoreboard { MatchCount }
 import ./stars { StarCount }
 
@@ -44,7 +44,7 @@ pub view SpotTabs() {
   live finished_count = matches.all.count((_, played) => played.is_over())
 
   task follow_choice {
-    restart on setup.shot.spot, playback.showing_count, canvases.resize_count, @finished_count
+    restart on setup.shot.spot, playback.showing_count, resizes.count, @finished_count
 
     slide_to_chosen_tab()
   }
