@@ -4,11 +4,8 @@ stet 56 sha384:658c0ceddce032c2ec93ad0d6c2df790ca35b82e3f3ce2910de0543e517042ed5
 limits site
   may connect to self
 
-  // The player's kicks are kept as files, and no other module may write or remove one.
+  // These two are part of the guard on saved kicks, which the top of site/src/app.stet explains.
   only site/src/scores may use Storage.set_file
-
-  // These are the only ways into that module. Before you add a function, have it claim that it never
-  // uses Storage.set, as reveal_all does, so that it can't remove or overwrite a kick.
   only site/src/scores may use site/src/scores.stet except site/src/scores.entries, site/src/scores.has_unreadable, site/src/scores.is_read, site/src/scores.record_in_secret, site/src/scores.reveal_all, site/src/scores.erase
 
   // Every sound is made in one module, so that "Mute" can silence them all.

@@ -21,15 +21,21 @@ import ./views/scoreboard { ModeSwitch, Scoreboard }
 import ./views/spot_tabs { SpotTabs }
 import ./views/stars { Challenges }
 
+// THE GUARD ON SAVED KICKS
+//
+// A saved kick goes only when the player says yes to erasing it. Kicks are saved in two ways, both
+// by scores.stet. Each of today's is a file, and earlier versions kept one list, in the slot
+// "scorebook". The guard has four parts. Its claims are here, since only here do they cover the
+// whole page.
+
+// 1. Erasing takes a yes, and only "Start over" asks for one. It also forgets which matches have
+// begun, since their numbers start again.
 claim before scores.erase() { dialog.confirm returned true }
 claim never uses scores.erase except [record.ask_to_erase]
 claim before matches.forget() { dialog.confirm returned true }
 
-// Only taking a kick adds to the record.
-claim never uses scores.record_in_secret except [playback.take_kick]
-
-// The kicks are files, which `storage.records` also writes by itself, so no claim can list the
-// functions that write them. package.stet keeps that to scores.stet, and lists the ways into it.
+// 2. Only these functions write to the browser's storage. Files are let off, since
+// `storage.records` also writes those by itself, and so no claim can list their writers.
 claim never uses Storage.set except [
   Storage.set_file,
   scores.erase,
@@ -38,11 +44,24 @@ claim never uses Storage.set except [
   matches.forget,
 ]
 
-// Of those, only `erase` may touch the list that earlier versions saved. The prover can't tell
-// which key a slot saves under, so no slot but the record's own may have this one. Each claim lets
-// that code off by a private function that only it calls.
-claim before Storage.set(_, key, _) { key != "scorebook" or scores.old_keys called }
-claim before storage.slot(key) { key != "scorebook" or scores.no_old_kicks called }
+// 3. Files are guarded by two lines in package.stet instead. One lets only scores.stet write or
+// remove a file, and the other lists what the rest of the page may use there. Each function on that
+// list but `erase` has a claim of its own, that it writes nothing or only adds a kick under a new
+// key. So give any new one such a claim before you list it. Nothing would check a task in
+// scores.stet, so don't add one.
+
+// 4. Of the writers in part 2, only `erase` may touch the old list. The prover can't tell which key
+// a slot saves under, so no second slot may have that key either. These claims can't ask who is
+// calling, but only what has been called. So each lets the right code off by a private function
+// that nothing else calls: `old_list_keys` for `erase`, and `empty_old_list` for the list's slot.
+// They miss `Storage.set_if_unchanged`, so old_records.tests tries "New match" and "Mute" too.
+claim before Storage.set(_, key, _) { key != "scorebook" or scores.old_list_keys called }
+claim before storage.slot(key) { key != "scorebook" or scores.empty_old_list called }
+
+// WHAT GETS INTO THE RECORD
+
+// Only taking a kick adds to the record.
+claim never uses scores.record_in_secret except [playback.take_kick]
 
 // A kick that's shown as just taken has been handed to the record first.
 claim before playback.show(shown, from) {

@@ -4,6 +4,7 @@ import storage
 import ./rules/match_play { Match, current_match, matches_in }
 import ./rules/spots { Spot }
 import ./scores
+import ./slots { keys_of_slot }
 
 pub table Mode | label: Str {
   practice     | "Practice"
@@ -33,11 +34,9 @@ pub fn begin_next(spot: Spot) {
   }
 }
 
-// Numbers start again from 1 once the kicks are erased.
+// Forgets which matches have begun, since their numbers start again once the kicks are erased.
 pub fn forget() {
   // The slot would otherwise keep a value that the browser had no room to save.
   if @begun.has_failed { @begun.set(Begun {}) }
-  for suffix in ["", ".unread", ".replaced"] {
-    _ = Storage.set(:local, "{begun_key}{suffix}", none)
-  }
+  for key in keys_of_slot(begun_key) { _ = Storage.set(:local, key, none) }
 }

@@ -1,18 +1,19 @@
-// The player's record, kept in the browser. A saved kick stays as it is until the player erases it.
-// To keep that so, package.stet lists what other modules may call here, and each of those functions
-// but `erase` claims what it writes. Nothing would check a task, so don't add one.
+// The player's record, kept in the browser. Before you change this file, read about the guard on
+// saved kicks at the top of app.stet.
 import page
 import storage
 import ./rules/report { Report }
 import ./rules/scorebook { SavedKick, Scorebook }
+import ./slots { keys_of_slot }
 
 live kicks = storage.records<SavedKick>("kicks")
 
 // Earlier versions kept their kicks here. They head the record, and nothing is added to them.
-live old_book = storage.slot("scorebook", no_old_kicks())
+live old_book = storage.slot("scorebook", empty_old_list())
 
-// A claim in app.stet knows that slot from any other by this call, so keep it private.
-fn no_old_kicks() -> Scorebook { Scorebook() }
+// The guard goes by who calls these two, so keep them private, with one caller each.
+fn empty_old_list() -> Scorebook { Scorebook() }
+fn old_list_keys() -> List<Text> { keys_of_slot("scorebook") }
 
 // A kick is saved as it's struck, so that leaving can't lose it. But it isn't shown until the ball
 // has arrived, which would spoil it.
@@ -48,12 +49,8 @@ pub fn reveal_all() {
   @withheld_key = none
 }
 
-// A slot keeps a copy of text that it has saved over and couldn't wholly read. A claim in app.stet
-// lets whatever calls this remove the old list, so keep it private.
-fn old_keys() -> List<Text> { ["scorebook", "scorebook.unread", "scorebook.replaced"] }
-
 pub fn erase() {
-  for key in old_keys() { _ = Storage.set(:local, key, none) }
+  for key in old_list_keys() { _ = Storage.set(:local, key, none) }
   for key in @kicks.all.keys() + @kicks.unreadable { @kicks.remove(key) }
 
   // If the browser refused to read them, their keys aren't known. It may answer this time.
