@@ -1,7 +1,20 @@
 import test_tabs { css }
-import ./helpers { kick_and_watch, open_game, tally, text_of, wait_for_replay }
+import ./helpers { kick_and_watch, open_game, tally, text_of, wait_for_replay, watch_to_end }
+import ./rules/link { coach_code }
 
 with test_tabs
+
+test "the first kick goes as README.md says" {
+  tab = watch_to_end(coach_code)
+  expect text_of(tab, ".debrief h2 > *") == "Goal | Clean in"
+  figures = tab.texts(css(".debrief dd"))
+  expect figures[0] == "0.25 s of 0.98 s" and figures[2] == "88 cm out"
+  tab.click("Use this setup")
+  kick_and_watch(tab)
+  expect text_of(tab, ".earned li") == "Score | Unsight her | Fool her"
+  tab.click("Try again")
+  expect tab.is_enabled("Line him up")
+}
 
 test "a whole turn can be played from the keyboard, and a held key kicks once" {
   tab = open_game()
